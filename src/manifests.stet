@@ -1,0 +1,88 @@
+// The two kinds of manifest: one for each update pack, and one for this month's lineup.
+import json { Json }
+import time
+
+// The file at the top of the drive that holds its version label.
+pub const label_path = "VERSION"
+
+pub type Digest = Text
+  where it.size == 64 and it.bytes.all(b => b is '0'..='9' | 'a'..='f'),
+    "must be 64 hex digits in lower case"
+
+// What a file has to hold.
+pub data Content is Json { size: Size, sha256: Digest }
+
+// Files by their paths below the top of the drive.
+pub type Files = Map<Text, Content>
+
+// A title with no parts would count as playable on any drive.
+pub type Parts = Files where it.size > 0, "must have at least one part"
+
+pub data Pack is Json {
+  name: Text,
+  released: time.Date,
+  bytes: Size,
+  requires: Files = Map(),
+  adds: Files = Map(),
+  removes: Set<Text> = Set(),
+  titles: Map<Text, Parts> = Map(),
+}
+
+pub data Lineup is Json { version: Text, titles: Map<Text, Parts> }
+
+pub type Invalid =
+  | bad_path(Text)
+  | names_label
+  | added_and_removed(Text)
+  | no_titles
+  | two_contents(Text)
+
+pub fn Invalid.message(self) -> Text {
+  match self {
+    :bad_path(path) => "{json.quote(path)} isn't a plain path below the top of the drive"
+    :names_label => "{label_path} is the drive's label, so it can't be in a manifest"
+    :added_and_removed(path) => "{json.quote(path)} is both added and removed"
+    :no_titles => "the lineup has no titles"
+    :two_contents(path) => "two titles need different contents in {json.quote(path)}"
+  }
+}
+
+// Each file has just one spelling, so that paths can be compared as text.
+fn check_path(path: Str) {
+  if path.has(0) or path.split('/').any(name => name == "" or name == "." or name == "..") {
+    fail Invalid.bad_path(path)
+  }
+
+  // If a manifest could name the label, the label would count as evidence.
+  if path == label_path { fail Invalid.names_label }
+}
+
+pub fn parse_pack(source: [u8]) -> Pack {
+  pack = json.decode_strict<Pack>(source)
+  for path, _ in pack.requires { check_path(path) }
+  for path, _ in pack.adds { check_path(path) }
+  for path in pack.removes {
+    check_path(path)
+    if pack.adds.has(path) { fail Invalid.added_and_removed(path) }
+  }
+
+  for _, parts in pack.titles {
+    for path, _ in parts { check_path(path) }
+  }
+
+  pack
+}
+
+pub fn parse_lineup(source: [u8]) -> Lineup {
+  lineup = json.decode_strict<Lineup>(source)
+  if lineup.titles.is_empty() { fail Invalid.no_titles }
+  var seen = Map<Text, Content>()
+  for _, parts in lineup.titles {
+    for path, content in parts {
+      check_path(path)
+      if seen.get_or_insert(path, content) != content { fail Invalid.two_contents(path) }
+    }
+  }
+
+  lineup
+}

@@ -1,0 +1,51 @@
+// Builds manifests for tests. A file is written as "path=text", and a list of them has spaces
+// between, as in "film=v1 audio=v2".
+import codec
+import sha256
+import time
+import ./manifests { Content, Files, Lineup, Pack, Parts }
+
+pub fn content(text: Str) -> Content {
+  Content { size: text.size, sha256: codec.hex(sha256.sha256(text)) }
+}
+
+pub fn files(listing: Str) -> Files {
+  var result = Map<Text, Content>()
+  for word in listing.words() {
+    (path, some(text)) = word.cut('=') else panic("a sample file needs an =")
+    result[path] = content(text)
+  }
+
+  result
+}
+
+pub fn titles(listings: [(Str, Str)]) -> Map<Text, Parts> {
+  var result = Map<Text, Parts>()
+  for (name, parts) in listings { result[name] = files(parts) }
+  result
+}
+
+pub fn lineup(listings: [(Str, Str)]) -> Lineup {
+  Lineup { version: "jan", titles: titles(listings) }
+}
+
+// `month` is a month of 2026.
+pub fn pack(
+  name: Str = "p",
+  bytes: Size = 1,
+  requires: Str = "",
+  adds: Str = "",
+  removes: Str = "",
+  month: Int = 1,
+) -> Pack {
+  var removed = Set<Text>()
+  for path in removes.words() { removed.add(path) }
+  Pack {
+    name,
+    released: time.Date.read("2026-{month.zero_pad(2)}-01") else panic("no such month"),
+    bytes,
+    requires: files(requires),
+    adds: files(adds),
+    removes: removed,
+  }
+}
