@@ -1,0 +1,80 @@
+// Reads the media drive. The drive isn't trusted, so no link on it is followed, and only regular
+// files are opened.
+import codec
+import cores
+import file_details
+import io
+import sha256 { Sha256 }
+import system { FileKind, FileTime, FsError }
+import ./manifests { Content }
+import ./survey { Finding, Survey }
+
+// What tells that a file has changed. A program can put `modified` back, but not `changed`. The
+// inode is left out because FAT and exFAT drives renumber files that nobody has touched.
+data Stamp { kind: FileKind, size: Int, modified: FileTime, changed: FileTime }
+
+type Look = nothing | found(Stamp) | failed(FsError)
+
+// Surveys each path of `sizes`, which has the sizes that are worth hashing there. Fails with
+// :changed if one of the files changes meanwhile, since the findings might then describe a drive
+// that never existed.
+pub fn take_survey(top: io.Folder, sizes: Map<Text, List<Size>>) -> Survey {
+  paths = sizes.keys()
+  looks = cores.map(paths, path => look_at(top, path))
+  var findings = Map<Text, Finding>(), to_hash = List<(Text, Int)>()
+  for at, path in paths {
+    match looks[at] {
+      :nothing => findings[path] = :missing
+      :failed(reason) => findings[path] = finding_for(reason)
+      :found(stamp) if stamp.kind != :file => findings[path] = :not_a_file
+      :found(stamp) if sizes[path].any(size => size == stamp.size) =>
+        to_hash.push((path, stamp.size))
+      :found(stamp) => findings[path] = :wrong_size(stamp.size)
+    }
+  }
+
+  // The largest go first, so that one long film doesn't keep a single core busy at the end.
+  to_hash.sort_by_int(((_, size)) => -size)
+  for at, finding in cores.map(to_hash, ((path, _)) => hash_file(top, path)) {
+    findings[to_hash[at].0] = finding
+  }
+
+  for at, look in cores.map(paths, path => look_at(top, path)) {
+    if look != looks[at] { fail top.error(paths[at], :changed) }
+  }
+
+  Survey { findings }
+}
+
+fn look_at(top: io.Folder, path: Str) -> Look {
+  metadata = file_details.metadata_in(top, path) catch e {
+    if not is_about_file(e.reason) { fail e }
+    return :failed(e.reason)
+  }
+
+  found = metadata else return :nothing
+  :found(Stamp {
+    kind: found.kind,
+    size: found.size,
+    modified: found.modified,
+    changed: found.changed,
+  })
+}
+
+fn hash_file(top: io.Folder, path: Str) -> Finding {
+  var hash = Sha256.new()
+  top.open(path).read_with(chunk => hash.add(chunk)) catch e {
+    if not is_about_file(e.reason) { fail e }
+    return finding_for(e.reason)
+  }
+
+  :hashed(Content { size: hash.size(), sha256: codec.hex(hash.digest()) })
+}
+
+// A bad sector or a wrong mode is a finding. Anything else, such as too many open files, says
+// nothing about the drive, and ends the survey.
+fn is_about_file(reason: FsError) -> Bool { reason is :link | :denied | :invalid | :other }
+
+fn finding_for(reason: FsError) -> Finding {
+  if reason is :link { :not_a_file } else { :unreadable(reason) }
+}

@@ -1,0 +1,29 @@
+// What was found on the drive. It has no place for the version label, so nothing that's worked out
+// from a Survey can depend on that.
+import system { FsError }
+import ./manifests { Content, Files }
+
+pub type Finding =
+  | missing
+  | hashed(Content)
+  | wrong_size(Int)  // No manifest gives this size for the path, so the file wasn't read.
+  | not_a_file       // A link, something behind a link, a folder, a pipe or a device
+  | unreadable(FsError)
+
+// It has a finding for every path that the catalog names.
+pub data Survey { findings: Map<Text, Finding> }
+
+pub fn Survey.holds(self, path: Str, content: Content) -> Bool {
+  claim result
+    == (@findings.get(path) is some(:hashed(found))
+      and found.size == content.size
+      and found.sha256 == content.sha256)
+
+  @findings.get(path) is some(:hashed(found)) and found == content
+}
+
+pub fn Survey.lacks(self, path: Str) -> Bool { @findings.get(path) is some(:missing) }
+
+pub fn Survey.count_held(self, files: Files) -> Int {
+  files.count((path, content) => @holds(path, content))
+}
