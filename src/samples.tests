@@ -4,6 +4,7 @@ import codec
 import sha256
 import time
 import ./manifests { Content, Files, Lineup, Pack, Parts }
+import ./survey { Survey }
 
 pub fn content(text: Str) -> Content {
   Content { size: text.size, sha256: codec.hex(sha256.sha256(text)) }
@@ -48,4 +49,11 @@ pub fn pack(
     adds: files(adds),
     removes: removed,
   }
+}
+
+// A survey of a drive that holds just these files.
+pub fn survey_of(listing: Str) -> Survey {
+  var survey = Survey { findings: Map() }
+  for path, found in files(listing) { survey.findings[path] = :hashed(found) }
+  survey
 }

@@ -10,7 +10,7 @@ pub type Finding =
   | not_a_file       // A link, something behind a link, a folder, a pipe or a device
   | unreadable(FsError)
 
-// It has a finding for every path that the catalog names.
+// A path with no finding counts as missing.
 pub data Survey { findings: Map<Text, Finding> }
 
 pub fn Survey.holds(self, path: Str, content: Content) -> Bool {
@@ -22,7 +22,7 @@ pub fn Survey.holds(self, path: Str, content: Content) -> Bool {
   @findings.get(path) is some(:hashed(found)) and found == content
 }
 
-pub fn Survey.lacks(self, path: Str) -> Bool { @findings.get(path) is some(:missing) }
+pub fn Survey.finding(self, path: Str) -> Finding { @findings.get(path) else :missing }
 
 pub fn Survey.count_held(self, files: Files) -> Int {
   files.count((path, content) => @holds(path, content))

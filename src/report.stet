@@ -1,0 +1,52 @@
+// The sections of the printed report. Names come from manifests and from the drive, so they all go
+// through `section`, which replaces control characters.
+import unicode
+import ./catalog { Catalog }
+import ./manifests { Content }
+import ./survey { Finding, Survey }
+import ./titles
+
+fn section(heading: Str, rows: [List<Text>]) -> Text {
+  var text = "{heading}\n"
+  for line in unicode.format_table(rows, []).lines() { text.add("  {line}\n") }
+  text
+}
+
+fn mismatch(finding: Finding, wanted: Content) -> Text {
+  match finding {
+    :missing => "missing"
+    :hashed(found) if found.size == wanted.size => "wrong contents"
+    :hashed(Content { size, .. }) => wrong_size(size, wanted)
+    :wrong_size(size) => wrong_size(size, wanted)
+    :not_a_file => "not a regular file, or behind a link"
+    :unreadable(reason) => "can't be read: {reason}"
+  }
+}
+
+fn wrong_size(size: Int, wanted: Content) -> Text {
+  "wrong size: {size.with_noun("byte", "bytes")}, should be {wanted.size.with_commas()}"
+}
+
+pub fn titles_section(catalog: Catalog, survey: Survey) -> Text {
+  playable = titles.playable_in_lineup(catalog, survey)
+  var rows = List<List<Text>>()
+  for name in playable.keys().sorted() { rows.push([name]) }
+  for name in titles.playable_outside_lineup(catalog, survey).keys().sorted() {
+    rows.push([name, "(not in this month's lineup)"])
+  }
+
+  var text = section("Playable today: {rows.size.with_noun("title", "titles")}", rows)
+  unplayable = catalog.lineup.titles.keys().filter(name => not playable.has(name)).sorted()
+  if unplayable.is_empty() { return text }
+
+  var faults = List<List<Text>>()
+  for name in unplayable {
+    for path, content in catalog.lineup.titles[name] {
+      if not survey.holds(path, content) {
+        faults.push([name, path, mismatch(survey.finding(path), content)])
+      }
+    }
+  }
+
+  text + "\n" + section("Not playable: {unplayable.size.with_noun("title", "titles")}", faults)
+}
