@@ -4,9 +4,10 @@ import io
 import system
 import ./catalog
 import ./drive
+import ./landing
 import ./report
 
-// Surveys an aircraft's media folder, and lists the titles that are playable today.
+// Surveys an aircraft's media folder, and lists the packs that landed and the playable titles.
 data Options {
   drive: cli.File,    // the aircraft's media folder
   updates: cli.File,  // the folder that has lineup.json and packs/*.json
@@ -20,7 +21,13 @@ fn run(options: Options) -> u8 {
   manifests = catalog.load(options.updates.path())
   top = io.Folder.open_to_read(options.drive.path())
   survey = drive.take_survey(top, manifests.sizes_by_path())
-  io.write_stdout(report.titles_section(manifests, survey))
+  landings = landing.judge(manifests.packs, survey)
+  sections = [
+    report.packs_section(manifests.packs, landings),
+    report.titles_section(manifests, survey),
+  ]
+
+  io.write_stdout(sections.join("\n"))
   0
 }
 

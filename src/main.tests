@@ -35,6 +35,11 @@ test "reports on a drive that got half an update" with scenarios {
   with_drive("old=o song=s film/video=vvv film/audio=a", () => {
     expect run_command("d u") == CommandResult {
       stdout: """
+        Packs surveyed: 3
+          nov  landed         2 of 2 in place
+          dec  partly landed  1 of 2 in place
+          jan  not landed     0 of 1 in place, 0 of 1 removed
+
         Playable today: 2 titles
           Song
           Old   (not in this month's lineup)

@@ -2,7 +2,8 @@
 // through `section`, which replaces control characters.
 import unicode
 import ./catalog { Catalog }
-import ./manifests { Content }
+import ./landing { Landing, Tally }
+import ./manifests { Content, Pack }
 import ./survey { Finding, Survey }
 import ./titles
 
@@ -10,6 +11,23 @@ fn section(heading: Str, rows: [List<Text>]) -> Text {
   var text = "{heading}\n"
   for line in unicode.format_table(rows, []).lines() { text.add("  {line}\n") }
   text
+}
+
+fn evidence(pack: Pack, tally: Tally) -> Text {
+  var facts = List<Text>()
+  if pack.adds.size > 0 { facts.push("{tally.in_place} of {pack.adds.size} in place") }
+  if pack.removes.size > 0 { facts.push("{tally.gone} of {pack.removes.size} removed") }
+  if tally.undone > 0 { facts.push("{tally.undone} changed by later packs") }
+  facts.join(", ")
+}
+
+pub fn packs_section(packs: [Pack], landings: [Landing]) -> Text {
+  var rows = List<List<Text>>()
+  for at, pack in packs {
+    rows.push([pack.name, landings[at].verdict.text, evidence(pack, landings[at].tally)])
+  }
+
+  section("Packs surveyed: {packs.size}", rows)
 }
 
 fn mismatch(finding: Finding, wanted: Content) -> Text {
