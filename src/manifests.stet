@@ -28,7 +28,19 @@ pub data Pack is Json {
   titles: Map<Text, Parts> = Map(),
 }
 
+pub fn Pack.supplies(self, path: Str, content: Content) -> Bool { @adds.get(path) == content }
+
 pub data Lineup is Json { version: Text, titles: Map<Text, Parts> }
+
+// The parts of all the titles. `parse_lineup` has checked that they agree on any that they share.
+pub fn Lineup.files(self) -> Files {
+  var files = Map<Text, Content>()
+  for _, parts in @titles {
+    for path, content in parts { files[path] = content }
+  }
+
+  files
+}
 
 pub type Invalid =
   | bad_path(Text)

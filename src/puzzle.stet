@@ -1,0 +1,101 @@
+// Boils the manifests down to what the search needs. A *fact* says that a path has a certain
+// content, and is known by its number. Only facts that can matter to the lineup are kept, and those
+// that always hold together share a number, so a pack of ten thousand files usually has just a few.
+import ./catalog { Catalog }
+import ./manifests { Content, Files, Pack }
+import ./survey { Survey }
+
+// Applying the pack at position `pack` of the catalog.
+pub data Move {
+  pack: Int,
+  bytes: Size,
+  needs: List<Int> = [],
+  gives: List<Int> = [],
+  spoils: List<Int> = [],
+}
+
+// Whether each fact holds.
+pub type State = List<Bool>
+
+pub data Puzzle { start: State, goal: List<Int>, moves: List<Move> }
+
+pub fn Move.can_follow(self, state: State) -> Bool { @needs.all(fact => state[fact]) }
+
+pub fn Move.apply(self, take state: State) -> State {
+  for fact in @spoils { state[fact] = false }
+  for fact in @gives { state[fact] = true }
+  state
+}
+
+// All that decides whether a fact holds: whether it does today, and which moves change that.
+data Behavior { holds_today: Bool, given_by: List<Int>, spoiled_by: List<Int> }
+
+pub fn Puzzle.new(catalog: Catalog, survey: Survey) -> Puzzle {
+  var moves = useful_packs(catalog).map(pack => Move { pack, bytes: catalog.packs[pack].bytes })
+  var facts = Set<Behavior>()
+  goal = number_facts(edit facts, catalog.lineup.files(), catalog.packs, moves, survey)
+  for at in 0..moves.size {
+    requires = catalog.packs[moves[at].pack].requires
+    moves[at].needs = number_facts(edit facts, requires, catalog.packs, moves, survey)
+  }
+
+  for fact, behavior in facts.keys() {
+    for at in behavior.given_by { moves[at].gives.push(fact) }
+    for at in behavior.spoiled_by { moves[at].spoils.push(fact) }
+  }
+
+  Puzzle { start: facts.map(behavior => behavior.holds_today), goal, moves }
+}
+
+// The packs that add a file which the lineup needs, or which another such pack requires.
+fn useful_packs(catalog: Catalog) -> List<Int> {
+  var useful = Set<Int>(), pending: List<Files> = [catalog.lineup.files()]
+  while pending.pop() is some(wanted) {
+    for at, pack in catalog.packs {
+      if not useful.has(at) and wanted.any((path, content) => pack.supplies(path, content)) {
+        useful.add(at)
+        pending.push(pack.requires)
+      }
+    }
+  }
+
+  useful.keys().sorted()
+}
+
+// Returns the numbers of the facts for these files, and adds any new ones to `facts`.
+fn number_facts(
+  edit facts: Set<Behavior>,
+  files: Files,
+  packs: [Pack],
+  moves: [Move],
+  survey: Survey,
+) -> List<Int> {
+  var numbers = Set<Int>()
+  for path, content in files {
+    behavior = behavior_of(path, content, packs, moves, survey)
+    facts.add(behavior)
+    numbers.add(facts.position(behavior) else panic("it has just been added"))
+  }
+
+  numbers.into_list()
+}
+
+fn behavior_of(
+  path: Str,
+  content: Content,
+  packs: [Pack],
+  moves: [Move],
+  survey: Survey,
+) -> Behavior {
+  var behavior = Behavior { holds_today: survey.holds(path, content), given_by: [], spoiled_by: [] }
+  for at, move in moves {
+    pack = packs[move.pack]
+    if pack.supplies(path, content) {
+      behavior.given_by.push(at)
+    } else if pack.adds.has(path) or pack.removes.has(path) {
+      behavior.spoiled_by.push(at)
+    }
+  }
+
+  behavior
+}

@@ -1,0 +1,51 @@
+// Dijkstra's search over the states that the drive could be brought to.
+import ./puzzle { Move, Puzzle, State }
+
+// Bytes, and then the number of moves, which keeps a needless pack of no bytes out of a plan.
+type Cost = (i128, Int)
+
+// The cheapest known way to a state. `last` has the state before it, and the move from there.
+data Route { cost: Cost, last: (Int, Int)? }
+
+// Returns the cheapest moves that reach the goal, or none if no moves do.
+pub fn solve(puzzle: Puzzle) -> List<Move>? {
+  // A state is known by its position in `states`, which is also that of its route.
+  var states = Set<State>(), routes: List<Route> = [Route { cost: (0, 0), last: none }]
+  states.add(puzzle.start)
+  var queue = Heap<(Cost, Int)>()
+  queue.push((routes[0].cost, 0), (a, b) => a < b)
+  while queue.pop((a, b) => a < b) is some((cost, from)) {
+    if cost > routes[from].cost { continue }
+    state = copy states.key_at(from)
+    if puzzle.goal.all(fact => state[fact]) { return moves_to(from, routes, puzzle) }
+
+    for at, move in puzzle.moves {
+      if not move.can_follow(state) { continue }
+      next = move.apply(state)
+      route = Route { cost: (cost.0 + move.bytes, cost.1 + 1), last: (from, at) }
+      to = states.position(next) else states.size
+      if states.put(next) {
+        routes.push(route)
+      } else if route.cost < routes[to].cost {
+        routes[to] = route
+      } else {
+        continue
+      }
+
+      queue.push((route.cost, to), (a, b) => a < b)
+    }
+  }
+
+  none
+}
+
+fn moves_to(end: Int, routes: [Route], puzzle: Puzzle) -> List<Move> {
+  var moves = List<Move>(), state = end
+  while routes[state].last is some((before, at)) {
+    moves.push(puzzle.moves[at])
+    state = before
+  }
+
+  moves.reverse()
+  moves
+}
