@@ -5,9 +5,11 @@ import system
 import ./catalog
 import ./drive
 import ./landing
+import ./obstacles
+import ./plan
 import ./report
 
-// Surveys an aircraft's media folder, and lists the packs that landed and the playable titles.
+// Surveys an aircraft's media folder, and finds the cheapest update packs that bring it up to date.
 data Options {
   drive: cli.File,    // the aircraft's media folder
   updates: cli.File,  // the folder that has lineup.json and packs/*.json
@@ -15,30 +17,47 @@ data Options {
 
 Options is cli.Cli { drive as "DRIVE", updates as "UPDATES" }
 
-fn run(options: Options) -> u8 {
+table Outcome  | exit_code: u8 {
+  up_to_date   | 0
+  needs_packs  | 1
+  no_report    | 2
+  out_of_reach | 3
+}
+
+fn run(options: Options) -> Outcome {
   claim never uses files except [files.read]
 
   manifests = catalog.load(options.updates.path())
   top = io.Folder.open_to_read(options.drive.path())
   survey = drive.take_survey(top, manifests.sizes_by_path())
   landings = landing.judge(manifests.packs, survey)
+  (outcome, plan_section) = match plan.cheapest(manifests, survey) {
+    some(steps) if steps.is_empty() => (Outcome.up_to_date, report.plan_section(steps))
+    some(steps) => (Outcome.needs_packs, report.plan_section(steps))
+    none =>
+      (Outcome.out_of_reach, report.no_plan_section(obstacles.unsupplied_files(manifests, survey)))
+  }
+
   sections = [
     report.packs_section(manifests.packs, landings),
+    plan_section,
     report.titles_section(manifests, survey),
   ]
 
   io.write_stdout(sections.join("\n"))
-  0
+  outcome
 }
 
 fn main() -> u8 {
   options = cli.read<Options>("seatback") catch e { return cli.report(e) }
-  run(options) catch e {
+  outcome = run(options) catch e {
     message = match e {
       catalog.BadCatalog(bad) => bad.message
       io.Error(error) => "{error}"
     }
 
-    io.report(2, "seatback: {system.unquoted_line(message)}")
+    return io.report(Outcome.no_report.exit_code, "seatback: {system.unquoted_line(message)}")
   }
+
+  outcome.exit_code
 }

@@ -1,7 +1,7 @@
 // These tests run the real main on a simulated machine.
 import json
 import sim
-import server/scenarios { CommandResult, run_command, write_file }
+import server/scenarios { CommandResult, remove_file, run_command, write_file }
 import ./manifests { Pack }
 import ./samples { lineup, pack, titles }
 
@@ -34,11 +34,16 @@ fn with_drive(listing: Str, scene: fn()) {
 test "reports on a drive that got half an update" with scenarios {
   with_drive("old=o song=s film/video=vvv film/audio=a", () => {
     expect run_command("d u") == CommandResult {
+      exit_code: 1,
       stdout: """
         Packs surveyed: 3
           nov  landed         2 of 2 in place
           dec  partly landed  1 of 2 in place
           jan  not landed     0 of 1 in place, 0 of 1 removed
+
+        Plan: 2 packs, 800 bytes
+          1.  dec  500 bytes
+          2.  jan  300 bytes
 
         Playable today: 2 titles
           Song
@@ -50,6 +55,27 @@ test "reports on a drive that got half an update" with scenarios {
 
         """,
     }
+  })
+}
+
+test "a drive that's up to date exits with 0" with scenarios {
+  with_drive("song=s film/video=vvv film/audio=aaa show=w", () => {
+    result = run_command("d u")
+    expect result.exit_code == 0 and result.stdout.contains("Plan: nothing to load")
+    expect result.stdout.ends_with("Playable today: 3 titles\n  Film\n  Show\n  Song\n")
+  })
+}
+
+test "a lineup that's out of reach exits with 3, and says what's lacking" with scenarios {
+  with_drive("old=o", () => {
+    remove_file("u/packs/nov.json")
+    result = run_command("d u")
+    expect result.exit_code == 3 and result.stdout.contains("""
+      Plan: no sequence of these packs reaches the lineup
+        song  the lineup needs it, the drive has no good copy, and no pack adds one
+        song  dec needs it, the drive has no good copy, and no pack adds one
+
+      """)
   })
 }
 

@@ -24,6 +24,15 @@ test "a pack goes before the one that removes what it requires" {
   expect plan_for("key=1", "x=1 y=1", packs) == "b a"
 }
 
+test "packs that could go in any order go in order of release" {
+  packs = [
+    pack("z", 9, adds: "a=1"),
+    pack("y", 5, adds: "b=1", month: 2),
+    pack("x", 1, adds: "c=1", month: 3),
+  ]
+  expect plan_for("", "c=1 b=1 a=1", packs) == "z y x"
+}
+
 test "a pack is applied twice if it has to be" {
   packs = [pack("base", adds: "a=1"), pack("patch", requires: "a=1", adds: "a=2 b=1")]
   expect plan_for("", "a=1 b=1", packs) == "base patch base"

@@ -27,6 +27,18 @@ pub fn Move.apply(self, take state: State) -> State {
   state
 }
 
+pub fn Puzzle.is_goal(self, state: State) -> Bool { @goal.all(fact => state[fact]) }
+
+pub fn Puzzle.is_solved_by(self, moves: [Move]) -> Bool {
+  var state = @start
+  for move in moves {
+    if not move.can_follow(state) { return false }
+    state = move.apply(state)
+  }
+
+  @is_goal(state)
+}
+
 // All that decides whether a fact holds: whether it does today, and which moves change that.
 data Behavior { holds_today: Bool, given_by: List<Int>, spoiled_by: List<Int> }
 

@@ -4,6 +4,7 @@ import unicode
 import ./catalog { Catalog }
 import ./landing { Landing, Tally }
 import ./manifests { Content, Pack }
+import ./obstacles { Unsupplied }
 import ./survey { Finding, Survey }
 import ./titles
 
@@ -30,6 +31,38 @@ pub fn packs_section(packs: [Pack], landings: [Landing]) -> Text {
   section("Packs surveyed: {packs.size}", rows)
 }
 
+pub fn plan_section(steps: [Pack]) -> Text {
+  if steps.is_empty() {
+    return "Plan: nothing to load, since the drive has the whole lineup\n"
+  }
+
+  var rows = List<List<Text>>(), total: i128 = 0
+  for at, pack in steps {
+    total += pack.bytes
+    rows.push(["{at + 1}.", pack.name, byte_count(pack.bytes)])
+  }
+
+  section("Plan: {steps.size.with_noun("pack", "packs")}, {byte_count(total)}", rows)
+}
+
+fn byte_count(bytes: i128) -> Text {
+  if bytes == 1 { "1 byte" } else { "{bytes.text().with_commas()} bytes" }
+}
+
+pub fn no_plan_section(unsupplied: [Unsupplied]) -> Text {
+  var rows = List<List<Text>>()
+  for file in unsupplied {
+    user = file.required_by else "the lineup"
+    rows.push([file.path, "{user} needs it, the drive has no good copy, and no pack adds one"])
+  }
+
+  if rows.is_empty() {
+    rows.push(["The packs that it takes wait for each other or undo each other."])
+  }
+
+  section("Plan: no sequence of these packs reaches the lineup", rows)
+}
+
 fn mismatch(finding: Finding, wanted: Content) -> Text {
   match finding {
     :missing => "missing"
@@ -42,7 +75,7 @@ fn mismatch(finding: Finding, wanted: Content) -> Text {
 }
 
 fn wrong_size(size: Int, wanted: Content) -> Text {
-  "wrong size: {size.with_noun("byte", "bytes")}, should be {wanted.size.with_commas()}"
+  "wrong size: {byte_count(size)}, should be {wanted.size.with_commas()}"
 }
 
 pub fn titles_section(catalog: Catalog, survey: Survey) -> Text {

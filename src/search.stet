@@ -17,7 +17,9 @@ pub fn solve(puzzle: Puzzle) -> List<Move>? {
   while queue.pop((a, b) => a < b) is some((cost, from)) {
     if cost > routes[from].cost { continue }
     state = copy states.key_at(from)
-    if puzzle.goal.all(fact => state[fact]) { return moves_to(from, routes, puzzle) }
+    if puzzle.is_goal(state) {
+      return toward_release_order(moves_to(from, routes, puzzle), puzzle)
+    }
 
     for at, move in puzzle.moves {
       if not move.can_follow(state) { continue }
@@ -47,5 +49,21 @@ fn moves_to(end: Int, routes: [Route], puzzle: Puzzle) -> List<Move> {
   }
 
   moves.reverse()
+  moves
+}
+
+// Moves each older pack ahead of a newer neighbor, where the plan still works that way. It costs
+// the same, and an old pack is then less likely to bring back what a newer one removed.
+fn toward_release_order(take moves: List<Move>, puzzle: Puzzle) -> List<Move> {
+  var has_moved = true
+  while has_moved {
+    has_moved = false
+    for at in 1..moves.size {
+      if moves[at - 1].pack <= moves[at].pack { continue }
+      moves.swap(at - 1, at)
+      if puzzle.is_solved_by(moves) { has_moved = true } else { moves.swap(at - 1, at) }
+    }
+  }
+
   moves
 }

@@ -32,7 +32,7 @@ expect_exit 0 "$PROGRAM" drive updates
 expect_text out 'Playable today: 1 title'
 
 expect_unplayable() {
-  expect_exit 0 "$PROGRAM" drive updates
+  expect_exit 3 "$PROGRAM" drive updates
   expect_text out 'Playable today: 0 titles'
   expect_text out "$1"
 }

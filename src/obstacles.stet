@@ -1,0 +1,49 @@
+// Says what to fetch when no sequence of packs reaches the lineup.
+import ./catalog { Catalog }
+import ./manifests { Content, Files }
+import ./survey { Survey }
+
+// A file that isn't on the drive and that no pack adds. `required_by` is the name of a pack, or
+// none for a part of the lineup.
+pub data Unsupplied { path: Text, required_by: Text? }
+
+// Returns the files whose lack keeps the lineup out of reach, directly or by blocking a pack. There
+// may be none, if the packs only wait for each other or undo each other.
+pub fn unsupplied_files(catalog: Catalog, survey: Survey) -> List<Unsupplied> {
+  obtainable = obtainable_files(catalog, survey)
+  var found = List<Unsupplied>(), blocked = Set<Text>(), pending = Deque<(Files, Text?)>()
+  pending.push_back((catalog.lineup.files(), none))
+  while pending.pop_front() is some((files, required_by)) {
+    for path, content in files {
+      if obtainable.has((path, content)) { continue }
+      var is_supplied = false
+      for pack in catalog.packs {
+        if not pack.supplies(path, content) { continue }
+        is_supplied = true
+        if blocked.add(pack.name) { pending.push_back((pack.requires, pack.name)) }
+      }
+
+      if not is_supplied { found.push(Unsupplied { path, required_by }) }
+    }
+  }
+
+  found
+}
+
+// The files that the drive could get if packs never removed or replaced anything.
+fn obtainable_files(catalog: Catalog, survey: Survey) -> Set<(Text, Content)> {
+  var files = Set<(Text, Content)>(), applied = Set<Text>()
+  for path, finding in survey.findings {
+    if finding is :hashed(content) { files.add((path, content)) }
+  }
+
+  loop {
+    pack = catalog.packs.first_where(next => {
+      not applied.has(next.name)
+        and next.requires.all((path, content) => files.has((path, content)))
+    }) else return files
+
+    applied.add(pack.name)
+    for path, content in pack.adds { files.add((path, content)) }
+  }
+}
