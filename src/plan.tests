@@ -49,6 +49,16 @@ test "there's no plan if packs wait for each other or undo each other" {
   expect plan_for("", "a=1 b=1", each(circle, rivals)) == "no way"
 }
 
+test "sixty independent packs aren't tried in every order" {
+  var packs = List.filled_by(60, n => pack("{n}", 100 + n, adds: "film{n}=1 menu={n}"))
+  films = List.filled_by(60, n => "film{n}=1").join(" ")
+  steps = plan_for("", "{films} menu=7", packs)
+  expect steps.words().count() == 60 and steps.ends_with(" 7")
+
+  packs.append([pack("a", adds: "a=1", removes: "b"), pack("b", adds: "b=1", removes: "a")])
+  expect plan_for("", "{films} a=1 b=1", packs) == "no way"
+}
+
 test "the check refuses a wrong order and an unfinished plan" {
   (a, b) = (pack(adds: "a=1"), pack(requires: "a=1", adds: "b=1"))
   wanted = lineup([("Film", "b=1")])

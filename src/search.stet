@@ -1,4 +1,5 @@
 // Dijkstra's search over the states that the drive could be brought to.
+import ./pruning { Pruner }
 import ./puzzle { Move, Puzzle, State }
 
 // Bytes, and then the number of moves, which keeps a needless pack of no bytes out of a plan.
@@ -9,6 +10,8 @@ data Route { cost: Cost, last: (Int, Int)? }
 
 // Returns the cheapest moves that reach the goal, or none if no moves do.
 pub fn solve(puzzle: Puzzle) -> List<Move>? {
+  pruner = Pruner(puzzle)
+
   // A state is known by its position in `states`, which is also that of its route.
   var states = Set<State>(), routes: List<Route> = [Route { cost: (0, 0), last: none }]
   states.add(puzzle.start)
@@ -21,8 +24,8 @@ pub fn solve(puzzle: Puzzle) -> List<Move>? {
       return toward_release_order(moves_to(from, routes, puzzle), puzzle)
     }
 
-    for at, move in puzzle.moves {
-      if not move.can_follow(state) { continue }
+    for at in pruner.moves_to_try(puzzle, state) {
+      move = puzzle.moves[at]
       next = move.apply(state)
       route = Route { cost: (cost.0 + move.bytes, cost.1 + 1), last: (from, at) }
       to = states.position(next) else states.size
