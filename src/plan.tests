@@ -59,6 +59,25 @@ test "sixty independent packs aren't tried in every order" {
   expect plan_for("", "{films} a=1 b=1", packs) == "no way"
 }
 
+test "a year of packs for each of ten channels, with a refresh for each, is planned quickly" {
+  var packs = List<Pack>(), wanted = ""
+  for channel in 0..10 {
+    var year = ""
+    for month in 1..=12 {
+      (name, before) = ("{channel}-{month}", if month > 1 { "{channel}-{month - 1}=1" } else { "" })
+      packs.push(pack(name, 100, before, "{name}=1 menu{channel}={month}", month: month))
+      year.add("{name}=1 ")
+    }
+
+    year.add("menu{channel}=12 ")
+    packs.push(pack("all{channel}", 1160 + 10 * channel, adds: year, month: 12))
+    wanted.add(year)
+  }
+
+  steps = plan_for("", wanted, packs)
+  expect steps.ends_with(" all0 all1 all2 all3 all4") and steps.words().count() == 5 * 12 + 5
+}
+
 test "the check refuses a wrong order and an unfinished plan" {
   (a, b) = (pack(adds: "a=1"), pack(requires: "a=1", adds: "b=1"))
   wanted = lineup([("Film", "b=1")])

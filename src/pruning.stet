@@ -8,39 +8,29 @@
 // second, making it first harms no later step. So some cheapest plan begins with a move of the set.
 import ./puzzle { Puzzle, State }
 
-// The moves that have to do with one fact.
-data Users { givers: List<Int> = [], spoilers: List<Int> = [], needers: List<Int> = [] }
-
-// `users` is by fact, and `rivals` has what the second rule adds for each move.
-pub type Pruner { users: List<Users>, rivals: List<List<Int>> }
+// `rivals` has what the second rule adds for each move.
+pub type Pruner { rivals: List<List<Int>> }
 
 pub fn Pruner.new(puzzle: Puzzle) -> Pruner {
-  var users = List.filled(puzzle.start.size, Users {})
-  for at, move in puzzle.moves {
-    for fact in move.gives { users[fact].givers.push(at) }
-    for fact in move.spoils { users[fact].spoilers.push(at) }
-    for fact in move.needs { users[fact].needers.push(at) }
-  }
-
   var rivals = List<List<Int>>()
   for move in puzzle.moves {
     var others = Set<Int>()
-    for fact in move.spoils { others.extend(users[fact].needers) }
-    for fact in move.gives { others.extend(users[fact].spoilers) }
+    for fact in move.spoils { others.extend(puzzle.users[fact].needers) }
+    for fact in move.gives { others.extend(puzzle.users[fact].spoilers) }
     rivals.push(others.into_list())
   }
 
-  Pruner { users, rivals }
+  Pruner { rivals }
 }
 
 // Returns moves that can be made in this state, of which one begins a cheapest plan from it, if
 // there's any plan. The state mustn't be a goal.
 pub fn Pruner.moves_to_try(self, puzzle: Puzzle, state: State) -> List<Int> {
-  waits_for = puzzle.moves.map(move => move.needs.first_where(fact => not state[fact]))
+  waits_for = puzzle.moves.map(move => move.awaited(state))
   var fewest: List<Int>? = none
   for fact in puzzle.goal {
     if state[fact] { continue }
-    moves = @ready_moves_of_set(fact, waits_for)
+    moves = @ready_moves_of_set(puzzle, fact, waits_for)
     if moves.size <= 1 { return moves }
     if fewest is some(best) and best.size <= moves.size { continue }
     fewest = moves
@@ -50,14 +40,14 @@ pub fn Pruner.moves_to_try(self, puzzle: Puzzle, state: State) -> List<Int> {
 }
 
 // `waits_for` has a fact that each move lacks, or none for a move that can be made.
-fn Pruner.ready_moves_of_set(self, goal_fact: Int, waits_for: [Int?]) -> List<Int> {
+fn Pruner.ready_moves_of_set(self, puzzle: Puzzle, goal_fact: Int, waits_for: [Int?]) -> List<Int> {
   var is_in_set = List.filled(waits_for.size, false), ready = List<Int>()
-  var pending = copy @users[goal_fact].givers
+  var pending = copy puzzle.users[goal_fact].givers
   while pending.pop() is some(at) {
     if is_in_set[at] { continue }
     is_in_set[at] = true
     if waits_for[at] is some(fact) {
-      pending.extend(@users[fact].givers)
+      pending.extend(puzzle.users[fact].givers)
     } else {
       ready.push(at)
       pending.extend(@rivals[at])

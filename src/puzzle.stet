@@ -17,9 +17,16 @@ pub data Move {
 // Whether each fact holds.
 pub type State = List<Bool>
 
-pub data Puzzle { start: State, goal: List<Int>, moves: List<Move> }
+// The positions of the moves that have to do with one fact.
+pub data Users { givers: List<Int>, spoilers: List<Int>, needers: List<Int> = [] }
+
+// `users` is by fact.
+pub data Puzzle { start: State, goal: List<Int>, moves: List<Move>, users: List<Users> }
 
 pub fn Move.can_follow(self, state: State) -> Bool { @needs.all(fact => state[fact]) }
+
+// A fact that the move needs and the state lacks.
+pub fn Move.awaited(self, state: State) -> Int? { @needs.first_where(fact => not state[fact]) }
 
 pub fn Move.apply(self, take state: State) -> State {
   for fact in @spoils { state[fact] = false }
@@ -56,7 +63,12 @@ pub fn Puzzle.new(catalog: Catalog, survey: Survey) -> Puzzle {
     for at in behavior.spoiled_by { moves[at].spoils.push(fact) }
   }
 
-  Puzzle { start: facts.map(behavior => behavior.holds_today), goal, moves }
+  var users = facts.map(fact => Users { givers: fact.given_by, spoilers: fact.spoiled_by })
+  for at, move in moves {
+    for fact in move.needs { users[fact].needers.push(at) }
+  }
+
+  Puzzle { start: facts.map(fact => fact.holds_today), goal, moves, users }
 }
 
 // The packs that add a file which the lineup needs, or which another such pack requires.

@@ -1,4 +1,5 @@
-// Dijkstra's search over the states that the drive could be brought to.
+// An A* search over the states that the drive could be brought to.
+import ./estimate
 import ./pruning { Pruner }
 import ./puzzle { Move, Puzzle, State }
 
@@ -6,19 +7,23 @@ import ./puzzle { Move, Puzzle, State }
 type Cost = (i128, Int)
 
 // The cheapest known way to a state. `last` has the state before it, and the move from there.
-data Route { cost: Cost, last: (Int, Int)? }
+// `bytes_left` is a lower bound on the rest of the way, or none for a dead end.
+data Route { cost: Cost, last: (Int, Int)?, bytes_left: i128? }
+
+// The least that a plan which begins this way could cost.
+fn Route.bound(self) -> Cost? { (@cost.0 + (try @bytes_left), @cost.1) }
 
 // Returns the cheapest moves that reach the goal, or none if no moves do.
 pub fn solve(puzzle: Puzzle) -> List<Move>? {
   pruner = Pruner(puzzle)
+  start = Route { cost: (0, 0), last: none, bytes_left: estimate.least_bytes(puzzle, puzzle.start) }
 
   // A state is known by its position in `states`, which is also that of its route.
-  var states = Set<State>(), routes: List<Route> = [Route { cost: (0, 0), last: none }]
+  var states = Set<State>(), routes: List<Route> = [start], queue = Heap<(Cost, Int)>()
   states.add(puzzle.start)
-  var queue = Heap<(Cost, Int)>()
-  queue.push((routes[0].cost, 0), (a, b) => a < b)
-  while queue.pop((a, b) => a < b) is some((cost, from)) {
-    if cost > routes[from].cost { continue }
+  queue.push((try start.bound(), 0), (a, b) => a < b)
+  while queue.pop((a, b) => a < b) is some((bound, from)) {
+    if routes[from].bound() != bound { continue }  // A cheaper route has been found since.
     state = copy states.key_at(from)
     if puzzle.is_goal(state) {
       return toward_release_order(moves_to(from, routes, puzzle), puzzle)
@@ -26,18 +31,23 @@ pub fn solve(puzzle: Puzzle) -> List<Move>? {
 
     for at in pruner.moves_to_try(puzzle, state) {
       move = puzzle.moves[at]
-      next = move.apply(state)
-      route = Route { cost: (cost.0 + move.bytes, cost.1 + 1), last: (from, at) }
+      next = move.apply(copy state)
+      cost = (routes[from].cost.0 + move.bytes, routes[from].cost.1 + 1)
       to = states.position(next) else states.size
-      if states.put(next) {
-        routes.push(route)
-      } else if route.cost < routes[to].cost {
-        routes[to] = route
+      if states.add(next) {
+        routes.push(Route {
+          cost,
+          last: (from, at),
+          bytes_left: estimate.least_bytes(puzzle, next),
+        })
+      } else if cost < routes[to].cost {
+        // The estimate can drop by more than a move costs, so this may reopen a finished state.
+        routes[to] = Route { ..routes[to], cost, last: (from, at) }
       } else {
         continue
       }
 
-      queue.push((route.cost, to), (a, b) => a < b)
+      if routes[to].bound() is some(least) { queue.push((least, to), (a, b) => a < b) }
     }
   }
 

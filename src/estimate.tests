@@ -1,0 +1,19 @@
+import ./catalog { Catalog }
+import ./manifests { Pack }
+import ./samples { lineup, pack, survey_of }
+
+fn estimate_for(wanted: Str, packs: [Pack]) -> i128? {
+  puzzle = Puzzle(Catalog(lineup([("All", wanted)]), copy packs), survey_of(""))
+  least_bytes(puzzle, puzzle.start)
+}
+
+test "counts a whole chain, and a shared pack just once" {
+  packs = [
+    pack("base", 100, adds: "base=1"),
+    pack("a", 20, requires: "base=1", adds: "a=1"),
+    pack("b", 3, requires: "base=1", adds: "b=1"),
+  ]
+  expect estimate_for("a=1 b=1", packs) == 123
+  expect estimate_for("a=1 b=1", packs + [pack("full", 110, adds: "a=1 b=1")]) == 110
+  expect estimate_for("a=1 b=1", packs[1..]) is none
+}
