@@ -4,6 +4,7 @@ import io
 import system
 import ./catalog
 import ./drive
+import ./label
 import ./landing
 import ./obstacles
 import ./plan
@@ -39,6 +40,7 @@ fn run(options: Options) -> Outcome {
   }
 
   sections = [
+    report.label_section(label.read_label(top), manifests, landings, outcome is :up_to_date),
     report.packs_section(manifests.packs, landings),
     plan_section,
     report.titles_section(manifests, survey),

@@ -32,10 +32,13 @@ fn with_drive(listing: Str, scene: fn()) {
 }
 
 test "reports on a drive that got half an update" with scenarios {
-  with_drive("old=o song=s film/video=vvv film/audio=a", () => {
+  with_drive("VERSION=jan old=o song=s film/video=vvv film/audio=a", () => {
     expect run_command("d u") == CommandResult {
       exit_code: 1,
       stdout: """
+        Version label
+          jan (WRONG: the drive lacks some of that lineup)
+
         Packs surveyed: 3
           nov  landed         2 of 2 in place
           dec  partly landed  1 of 2 in place
@@ -76,6 +79,39 @@ test "a lineup that's out of reach exits with 3, and says what's lacking" with s
         song  dec needs it, the drive has no good copy, and no pack adds one
 
       """)
+  })
+}
+
+fn label_line(text: Str) -> Text {
+  write_file("d/VERSION", text)
+  run_command("d u").stdout.lines()[1].trim()
+}
+
+test "the label is set beside what the survey found" with scenarios {
+  with_drive("old=o song=s", () => {
+    expect run_command("d u").stdout.starts_with("Version label\n  none\n")
+    expect label_line("nov\r\n") == "nov (this month's is jan)"
+    expect label_line("dec") == "dec (WRONG: that pack didn't land)"
+    write_file("d/film/video", "vvv")
+    expect label_line("dec") == "dec (WRONG: that pack only partly landed)"
+    write_file("d/film/audio", "aaa")
+    write_file("d/show", "w")
+    expect label_line("dec") == "dec (WRONG: the drive has the whole jan lineup)"
+    expect label_line("jan") == "jan (the survey agrees)"
+  })
+}
+
+test "no label changes the exit code, or any line but its own" with scenarios {
+  listing = each("", "old=o song=s film/video=vvv", "song=s film/video=vvv film/audio=aaa show=w")
+  with_drive(listing, () => {
+    unlabeled = run_command("d u")
+    for text in ["jan", "dec", "", "jan\nPlan: nothing to load", "jan".repeat(2000)] {
+      write_file("d/VERSION", text)
+      labeled = run_command("d u")
+      expect labeled.exit_code == unlabeled.exit_code
+      expect labeled.stdout.lines().size == unlabeled.stdout.lines().size
+      expect labeled.stdout.lines()[2..] == unlabeled.stdout.lines()[2..]
+    }
   })
 }
 

@@ -2,6 +2,7 @@
 // through `section`, which replaces control characters.
 import unicode
 import ./catalog { Catalog }
+import ./label { Label }
 import ./landing { Landing, Tally }
 import ./manifests { Content, Pack }
 import ./obstacles { Unsupplied }
@@ -12,6 +13,21 @@ fn section(heading: Str, rows: [List<Text>]) -> Text {
   var text = "{heading}\n"
   for line in unicode.format_table(rows, []).lines() { text.add("  {line}\n") }
   text
+}
+
+pub fn label_section(
+  found: Label,
+  catalog: Catalog,
+  landings: [Landing],
+  is_up_to_date: Bool,
+) -> Text {
+  line = match found {
+    :missing => "none"
+    :unreadable(reason) => "can't be read: {reason}"
+    :says(text) => "{text} ({label.remark(text, catalog, landings, is_up_to_date)})"
+  }
+
+  section("Version label", [[line]])
 }
 
 fn evidence(pack: Pack, tally: Tally) -> Text {

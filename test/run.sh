@@ -48,7 +48,7 @@ expect_unplayable 'behind a link'
 
 # A pipe, which would block forever if it were opened
 rm drive/film/video
-mkfifo drive/film/video
+mkfifo drive/film/video drive/VERSION
 expect_unplayable 'not a regular file'
 
 expect_exit 2 "$PROGRAM" missing updates
