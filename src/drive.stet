@@ -15,6 +15,18 @@ data Stamp { kind: FileKind, size: Int, modified: FileTime, changed: FileTime }
 
 type Look = nothing | found(Stamp) | failed(FsError)
 
+pub data BeingLoaded {}
+
+// Takes a shared flock on the folder, which other surveys may hold too. Returns none if the file
+// system has no such locks.
+pub fn keep_loaders_out(top: io.Folder) -> io.Lock? {
+  top.lock(wait: 0s, shared: true) catch e {
+    if e.reason is :unsupported { return none }
+    if e.reason is :busy { fail BeingLoaded {} }
+    fail e
+  }
+}
+
 // Surveys each path of `sizes`, which has the sizes that are worth hashing there. Fails with
 // :changed if one of the files changes meanwhile, since the findings might then describe a drive
 // that never existed.

@@ -45,3 +45,16 @@ test "trouble that isn't the file's ends the survey" {
   Disk.read_at_yielding.answer_next(:failed(:too_many))
   expect finding_at("video") fails io.Error { reason: :too_many, .. }
 }
+
+test "surveys share the lock, and a loader can't have it meanwhile" {
+  Fs.write_file("d/video", "abc")
+  _first = keep_loaders_out(io.Folder.open_to_read("d"))
+  _second = keep_loaders_out(io.Folder.open_to_read("d"))
+  expect io.lock("d/", 0s) fails io.Error { reason: :busy, .. }
+}
+
+test "a drive without locks can still be surveyed" {
+  Fs.write_file("d/video", "abc")
+  Fs.has_flock = false
+  expect keep_loaders_out(io.Folder.open_to_read("d")) is none
+}

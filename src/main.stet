@@ -26,10 +26,11 @@ table Outcome  | exit_code: u8 {
 }
 
 fn run(options: Options) -> Outcome {
-  claim never uses files except [files.read]
+  claim never uses files except [files.read, drive.keep_loaders_out]
 
   manifests = catalog.load(options.updates.path())
   top = io.Folder.open_to_read(options.drive.path())
+  _lock = drive.keep_loaders_out(top)
   survey = drive.take_survey(top, manifests.sizes_by_path())
   landings = landing.judge(manifests.packs, survey)
   (outcome, plan_section) = match plan.cheapest(manifests, survey) {
@@ -55,6 +56,7 @@ fn main() -> u8 {
   outcome = run(options) catch e {
     message = match e {
       catalog.BadCatalog(bad) => bad.message
+      drive.BeingLoaded(_) => "another program has locked the drive, so try again when it's done"
       io.Error(error) => "{error}"
     }
 

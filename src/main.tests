@@ -1,7 +1,7 @@
 // These tests run the real main on a simulated machine.
 import json
 import sim
-import server/scenarios { CommandResult, remove_file, run_command, write_file }
+import server/scenarios { CommandResult, check_concurrent, remove_file, run_command, write_file }
 import ./manifests { Pack }
 import ./samples { lineup, pack, titles }
 
@@ -146,4 +146,8 @@ test "a drive that's written during the survey is reported as it was at one mome
     is_refused = during.exit_code == 2 and during.stdout == "" and during.stderr.contains("changed")
     expect during == before or during == run_command("d u") or is_refused
   })
+}
+
+test "two surveys can run at once" with scenarios {
+  with_drive("old=o song=s", () => check_concurrent("d u", "d u"))
 }

@@ -31,6 +31,16 @@ echo "{\"version\": \"jan\", \"titles\": {\"Film\": {$(entry film/video)}}}" > u
 expect_exit 0 "$PROGRAM" drive updates
 expect_text out 'Playable today: 1 title'
 
+# A loader's lock keeps a survey out, and another survey's doesn't.
+expect_exit 2 flock --exclusive drive "$PROGRAM" drive updates
+expect_text err 'locked the drive'
+expect_exit 0 flock --shared drive "$PROGRAM" drive updates
+
+# A survey changes nothing.
+find drive updates -printf '%p %s %C@\n' > before
+expect_exit 0 "$PROGRAM" drive updates
+find drive updates -printf '%p %s %C@\n' | diff before -
+
 expect_unplayable() {
   expect_exit 3 "$PROGRAM" drive updates
   expect_text out 'Playable today: 0 titles'
