@@ -23,13 +23,22 @@ spec fn is_as_left_by(pack: Pack, path: Str, survey: Survey) -> Bool {
   pack.removes.has(path) and survey.findings.get(path) is none | some(:missing)
 }
 
-spec fn is_as_left_after(pack: Pack, path: Str, packs: [Pack], survey: Survey) -> Bool {
-  any later in packs {
-    later.released > pack.released and is_as_left_by(later, path, survey)
+spec fn holds_no_known_file(path: Str, packs: [Pack], survey: Survey) -> Bool {
+  survey.findings.get(path) is some(found) and found is not :missing and every pack in packs {
+    not (pack.adds.has(path) and is_as_left_by(pack, path, survey))
   }
 }
 
-// Each path that the pack changes is as it left it, or as a later pack would.
+spec fn is_as_left_after(pack: Pack, path: Str, packs: [Pack], survey: Survey) -> Bool {
+  any later in packs {
+    later.released > pack.released
+      and (is_as_left_by(later, path, survey)
+        or (later.adds.has(path) and holds_no_known_file(path, packs, survey)))
+  }
+}
+
+// Each path that the pack changes is as it left it, or as a later pack would, if only by
+// breaking off while it wrote there.
 spec fn has_no_gap(pack: Pack, packs: [Pack], survey: Survey) -> Bool {
   every path in pack.adds.keys() + pack.removes.keys() {
     is_as_left_by(pack, path, survey) or is_as_left_after(pack, path, packs, survey)
@@ -44,13 +53,24 @@ fn accounts_for(pack: Pack, path: Str, survey: Survey) -> Bool {
   pack.removes.has(path) and survey.finding(path) is :missing
 }
 
-// Whether a later pack, which may have been loaded, explains what's at this path.
+// Whether there's something at this path that no pack adds.
+fn is_damaged(path: Str, packs: [Pack], survey: Survey) -> Bool {
+  claim result == holds_no_known_file(path, packs, survey)
+
+  survey.finding(path) is not :missing
+    and not packs.any(pack => pack.adds.has(path) and accounts_for(pack, path, survey))
+}
+
+// Whether a later pack, which may have been loaded, explains what's at this path. Damage is blamed
+// on the last pack to write there, or one bad menu file would put every month in doubt.
 fn is_undone(pack: Pack, path: Str, packs: [Pack], landings: [Landing], survey: Survey) -> Bool {
   claim if result { is_as_left_after(pack, path, packs, survey) }
 
   for at, other in packs {
     may_have_followed = other.released > pack.released and landings[at].verdict != :absent
-    if may_have_followed and accounts_for(other, path, survey) { return true }
+    if not may_have_followed { continue }
+    if accounts_for(other, path, survey) { return true }
+    if other.adds.has(path) and is_damaged(path, packs, survey) { return true }
   }
 
   false

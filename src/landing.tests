@@ -34,6 +34,14 @@ test "half a pack: a file is missing, damaged or not yet removed" {
   expect verdicts(months(), "a=1 b=1 c=1 menu=3") == "landed landed partial absent"
 }
 
+test "a damaged file counts only against the last pack that wrote it" {
+  expect verdicts(months(), "b=1 c=1 menu=cut") == "superseded landed partial absent"
+}
+
+test "a menu that two packs failed to replace counts against both" {
+  expect verdicts(months(), "a=1 b=1 c=1 menu=1") == "landed partial partial absent"
+}
+
 test "a later pack that never came is no excuse for a missing file" {
   expect verdicts(months(), "menu=1") == "partial absent absent absent"
 }
@@ -75,7 +83,7 @@ fn pack_of(changes: Changes, month: Int) -> Pack {
 }
 
 // Each month's pack is loaded or skipped, and then one file is cut short.
-test "a pack that was loaded is never doubted, and one with a lost file never trusted" (
+test "a pack that was loaded is never doubted, until a file is damaged" (
   history: [(Changes, Bool); 5],
   lost: Slot,
 ) {
@@ -92,7 +100,10 @@ test "a pack that was loaded is never doubted, and one with a lost file never tr
   }
 
   survey.findings["{lost}"] = :wrong_size(0)
-  for at, landing in judge(packs, survey) {
-    if history[at].0[lost] != :leave { expect landing.verdict is :partial | :absent }
+  var is_blamed = false
+  for at, landing in reverse judge(packs, survey) {
+    change = history[at].0[lost]
+    if change != :leave and not is_blamed { expect landing.verdict is :partial | :absent }
+    if change is :add_old | :add_new and landing.verdict is :partial { is_blamed = true }
   }
 }
