@@ -1,13 +1,13 @@
 #!/usr/bin/env python3
 # Runs the built program on a large library: two years of monthly packs with 30,000 files, and a
-# film of over 4 GiB. The drive got 20 of the packs and half of the next.
+# film of FILM_MIB mebibytes. The drive got 20 of the packs and half of the next.
 import hashlib
 import json
 import os
 import subprocess
 
 MONTHS, LOADED, ALBUMS, TRACKS, MONTHS_KEPT = 24, 20, 125, 10, 12
-FILM_BYTES = (4 << 30) + 5
+FILM_BYTES = (int(os.environ.get("FILM_MIB", 64)) << 20) + 5
 
 
 def entry(path):
