@@ -29,6 +29,9 @@ spec fn reaches(survey: Survey, steps: [Pack], lineup: Lineup) -> Bool {
 pub fn cheapest(catalog: Catalog, survey: Survey) -> List<Pack>? {
   claim if result is some(steps) { meets_requirements(survey, steps) }
   claim if result is some(steps) { reaches(survey, steps, catalog.lineup) }
+  claim if result is some(steps) {
+    every step in steps { catalog.packs.has(step) }
+  }
 
   moves = try search.solve(Puzzle(catalog, survey))
   steps = moves.map(move => catalog.packs[move.pack])
