@@ -18,3 +18,28 @@
 5. A pack that only half landed is never reported as landed.
 6. The version label never overrides what the survey found.
 7. A survey never changes the drive.
+
+## Other rules
+- Rule 5 goes by what the files show. Where a later pack that left a trace would have removed or
+  replaced the missing half anyway, nothing can tell, and the earlier pack gets the benefit.
+- A pack has *landed* if each of its changes is in effect or was undone by a later pack. It's
+  *superseded* if later packs undid all that could show whether it landed.
+- A pack has *partly landed* if it isn't whole, but a file of its own is in place that no earlier or
+  landed pack explains. For a pack that only removes, a file that's gone counts. A pack that was
+  damaged after it landed looks the same.
+- "Later" goes by `released`, so packs of one day don't excuse each other. The date doesn't limit
+  the order of a plan: only `requires` does.
+- A damaged file counts against the last pack that wrote it and left a trace, and no earlier one.
+- Packs that bring the same files, such as a full refresh and the months that it sums up, are all
+  reported as landed when those files are there.
+- A required file is present only if its size and hash match.
+- Of plans with the same bytes, the one with the fewest packs wins. An older pack is put ahead of a
+  newer neighbor wherever the plan still works that way.
+- A file that can't be read, or is a link or behind one, doesn't match. The report says so if it's a
+  part of the lineup. Files that no manifest names are ignored.
+- The label is the file `VERSION` at the top of the drive. One of over 4,096 bytes is reported as
+  unreadable, which changes nothing else.
+- Manifests are refused for an unknown field, a path with an empty, `.` or `..` component, a path
+  that's used as both a file and a folder, or naming `VERSION`. So is a pack that adds and removes
+  one path, a title with no parts, and a lineup with no titles or with two contents for one path.
+- In packs/, hidden files and those that don't end in .json are skipped.

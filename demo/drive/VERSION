@@ -1,0 +1,1 @@
+2027-01

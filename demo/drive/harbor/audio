@@ -1,0 +1,1 @@
+Harbor Lights, the sound

@@ -1,0 +1,1 @@
+Late Jazz, all the tracks
