@@ -40,6 +40,7 @@
 - The label is the file `VERSION` at the top of the drive. One of over 4,096 bytes is reported as
   unreadable, which changes nothing else.
 - Manifests are refused for an unknown field, a path with an empty, `.` or `..` component, a path
-  that's used as both a file and a folder, or naming `VERSION`. So is a pack that adds and removes
-  one path, a title with no parts, and a lineup with no titles or with two contents for one path.
+  that's used as both a file and a folder, or naming `VERSION` or a path below it. So is a pack that
+  adds and removes one path, a title with no parts, and a lineup with no titles or with two contents
+  for one path.
 - In packs/, hidden files and those that don't end in .json are skipped.

@@ -59,14 +59,20 @@ pub fn Invalid.message(self) -> Text {
   }
 }
 
+// Whether what's found at this path could depend on the label. Below a label that's a file, a path
+// is missing, but below one that's a link, it isn't.
+pub spec fn involves_label(path: Str) -> Bool { path == "VERSION" or path.starts_with("VERSION/") }
+
 // Each file has just one spelling, so that paths can be compared as text.
 fn check_path(path: Str) {
+  claim if succeeds { not involves_label(path) }
+
   if path.has(0) or path.split('/').any(name => name == "" or name == "." or name == "..") {
     fail Invalid.bad_path(path)
   }
 
   // If a manifest could name the label, the label would count as evidence.
-  if path == label_path { fail Invalid.names_label }
+  if path == label_path or path.starts_with("{label_path}/") { fail Invalid.names_label }
 }
 
 pub fn parse_pack(source: [u8]) -> Pack {

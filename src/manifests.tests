@@ -40,6 +40,12 @@ test "refuses a pack that names the label or contradicts itself" {
   )
 }
 
+test "refuses a path below the label, but not one that's only like it" {
+  expect parse_pack(json.encode(pack(removes: "VERSION/x"))) fails Invalid.names_label
+  expect parse_lineup(json.encode(lineup([("Film", "VERSION/x=1")]))) fails Invalid.names_label
+  expect parse_pack(json.encode(pack(adds: "VERSIONS=1 film/VERSION=1"))) succeeds
+}
+
 test "titles may share a part, if they agree on it" {
   agreed = lineup([("One", "a=1 logo=1"), ("Two", "b=1 logo=1")])
   expect parse_lineup(json.encode(agreed)) == agreed
