@@ -2,7 +2,8 @@
 import file_details
 import io
 import json
-import ./manifests { Files, Lineup, Pack }
+import ./manifests { Content, Files, Lineup, Pack, Parts, has_part, names_part }
+import ./survey { Survey }
 
 // `packs` is in order of release, and then of name.
 pub data Catalog { lineup: Lineup, packs: List<Pack> }
@@ -26,27 +27,126 @@ pub fn Catalog.new(take lineup: Lineup, take packs: List<Pack>) -> Catalog {
   catalog
 }
 
+// Whether any manifest has this path.
+pub spec fn Catalog.names(self, path: Str) -> Bool {
+  names_part(@lineup.titles, path) or any pack in @packs { pack.names(path) }
+}
+
+// Whether any manifest has this path with this content.
+pub spec fn Catalog.lists(self, path: Str, content: Content) -> Bool {
+  has_part(@lineup.titles, path, content) or any pack in @packs { pack.lists(path, content) }
+}
+
+// Each path that a manifest names has a finding, and no file that might match was left unhashed.
+pub spec fn Catalog.is_covered_by(self, survey: Survey) -> Bool {
+  every path: Text {
+    survey.findings.has(path) == @names(path) and every content: Content {
+      if @lists(path, content) { survey.findings.get(path) != :wrong_size(content.size) }
+    }
+  }
+}
+
+pub type Sizes = Map<Text, List<Size>>
+
+pub spec fn has_size(sizes: Sizes, path: Str, size: Int) -> Bool {
+  sizes.get(path) is some(listed) and any each in listed { each == size }
+}
+
 // Every path that a manifest names, with the sizes that the file there might rightly have.
-pub fn Catalog.sizes_by_path(self) -> Map<Text, List<Size>> {
+pub fn Catalog.sizes_by_path(self) -> Sizes {
+  claim every path: Text { result.has(path) == @names(path) }
+  claim every path: Text {
+    every content: Content {
+      if @lists(path, content) { has_size(result, path, content.size) }
+    }
+  }
+
   var sizes = Map<Text, List<Size>>()
-  for _, parts in @lineup.titles { add_sizes(edit sizes, parts) }
-  for pack in @packs {
-    add_sizes(edit sizes, pack.requires)
-    add_sizes(edit sizes, pack.adds)
-    for _, parts in pack.titles { add_sizes(edit sizes, parts) }
-    for path in pack.removes { _ = sizes.get_or_insert(path, []) }
+  add_titles(edit sizes, @lineup.titles)
+  for at, pack in @packs {
+    invariant every path: Text {
+      sizes.has(path)
+        == (names_part(@lineup.titles, path) or any i in 0..at { @packs[i].names(path) })
+    }
+
+    invariant every path: Text {
+      every content: Content {
+        if has_part(@lineup.titles, path, content)
+            or any i in 0..at { @packs[i].lists(path, content) } {
+          has_size(sizes, path, content.size)
+        }
+      }
+    }
+
+    add_pack(edit sizes, pack)
   }
 
   sizes
 }
 
-fn add_sizes(edit sizes: Map<Text, List<Size>>, files: Files) {
+spec fn keeps_sizes(earlier: Sizes, later: Sizes) -> Bool {
+  every path: Text {
+    every size: Size {
+      if has_size(earlier, path, size) { has_size(later, path, size) }
+    }
+  }
+}
+
+fn add_pack(edit sizes: Sizes, pack: Pack) {
+  claim every path: Text {
+    sizes.has(path) == ((old sizes).has(path) or pack.names(path))
+  }
+
+  claim keeps_sizes(old sizes, sizes)
+  claim every path: Text {
+    every content: Content {
+      if pack.lists(path, content) { has_size(sizes, path, content.size) }
+    }
+  }
+
+  add_sizes(edit sizes, pack.requires)
+  add_sizes(edit sizes, pack.adds)
+  add_titles(edit sizes, pack.titles)
+  add_paths(edit sizes, pack.removes)
+}
+
+fn add_titles(edit sizes: Sizes, titles: Map<Text, Parts>) {
+  claim every path: Text {
+    sizes.has(path) == ((old sizes).has(path) or names_part(titles, path))
+  }
+
+  claim keeps_sizes(old sizes, sizes)
+  claim every _, parts in titles {
+    every path, content in parts { has_size(sizes, path, content.size) }
+  }
+
+  for _, parts in titles { add_sizes(edit sizes, parts) }
+}
+
+fn add_sizes(edit sizes: Sizes, files: Files) {
+  claim every path: Text {
+    sizes.has(path) == ((old sizes).has(path) or files.has(path))
+  }
+
+  claim keeps_sizes(old sizes, sizes)
+  claim every path, content in files { has_size(sizes, path, content.size) }
+
   for path, content in files { sizes.get_or_insert(path, []).push_unique(content.size) }
+}
+
+fn add_paths(edit sizes: Sizes, paths: Set<Text>) {
+  claim every path: Text {
+    sizes.has(path) == ((old sizes).has(path) or paths.has(path))
+  }
+
+  claim keeps_sizes(old sizes, sizes)
+
+  for path in paths { _ = sizes.get_or_insert(path, []) }
 }
 
 // Finds a path that has another below it. Planning takes it that a change to one path leaves the
 // others alone, which wouldn't be true of those two.
-fn folder_among(paths: Map<Text, List<Size>>) -> Text? {
+fn folder_among(paths: Sizes) -> Text? {
   for path, _ in paths {
     for at, byte in path.bytes {
       if byte == '/' and paths.has(path[..at]) { return path[..at] }

@@ -6,6 +6,7 @@ import file_details
 import io
 import sha256 { Sha256 }
 import system { FileKind, FileTime, FsError }
+import ./catalog { Sizes, has_size }
 import ./manifests { Content }
 import ./survey { Finding, Survey }
 
@@ -14,6 +15,7 @@ import ./survey { Finding, Survey }
 data Stamp { kind: FileKind, size: Int, modified: FileTime, changed: FileTime }
 
 type Look = nothing | found(Stamp) | failed(FsError)
+type Reading = hashed(Content) | failed(FsError)
 
 pub data BeingLoaded {}
 
@@ -27,14 +29,35 @@ pub fn keep_loaders_out(top: io.Folder) -> io.Lock? {
   }
 }
 
+// A file is passed over for its size only if that size isn't listed for it.
+spec fn skips_only_unlisted(findings: Map<Text, Finding>, sizes: Sizes) -> Bool {
+  every path, finding in findings {
+    if finding is :wrong_size(size) { not has_size(sizes, path, size) }
+  }
+}
+
 // Surveys each path of `sizes`, which has the sizes that are worth hashing there. Fails with
 // :changed if one of the files changes meanwhile, since the findings might then describe a drive
 // that never existed.
-pub fn take_survey(top: io.Folder, sizes: Map<Text, List<Size>>) -> Survey {
+pub fn take_survey(top: io.Folder, sizes: Sizes) -> Survey {
+  claim if succeeds {
+    every path: Text { result.findings.has(path) == sizes.has(path) }
+  }
+
+  claim if succeeds { skips_only_unlisted(result.findings, sizes) }
+
   paths = sizes.keys()
   looks = cores.map(paths, path => look_at(top, path))
   var findings = Map<Text, Finding>(), to_hash = List<(Text, Int)>()
   for at, path in paths {
+    invariant every surveyed, _ in findings { sizes.has(surveyed) }
+    invariant every file in to_hash { sizes.has(file.0) }
+    invariant every i in 0..at {
+      findings.has(paths[i]) or to_hash.any(file => file.0 == paths[i])
+    }
+
+    invariant skips_only_unlisted(findings, sizes)
+
     match looks[at] {
       :nothing => findings[path] = :missing
       :failed(reason) => findings[path] = finding_for(reason)
@@ -47,8 +70,18 @@ pub fn take_survey(top: io.Folder, sizes: Map<Text, List<Size>>) -> Survey {
 
   // The largest go first, so that one long film doesn't keep a single core busy at the end.
   to_hash.sort_by_int(((_, size)) => -size)
-  for at, finding in cores.map(to_hash, ((path, _)) => hash_file(top, path)) {
-    findings[to_hash[at].0] = finding
+  for at, reading in cores.map(to_hash, ((path, _)) => hash_file(top, path)) {
+    invariant every surveyed, _ in findings { sizes.has(surveyed) }
+    invariant every path in paths {
+      findings.has(path) or any i in at..to_hash.size { to_hash[i].0 == path }
+    }
+
+    invariant skips_only_unlisted(findings, sizes)
+
+    findings[to_hash[at].0] = match reading {
+      :hashed(content) => :hashed(content)
+      :failed(reason) => finding_for(reason)
+    }
   }
 
   for at, look in cores.map(paths, path => look_at(top, path)) {
@@ -73,11 +106,11 @@ fn look_at(top: io.Folder, path: Str) -> Look {
   })
 }
 
-fn hash_file(top: io.Folder, path: Str) -> Finding {
+fn hash_file(top: io.Folder, path: Str) -> Reading {
   var hash = Sha256.new()
   top.open(path).read_with(chunk => hash.add(chunk)) catch e {
     if not is_about_file(e.reason) { fail e }
-    return finding_for(e.reason)
+    return :failed(e.reason)
   }
 
   :hashed(Content { size: hash.size(), sha256: codec.hex(hash.digest()) })

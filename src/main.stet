@@ -28,6 +28,11 @@ table Outcome  | exit_code: u8 {
 fn run(options: Options) -> Outcome {
   claim never uses files except [files.read, drive.keep_loaders_out]
 
+  // No pack is judged by a path that wasn't surveyed, which would count as missing.
+  claim before landing.judge(_, found) {
+    any catalog.load(_) returned loaded { loaded.is_covered_by(found) }
+  }
+
   manifests = catalog.load(options.updates.path())
   top = io.Folder.open_to_read(options.drive.path())
   _lock = drive.keep_loaders_out(top)

@@ -30,6 +30,23 @@ pub data Pack is Json {
 
 pub fn Pack.supplies(self, path: Str, content: Content) -> Bool { @adds.get(path) == content }
 
+// Whether the pack's manifest has this file, in any of its lists.
+pub spec fn Pack.lists(self, path: Str, content: Content) -> Bool {
+  @requires.get(path) == content or @adds.get(path) == content or has_part(@titles, path, content)
+}
+
+pub spec fn Pack.names(self, path: Str) -> Bool {
+  @requires.has(path) or @adds.has(path) or @removes.has(path) or names_part(@titles, path)
+}
+
+pub spec fn has_part(titles: Map<Text, Parts>, path: Str, content: Content) -> Bool {
+  any _, parts in titles { parts.get(path) == content }
+}
+
+pub spec fn names_part(titles: Map<Text, Parts>, path: Str) -> Bool {
+  any _, parts in titles { parts.has(path) }
+}
+
 pub data Lineup is Json { version: Text, titles: Map<Text, Parts> }
 
 // The parts of all the titles. `parse_lineup` has checked that they agree on any that they share.

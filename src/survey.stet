@@ -10,7 +10,7 @@ pub type Finding =
   | not_a_file       // A link, something behind a link, a folder, a pipe or a device
   | unreadable(FsError)
 
-// A path with no finding counts as missing.
+// A path with no finding counts as missing. In a real survey, each path of a manifest has one.
 pub data Survey { findings: Map<Text, Finding> }
 
 pub fn Survey.holds(self, path: Str, content: Content) -> Bool {
