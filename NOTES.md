@@ -21,7 +21,8 @@
 
 ## Other rules
 - Rule 5 goes by what the files show. Where a later pack that left a trace would have removed or
-  replaced the missing half anyway, nothing can tell, and the earlier pack gets the benefit.
+  replaced the missing half anyway, nothing can tell, and the earlier pack gets the benefit. A pack
+  left a trace unless it's reported as *not landed*.
 - A pack has *landed* if each of its changes is in effect or was undone by a later pack. It's
   *superseded* if later packs undid all that could show whether it landed.
 - A pack has *partly landed* if it isn't whole, but a file of its own is in place that no earlier or

@@ -2,6 +2,9 @@
 //
 // An old pack's files may be gone because it never landed, or because a later pack replaced them.
 // So packs are judged from the newest back, and each is excused the changes that later ones undid.
+part proofs/landing
+
+import time { Date }
 import ./manifests { Pack }
 import ./survey { Survey }
 
@@ -29,19 +32,80 @@ spec fn holds_no_known_file(path: Str, packs: [Pack], survey: Survey) -> Bool {
   }
 }
 
-spec fn is_as_left_after(pack: Pack, path: Str, packs: [Pack], survey: Survey) -> Bool {
-  any later in packs {
+// A later pack that shows some sign of having come would leave this path as it is, if only by
+// breaking off while it wrote there.
+spec fn is_excused(
+  pack: Pack,
+  path: Str,
+  packs: [Pack],
+  landings: [Landing],
+  survey: Survey,
+) -> Bool {
+  any at, later in packs {
     later.released > pack.released
+      and landings.get(at) is some(landing)
+      and landing.verdict != :absent
       and (is_as_left_by(later, path, survey)
         or (later.adds.has(path) and holds_no_known_file(path, packs, survey)))
   }
 }
 
-// Each path that the pack changes is as it left it, or as a later pack would, if only by
-// breaking off while it wrote there.
-spec fn has_no_gap(pack: Pack, packs: [Pack], survey: Survey) -> Bool {
+spec fn has_no_gap(pack: Pack, packs: [Pack], landings: [Landing], survey: Survey) -> Bool {
   every path in pack.adds.keys() + pack.removes.keys() {
-    is_as_left_by(pack, path, survey) or is_as_left_after(pack, path, packs, survey)
+    is_as_left_by(pack, path, survey) or is_excused(pack, path, packs, landings, survey)
+  }
+}
+
+// The paths that could show that a pack came: those that it adds, or else those that it removes.
+spec fn telling_paths(pack: Pack) -> [Text] {
+  if pack.adds.is_empty() { pack.removes.keys() } else { pack.adds.keys() }
+}
+
+// The pack changes something, and nothing that could show it is as the pack left it.
+spec fn shows_nothing(pack: Pack, survey: Survey) -> Bool {
+  telling_paths(pack).size > 0
+    and every path in telling_paths(pack) { not is_as_left_by(pack, path, survey) }
+}
+
+spec fn has_other_source(
+  pack: Pack,
+  path: Str,
+  packs: [Pack],
+  landings: [Landing],
+  survey: Survey,
+) -> Bool {
+  any at, other in packs {
+    (other.released < pack.released
+        or (landings.get(at) is some(landing) and landing.verdict == :landed))
+      and is_as_left_by(other, path, survey)
+  }
+}
+
+spec fn shows_own_work(pack: Pack, packs: [Pack], landings: [Landing], survey: Survey) -> Bool {
+  any path in telling_paths(pack) {
+    is_as_left_by(pack, path, survey) and not has_other_source(pack, path, packs, landings, survey)
+  }
+}
+
+// The verdict that NOTES.md gives a pack, given those of the others.
+spec fn due_verdict(pack: Pack, packs: [Pack], landings: [Landing], survey: Survey) -> Verdict {
+  if has_no_gap(pack, packs, landings, survey) {
+    if shows_nothing(pack, survey) { :superseded } else { :landed }
+  } else {
+    if shows_own_work(pack, packs, landings, survey) { :partial } else { :absent }
+  }
+}
+
+spec fn is_all_in_effect(pack: Pack, survey: Survey) -> Bool {
+  (every path, content in pack.adds { survey.findings.get(path) == :hashed(content) })
+    and every path in pack.removes { pack.adds.has(path) or survey.findings.get(path) == :missing }
+}
+
+spec fn whole_verdict(pack: Pack, packs: [Pack], landings: [Landing], survey: Survey) -> Verdict {
+  if has_no_gap(pack, packs, landings, survey) {
+    due_verdict(pack, packs, landings, survey)
+  } else {
+    :absent
   }
 }
 
@@ -64,7 +128,8 @@ fn is_damaged(path: Str, packs: [Pack], survey: Survey) -> Bool {
 // Whether a later pack, which may have been loaded, explains what's at this path. Damage is blamed
 // on the last pack to write there, or one bad menu file would put every month in doubt.
 fn is_undone(pack: Pack, path: Str, packs: [Pack], landings: [Landing], survey: Survey) -> Bool {
-  claim if result { is_as_left_after(pack, path, packs, survey) }
+  proved require landings.size == packs.size
+  claim result == is_excused(pack, path, packs, landings, survey)
 
   for at, other in packs {
     may_have_followed = other.released > pack.released and landings[at].verdict != :absent
@@ -78,10 +143,30 @@ fn is_undone(pack: Pack, path: Str, packs: [Pack], landings: [Landing], survey: 
 
 // Judges a pack, given the landings of the later ones. One that isn't whole is called absent here.
 fn judge_whole(pack: Pack, packs: [Pack], landings: [Landing], survey: Survey) -> Landing {
-  claim if result.verdict != :absent { has_no_gap(pack, packs, survey) }
+  proved require landings.size == packs.size
+  claim result.verdict == whole_verdict(pack, packs, landings, survey)
 
   var tally = Tally {}, is_whole = true
-  for path in pack.adds.keys() + pack.removes.keys() {
+  paths = pack.adds.keys() + pack.removes.keys()
+  for done, path in paths {
+    invariant is_whole == every i in 0..done {
+      is_as_left_by(pack, paths[i], survey) or is_excused(pack, paths[i], packs, landings, survey)
+    }
+
+    invariant tally.in_place >= 0 and tally.gone >= 0 and tally.undone >= 0
+    invariant (tally.in_place > 0) == any i in 0..done {
+      pack.adds.has(paths[i]) and is_as_left_by(pack, paths[i], survey)
+    }
+
+    invariant (tally.gone > 0) == any i in 0..done {
+      not pack.adds.has(paths[i]) and is_as_left_by(pack, paths[i], survey)
+    }
+
+    invariant if is_whole { tally.in_place + tally.gone + tally.undone == done }
+    invariant if is_whole {
+      (tally.undone > 0) == any i in 0..done { not is_as_left_by(pack, paths[i], survey) }
+    }
+
     if accounts_for(pack, path, survey) {
       if pack.adds.has(path) { tally.in_place += 1 } else { tally.gone += 1 }
     } else if is_undone(pack, path, packs, landings, survey) {
@@ -98,6 +183,9 @@ fn judge_whole(pack: Pack, packs: [Pack], landings: [Landing], survey: Survey) -
 
 // Whether an earlier pack, or one that landed, would also have left this path as it is.
 fn is_explained(pack: Pack, path: Str, packs: [Pack], landings: [Landing], survey: Survey) -> Bool {
+  proved require landings.size == packs.size
+  claim result == has_other_source(pack, path, packs, landings, survey)
+
   for at, other in packs {
     is_likelier = other.released < pack.released or landings[at].verdict == :landed
     if is_likelier and accounts_for(other, path, survey) { return true }
@@ -110,31 +198,132 @@ fn is_explained(pack: Pack, path: Str, packs: [Pack], landings: [Landing], surve
 // never loaded would seem to have half landed on every drive. A file that's gone may never have
 // been there, so that only counts for a pack that adds nothing.
 fn left_trace(pack: Pack, packs: [Pack], landings: [Landing], survey: Survey) -> Bool {
+  proved require landings.size == packs.size
+  claim result == shows_own_work(pack, packs, landings, survey)
+
   paths = if pack.adds.is_empty() { pack.removes.keys() } else { pack.adds.keys() }
   paths.any(path => {
     accounts_for(pack, path, survey) and not is_explained(pack, path, packs, landings, survey)
   })
 }
 
+// Judges the packs of one day, given the landings of the later ones.
+fn judge_day(day: Date, packs: [Pack], edit landings: List<Landing>, survey: Survey) {
+  proved require landings.size == packs.size
+  claim landings.size == packs.size
+  claim every at, pack in packs {
+    landings[at].verdict
+      == if pack.released == day {
+        due_verdict(pack, packs, landings, survey)
+      } else {
+        (old landings)[at].verdict
+      }
+  }
+
+  spec first = landings
+  for at, pack in packs {
+    invariant landings.size == packs.size
+    invariant every i, each in packs {
+      landings[i].verdict
+        == if i < at and each.released == day {
+          whole_verdict(each, packs, first, survey)
+        } else {
+          first[i].verdict
+        }
+    }
+
+    if pack.released != day { continue }
+    proof gaps_go_by_later_packs(pack, packs, landings, first, survey)
+    landings[at] = judge_whole(pack, packs, landings, survey)
+  }
+
+  spec second = landings
+  for at, pack in packs {
+    invariant agree_on(day, packs, landings, second)
+    invariant every i, each in packs {
+      landings[i].verdict
+        == if i < at and each.released == day {
+          due_verdict(each, packs, second, survey)
+        } else {
+          second[i].verdict
+        }
+    }
+
+    if pack.released != day { continue }
+    proof gaps_go_by_later_packs(pack, packs, second, first, survey)
+    proof earlier_verdicts_are_ignored(pack, packs, landings, second, survey)
+    if landings[at].verdict == :absent and left_trace(pack, packs, landings, survey) {
+      landings[at].verdict = :partial
+    }
+  }
+
+  prove every pack in packs {
+    if pack.released == day {
+      due_verdict(pack, packs, landings, survey) == due_verdict(pack, packs, second, survey)
+    }
+  } by {
+    earlier_verdicts_are_ignored(pack, packs, landings, second, survey)
+  }
+}
+
 // Returns a Landing for each pack.
 pub fn judge(packs: [Pack], survey: Survey) -> List<Landing> {
   claim result.size == packs.size
   claim every at, pack in packs {
-    if result[at].verdict is :landed | :superseded { has_no_gap(pack, packs, survey) }
+    result[at].verdict == due_verdict(pack, packs, result, survey)
+  }
+
+  // Nobody is told that a pack landed if the drive lacks a file that no later pack touches.
+  claim every at, pack in packs {
+    every path, content in pack.adds {
+      survey.findings.get(path) == :hashed(content)
+        or result[at].verdict is :partial | :absent
+        or any later in packs {
+          later.released > pack.released and (later.adds.has(path) or later.removes.has(path))
+        }
+    }
+  }
+
+  // A pack is never doubted if the drive is just as it would leave it.
+  claim every at, pack in packs {
+    if is_all_in_effect(pack, survey) { result[at].verdict == :landed }
   }
 
   var landings = List.filled(packs.size, Landing { verdict: :absent, tally: Tally {} })
-  days = Set.of(packs.map(pack => pack.released)).keys().sorted()
-  for day in reverse days {
-    for at, pack in packs {
-      if pack.released == day { landings[at] = judge_whole(pack, packs, landings, survey) }
+  days = release_days(packs)
+  for done, day in reverse days {
+    invariant landings.size == packs.size
+    invariant every at, pack in packs {
+      if days[done..].has(pack.released) {
+        landings[at].verdict == due_verdict(pack, packs, landings, survey)
+      }
     }
 
-    for at, pack in packs {
-      is_open = pack.released == day and landings[at].verdict == :absent
-      if is_open and left_trace(pack, packs, landings, survey) { landings[at].verdict = :partial }
+    spec earlier = landings
+    judge_day(day, packs, edit landings, survey)
+    prove every pack in packs {
+      if pack.released > day {
+        due_verdict(pack, packs, landings, survey) == due_verdict(pack, packs, earlier, survey)
+      }
+    } by {
+      earlier_verdicts_are_ignored(pack, packs, landings, earlier, survey)
     }
   }
 
+  prove every pack in packs {
+    if is_all_in_effect(pack, survey) { due_verdict(pack, packs, landings, survey) == :landed }
+  } by {
+    all_in_effect_is_landed(pack, packs, landings, survey)
+  }
+
   landings
+}
+
+fn release_days(packs: [Pack]) -> List<Date> {
+  claim every pack in packs { result.has(pack.released) }
+  claim every j in 0..result.size {
+    every i in 0..j { result[i] <= result[j] }
+  }
+
+  Set.of(packs.map(pack => pack.released)).keys().sorted()
 }

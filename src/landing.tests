@@ -24,6 +24,21 @@ test "a pack whose files have all been replaced is superseded" {
   expect verdicts(months(), "c=1 d=1 menu=4") == "superseded superseded landed landed"
 }
 
+test "each change is counted once, as in place, gone or undone" {
+  expect judge(months(), survey_of("b=1 c=1 menu=3")).map(landing => landing.tally) == [
+    Tally { undone: 2 },
+    Tally { in_place: 1, undone: 1 },
+    Tally { in_place: 2, gone: 1 },
+    Tally {},
+  ]
+}
+
+test "a later pack that never came doesn't excuse a file that it would have removed" {
+  packs = [pack(adds: "a=1 b=1"), pack(adds: "c=1", removes: "b", month: 2)]
+  expect verdicts(packs, "a=1") == "partial absent"
+  expect verdicts(packs, "a=1 c=1") == "landed landed"
+}
+
 test "a month that was skipped" {
   expect verdicts(months(), "c=1 menu=3") == "superseded absent landed absent"
 }
