@@ -3,37 +3,111 @@
 // It supposes that moves spoil nothing. It finds a *cut*, a set of moves of which every plan needs
 // one, counts the least unpaid price among them, and takes that much off each of their prices, so
 // that no byte is counted twice. It goes on until the moves that are paid for reach the goal.
+part proofs/estimate
+
 import ./puzzle { Puzzle, State }
+import ./solutions {
+  Attempt, bytes_of, holds, holds_all, is_within, move_bytes, solves, solves_with_more, state_after,
+}
+
+// No solution from this state has fewer bytes. A bound of none says that there's no solution.
+pub spec fn is_lower_bound(puzzle: Puzzle, state: [Bool], bound: i128?) -> Bool {
+  opaque
+  every attempt: Attempt {
+    if solves(puzzle, state, attempt.moves) {
+      bound is some(bytes) and 0 <= bytes <= bytes_of(puzzle, attempt.moves)
+    }
+  }
+}
 
 // Returns none if the goal can't be reached from this state.
 pub fn least_bytes(puzzle: Puzzle, state: State) -> i128? {
+  claim is_lower_bound(puzzle, state, result)
+
   obtainable = grow(puzzle, state, _ => true)
+  prove is_closed(puzzle, obtainable)
+  prove every attempt: Attempt {
+    if solves(puzzle, state, attempt.moves) {
+      holds_all(obtainable, puzzle.goal) and every at in attempt.moves {
+        0 <= at < puzzle.moves.size and holds_all(obtainable, puzzle.moves[at].needs)
+      }
+    }
+  } by {
+    stays_within(puzzle, state, obtainable, attempt.moves)
+  }
+
   if not puzzle.is_goal(obtainable) { return none }
   is_usable = puzzle.moves.map(move => move.can_follow(obtainable))
+  prove keeps_to(puzzle, state, is_usable)
 
   var unpaid = puzzle.moves.map(move => Int(move.bytes)), total: i128 = 0
   var reached = grow(puzzle, state, at => unpaid[at] == 0)
+  proof nothing_is_counted(puzzle, state, unpaid)
   for goal_fact in puzzle.goal {
+    invariant is_within(state, reached) and total >= 0 and every price in unpaid { price >= 0 }
+    invariant is_counted_once(puzzle, state, unpaid, total)
+
     while not reached[goal_fact] {
+      invariant is_within(state, reached) and total >= 0 and every price in unpaid { price >= 0 }
+      invariant is_counted_once(puzzle, state, unpaid, total)
+
       cut = cut_before(puzzle, goal_fact, reached, unpaid, is_usable)
       price = cut.map(at => unpaid[at]).min() else panic("an obtainable fact has a cut")
-      for at in cut { unpaid[at] -= price }
+      spec earlier = unpaid
+      pay(edit unpaid, cut, price)
+      proof cut_is_counted_once(
+        puzzle, state, reached, is_usable, cut, earlier, unpaid, total, price,
+      )
       total += price
       reached = grow(puzzle, reached, at => unpaid[at] == 0)
     }
   }
 
+  proof count_is_lower_bound(puzzle, state, unpaid, total)
   total
+}
+
+fn pay(edit unpaid: List<Int>, cut: [Int], price: Int) {
+  proved require has_no_repeat(cut)
+  claim is_paid(old unpaid, unpaid, cut, price)
+
+  for done, at in cut {
+    invariant is_paid(old unpaid, unpaid, cut[..done], price)
+
+    unpaid[at] -= price
+  }
 }
 
 // Adds all that the allowed moves can give, as if they spoiled nothing.
 fn grow(puzzle: Puzzle, take state: State, is_allowed: fn(Int) -> Bool) -> State {
+  claim is_within(old state, result)
+  claim every at, move in puzzle.moves {
+    if is_allowed(at) and holds_all(result, move.needs) { holds_all(result, move.gives) }
+  }
+
   var has_grown = true
   while has_grown {
+    invariant is_within(old state, state)
+    invariant has_grown or every at, move in puzzle.moves {
+      if is_allowed(at) and holds_all(state, move.needs) { holds_all(state, move.gives) }
+    }
+
     has_grown = false
     for at, move in puzzle.moves {
+      invariant is_within(old state, state)
+      invariant has_grown or every i in 0..at {
+        if is_allowed(i) and holds_all(state, puzzle.moves[i].needs) {
+          holds_all(state, puzzle.moves[i].gives)
+        }
+      }
+
+      spec (earlier, had_grown) = (state, has_grown)
       if not is_allowed(at) or not move.can_follow(state) { continue }
-      for fact in move.gives {
+      for done, fact in move.gives {
+        invariant is_within(old state, state)
+        invariant has_grown
+          or (not had_grown and state == earlier and holds_all(state, move.gives[..done]))
+
         if not state[fact] { (state[fact], has_grown) = (true, true) }
       }
     }
@@ -51,9 +125,30 @@ fn cut_before(
   unpaid: [Int],
   is_usable: [Bool],
 ) -> List<Int> {
+  proved require puzzle.goal.has(goal_fact), not holds(reached, goal_fact)
+  claim is_cut(puzzle, reached, is_usable, result)
+  claim has_no_repeat(result), every at in result { 0 <= at < unpaid.size and unpaid[at] > 0 }
+
   var cut = List<Int>(), is_seen = List.filled(puzzle.moves.size, false)
   var pending = copy puzzle.users[goal_fact].givers
+  spec var zone: List<Int> = [goal_fact]
   while pending.pop() is some(at) {
+    invariant zone.has(goal_fact), every fact in zone { not holds(reached, fact) }
+    invariant is_seen.size == puzzle.moves.size
+    invariant has_no_repeat(cut),
+      every i in cut { holds(is_seen, i) and i < unpaid.size and unpaid[i] > 0 }
+    invariant every fact in zone {
+      every i, move in puzzle.moves {
+        if move.gives.has(fact) and holds(is_usable, i) { is_seen[i] or pending.has(i) }
+      }
+    }
+
+    invariant every i, move in puzzle.moves {
+      if is_seen[i] {
+        cut.has(i) or any fact in zone { move.needs.has(fact) }
+      }
+    }
+
     if is_seen[at] or not is_usable[at] { continue }
     is_seen[at] = true
     if unpaid[at] > 0 {
@@ -61,7 +156,17 @@ fn cut_before(
     } else {
       awaited = puzzle.moves[at].awaited(reached) else panic("or else its facts would be reached")
       pending.extend(puzzle.users[awaited].givers)
+      spec zone = zone + [awaited]
     }
+  }
+
+  prove guards(puzzle, is_usable, cut, zone)
+  prove every attempt: Attempt {
+    if solves(puzzle, reached, attempt.moves) and holds_all(is_usable, attempt.moves) {
+      any at in attempt.moves { cut.has(at) }
+    }
+  } by {
+    crosses_cut(puzzle, reached, is_usable, cut, zone, attempt.moves)
   }
 
   cut

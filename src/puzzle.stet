@@ -3,6 +3,7 @@
 // that always hold together share a number, so a pack of ten thousand files usually has just a few.
 import ./catalog { Catalog }
 import ./manifests { Content, Files, Pack }
+import ./solutions { holds, holds_all }
 import ./survey { Survey }
 
 // Applying the pack at position `pack` of the catalog.
@@ -21,12 +22,38 @@ pub type State = List<Bool>
 pub data Users { givers: List<Int>, spoilers: List<Int>, needers: List<Int> = [] }
 
 // `users` is by fact.
-pub data Puzzle { start: State, goal: List<Int>, moves: List<Move>, users: List<Users> }
+pub type Puzzle {
+  pub readonly start: State,
+  pub readonly goal: List<Int>,
+  pub readonly moves: List<Move>,
+  pub readonly users: List<Users>,
+}
+  claim lists_all_users(@users, @moves)
 
-pub fn Move.can_follow(self, state: State) -> Bool { @needs.all(fact => state[fact]) }
+pub spec fn lists_all_users(users: [Users], moves: [Move]) -> Bool {
+  every at, move in moves {
+    (every fact in move.gives { 0 <= fact < users.size and users[fact].givers.has(at) })
+      and (every fact in move.spoils { 0 <= fact < users.size and users[fact].spoilers.has(at) })
+      and (every fact in move.needs { 0 <= fact < users.size and users[fact].needers.has(at) })
+  }
+}
+
+pub fn Move.can_follow(self, state: State) -> Bool {
+  claim result == holds_all(state, @needs)
+
+  @needs.all(fact => state[fact])
+}
 
 // A fact that the move needs and the state lacks.
-pub fn Move.awaited(self, state: State) -> Int? { @needs.first_where(fact => not state[fact]) }
+pub fn Move.awaited(self, state: State) -> Int? {
+  claim if result is some(fact) {
+    @needs.has(fact) and not holds(state, fact)
+  } else {
+    holds_all(state, @needs)
+  }
+
+  @needs.first_where(fact => not state[fact])
+}
 
 pub fn Move.apply(self, take state: State) -> State {
   for fact in @spoils { state[fact] = false }
@@ -34,7 +61,11 @@ pub fn Move.apply(self, take state: State) -> State {
   state
 }
 
-pub fn Puzzle.is_goal(self, state: State) -> Bool { @goal.all(fact => state[fact]) }
+pub fn Puzzle.is_goal(self, state: State) -> Bool {
+  claim result == holds_all(state, @goal)
+
+  @goal.all(fact => state[fact])
+}
 
 pub fn Puzzle.is_solved_by(self, moves: [Move]) -> Bool {
   var state = @start
@@ -58,17 +89,66 @@ pub fn Puzzle.new(catalog: Catalog, survey: Survey) -> Puzzle {
     moves[at].needs = number_facts(edit facts, requires, catalog.packs, moves, survey)
   }
 
-  for fact, behavior in facts.keys() {
-    for at in behavior.given_by { moves[at].gives.push(fact) }
-    for at in behavior.spoiled_by { moves[at].spoils.push(fact) }
+  behaviors = facts.into_list()
+  add_effects(edit moves, behaviors)
+  users = users_of(behaviors, moves)
+  Puzzle { start: behaviors.map(fact => fact.holds_today), goal, moves, users }
+}
+
+// Each move gives and spoils just the facts whose behaviors say so.
+spec fn has_effects(moves: [Move], facts: [Behavior]) -> Bool {
+  every at, move in moves {
+    every fact: Int {
+      move.gives.has(fact) == (0 <= fact < facts.size and facts[fact].given_by.has(at))
+        and move.spoils.has(fact) == (0 <= fact < facts.size and facts[fact].spoiled_by.has(at))
+    }
   }
+}
+
+spec fn differ_only_in_effects(moves: [Move], earlier: [Move]) -> Bool {
+  moves.size == earlier.size and every at, move in moves {
+    move.pack == earlier[at].pack
+      and move.bytes == earlier[at].bytes
+      and move.needs == earlier[at].needs
+  }
+}
+
+fn add_effects(edit moves: List<Move>, facts: [Behavior]) {
+  proved require every move in moves { move.gives.is_empty() and move.spoils.is_empty() }
+  claim has_effects(moves, facts), differ_only_in_effects(moves, old moves)
+
+  for fact, behavior in facts {
+    invariant has_effects(moves, facts[..fact]), differ_only_in_effects(moves, old moves)
+
+    add_fact(edit moves, fact, behavior)
+  }
+}
+
+fn add_fact(edit moves: List<Move>, fact: Int, behavior: Behavior) {
+  claim differ_only_in_effects(moves, old moves)
+  claim every at, move in moves {
+    every other: Int {
+      move.gives.has(other)
+          == ((old moves)[at].gives.has(other) or (other == fact and behavior.given_by.has(at)))
+        and move.spoils.has(other)
+          == ((old moves)[at].spoils.has(other) or (other == fact and behavior.spoiled_by.has(at)))
+    }
+  }
+
+  for at in behavior.given_by { moves[at].gives.push(fact) }
+  for at in behavior.spoiled_by { moves[at].spoils.push(fact) }
+}
+
+fn users_of(facts: [Behavior], moves: [Move]) -> List<Users> {
+  proved require has_effects(moves, facts)
+  claim lists_all_users(result, moves)
 
   var users = facts.map(fact => Users { givers: fact.given_by, spoilers: fact.spoiled_by })
   for at, move in moves {
     for fact in move.needs { users[fact].needers.push(at) }
   }
 
-  Puzzle { start: facts.map(fact => fact.holds_today), goal, moves, users }
+  users
 }
 
 // The packs that add a file which the lineup needs, or which another such pack requires.

@@ -1,0 +1,166 @@
+// Why the estimate is never too high.
+part of estimate
+
+// No allowed move could add a fact.
+spec fn is_closed(puzzle: Puzzle, state: [Bool]) -> Bool {
+  every move in puzzle.moves {
+    if holds_all(state, move.needs) { holds_all(state, move.gives) }
+  }
+}
+
+proof fn stays_within(puzzle: Puzzle, state: [Bool], closed: [Bool], moves: [Int]) {
+  require is_within(state, closed), is_closed(puzzle, closed), solves(puzzle, state, moves)
+  decreases moves.size
+  claim holds_all(closed, puzzle.goal)
+  claim every at in moves {
+    0 <= at < puzzle.moves.size and holds_all(closed, puzzle.moves[at].needs)
+  }
+
+  if moves.size > 0 {
+    stays_within(puzzle, state_after(puzzle.moves[moves[0]], state), closed, moves[1..])
+  }
+}
+
+// Every solution that keeps to the usable moves has one of the cut's.
+spec fn is_cut(puzzle: Puzzle, state: [Bool], is_usable: [Bool], cut: [Int]) -> Bool {
+  opaque
+  every attempt: Attempt {
+    if solves(puzzle, state, attempt.moves) and holds_all(is_usable, attempt.moves) {
+      any at in attempt.moves { cut.has(at) }
+    }
+  }
+}
+
+// The goal needs a fact of the zone, which only a move of the cut can give from outside it.
+spec fn guards(puzzle: Puzzle, is_usable: [Bool], cut: [Int], zone: [Int]) -> Bool {
+  (any fact in puzzle.goal { zone.has(fact) }) and every at, move in puzzle.moves {
+    if holds(is_usable, at) and any fact in zone { move.gives.has(fact) } {
+      cut.has(at) or any fact in zone { move.needs.has(fact) }
+    }
+  }
+}
+
+proof fn crosses_cut(
+  puzzle: Puzzle,
+  state: [Bool],
+  is_usable: [Bool],
+  cut: [Int],
+  zone: [Int],
+  moves: [Int],
+) {
+  require guards(puzzle, is_usable, cut, zone), every fact in zone { not holds(state, fact) }
+  require solves(puzzle, state, moves), holds_all(is_usable, moves)
+  decreases moves.size
+  claim any at in moves { cut.has(at) }
+
+  if moves.size > 0 and not cut.has(moves[0]) {
+    crosses_cut(
+      puzzle,
+      state_after(puzzle.moves[moves[0]], state),
+      is_usable,
+      cut,
+      zone,
+      moves[1..],
+    )
+  }
+}
+
+spec fn price_of(prices: [Int], at: Int) -> Int {
+  if 0 <= at < prices.size { prices[at] } else { 0 }
+}
+
+// Every solution costs at least what's been counted, and its moves' unpaid prices on top.
+spec fn is_counted_once(puzzle: Puzzle, state: [Bool], unpaid: [Int], total: Int) -> Bool {
+  opaque
+  every attempt: Attempt {
+    if solves(puzzle, state, attempt.moves) {
+      total + attempt.moves.sum(at => price_of(unpaid, at)) <= bytes_of(puzzle, attempt.moves)
+    }
+  }
+}
+
+// `unpaid` is `earlier` with the price taken off each move of the cut.
+spec fn is_paid(earlier: [Int], unpaid: [Int], cut: [Int], price: Int) -> Bool {
+  unpaid.size == earlier.size and every at in 0..earlier.size {
+    unpaid[at] == earlier[at] - if cut.has(at) { price } else { 0 }
+  }
+}
+
+proof fn paying_lowers_sum(earlier: [Int], unpaid: [Int], cut: [Int], price: Int, moves: [Int]) {
+  require is_paid(earlier, unpaid, cut, price), price >= 0
+  require every at in cut { 0 <= at < earlier.size }
+  decreases moves.size
+  claim moves.sum(at => price_of(unpaid, at))
+    <= moves.sum(at => price_of(earlier, at))
+      - if any at in moves { cut.has(at) } { price } else { 0 }
+
+  if moves.size > 0 { paying_lowers_sum(earlier, unpaid, cut, price, moves[1..]) }
+}
+
+spec fn keeps_to(puzzle: Puzzle, state: [Bool], is_usable: [Bool]) -> Bool {
+  opaque
+  every attempt: Attempt {
+    if solves(puzzle, state, attempt.moves) { holds_all(is_usable, attempt.moves) }
+  }
+}
+
+proof fn cut_is_counted_once(
+  puzzle: Puzzle,
+  state: [Bool],
+  reached: [Bool],
+  is_usable: [Bool],
+  cut: [Int],
+  earlier: [Int],
+  unpaid: [Int],
+  total: Int,
+  price: Int,
+) {
+  require is_within(state, reached), keeps_to(puzzle, state, is_usable)
+  require is_cut(puzzle, reached, is_usable, cut), every at in cut { 0 <= at < earlier.size }
+  require is_counted_once(puzzle, state, earlier, total)
+  require is_paid(earlier, unpaid, cut, price), price >= 0
+  claim is_counted_once(puzzle, state, unpaid, total + price)
+
+  prove every attempt: Attempt {
+    if solves(puzzle, state, attempt.moves) {
+      total + price + attempt.moves.sum(at => price_of(unpaid, at))
+        <= bytes_of(puzzle, attempt.moves)
+    }
+  } by {
+    solves_with_more(puzzle, state, reached, attempt.moves)
+    prove holds_all(is_usable, attempt.moves)
+    prove any at in attempt.moves { cut.has(at) }
+    paying_lowers_sum(earlier, unpaid, cut, price, attempt.moves)
+  }
+}
+
+proof fn nothing_is_counted(puzzle: Puzzle, state: [Bool], unpaid: [Int]) {
+  require unpaid.size == puzzle.moves.size,
+    every at, move in puzzle.moves { unpaid[at] == move.bytes }
+  claim is_counted_once(puzzle, state, unpaid, 0)
+
+  prove every attempt: Attempt {
+    attempt.moves.sum(at => price_of(unpaid, at)) <= bytes_of(puzzle, attempt.moves)
+  } by {
+    sum_le(attempt.moves, at => price_of(unpaid, at), at => move_bytes(puzzle, at))
+  }
+}
+
+proof fn count_is_lower_bound(puzzle: Puzzle, state: [Bool], unpaid: [Int], total: i128) {
+  require is_counted_once(puzzle, state, unpaid, total),
+    every price in unpaid { price >= 0 },
+    total >= 0
+  claim is_lower_bound(puzzle, state, total)
+
+  prove every attempt: Attempt {
+    if solves(puzzle, state, attempt.moves) { total <= bytes_of(puzzle, attempt.moves) }
+  } by {
+    prove attempt.moves.sum(at => price_of(unpaid, at)) >= 0
+  }
+}
+
+spec fn has_no_repeat(moves: [Int]) -> Bool {
+  every j in 0..moves.size {
+    every i in 0..j { moves[i] != moves[j] }
+  }
+}
