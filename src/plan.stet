@@ -33,8 +33,9 @@ pub fn cheapest(catalog: Catalog, survey: Survey) -> List<Pack>? {
     every step in steps { catalog.packs.has(step) }
   }
 
-  moves = try search.solve(Puzzle(catalog, survey))
-  steps = moves.map(move => catalog.packs[move.pack])
+  puzzle = Puzzle(catalog, survey)
+  moves = try search.solve(puzzle)
+  steps = moves.map(at => catalog.packs[puzzle.moves[at].pack])
   if not works(survey, steps, catalog.lineup) { panic("the search found a plan that doesn't work") }
   steps
 }

@@ -3,7 +3,7 @@
 // that always hold together share a number, so a pack of ten thousand files usually has just a few.
 import ./catalog { Catalog }
 import ./manifests { Content, Files, Pack }
-import ./solutions { holds, holds_all }
+import ./solutions { holds, holds_all, solves, state_after }
 import ./survey { Survey }
 
 // Applying the pack at position `pack` of the catalog.
@@ -56,6 +56,8 @@ pub fn Move.awaited(self, state: State) -> Int? {
 }
 
 pub fn Move.apply(self, take state: State) -> State {
+  claim result == state_after(self, old state)
+
   for fact in @spoils { state[fact] = false }
   for fact in @gives { state[fact] = true }
   state
@@ -67,9 +69,14 @@ pub fn Puzzle.is_goal(self, state: State) -> Bool {
   @goal.all(fact => state[fact])
 }
 
-pub fn Puzzle.is_solved_by(self, moves: [Move]) -> Bool {
+pub fn Puzzle.is_solved_by(self, moves: [Int]) -> Bool {
+  claim result == solves(self, @start, moves)
+
   var state = @start
-  for move in moves {
+  for done, at in moves {
+    invariant solves(self, @start, moves) == solves(self, state, moves[done..])
+
+    move = @moves[at]
     if not move.can_follow(state) { return false }
     state = move.apply(state)
   }

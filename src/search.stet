@@ -1,7 +1,10 @@
 // An A* search over the states that the drive could be brought to.
-import ./estimate
-import ./pruning { Pruner }
-import ./puzzle { Move, Puzzle, State }
+part proofs/search
+
+import ./estimate { is_lower_bound }
+import ./pruning { Pruner, can_lead, is_enough }
+import ./puzzle { Puzzle, State }
+import ./solutions { Attempt, bytes_of, costs_no_more, holds_all, move_bytes, solves, state_after }
 
 // Bytes, and then the number of moves, which keeps a needless pack of no bytes out of a plan.
 type Cost = (i128, Int)
@@ -13,68 +16,195 @@ data Route { cost: Cost, last: (Int, Int)?, bytes_left: i128? }
 // The least that a plan which begins this way could cost.
 fn Route.bound(self) -> Cost? { (@cost.0 + (try @bytes_left), @cost.1) }
 
-// Returns the cheapest moves that reach the goal, or none if no moves do.
-pub fn solve(puzzle: Puzzle) -> List<Move>? {
-  pruner = Pruner(puzzle)
-  start = Route { cost: (0, 0), last: none, bytes_left: estimate.least_bytes(puzzle, puzzle.start) }
+// A state is known by its position in `states`, which is also that of its route. `queue` has the
+// states whose moves are still to be tried, each with the bound that it had when it was added.
+data Search {
+  states: Set<State> = Set(),
+  routes: List<Route> = [],
+  queue: Heap<(Cost, Int)> = Heap(),
+}
 
-  // A state is known by its position in `states`, which is also that of its route.
-  var states = Set<State>(), routes: List<Route> = [start], queue = Heap<(Cost, Int)>()
-  states.add(puzzle.start)
-  queue.push((try start.bound(), 0), (a, b) => a < b)
-  while queue.pop((a, b) => a < b) is some((bound, from)) {
-    if routes[from].bound() != bound { continue }  // A cheaper route has been found since.
-    state = copy states.key_at(from)
-    if puzzle.is_goal(state) {
-      return toward_release_order(moves_to(from, routes, puzzle), puzzle)
-    }
+fn goes_first(one: (Cost, Int), other: (Cost, Int)) -> Bool { one < other }
 
-    for at in pruner.moves_to_try(puzzle, state) {
-      move = puzzle.moves[at]
-      next = move.apply(copy state)
-      cost = (routes[from].cost.0 + move.bytes, routes[from].cost.1 + 1)
-      to = states.position(next) else states.size
-      if states.add(next) {
-        routes.push(Route {
-          cost,
-          last: (from, at),
-          bytes_left: estimate.least_bytes(puzzle, next),
-        })
-      } else if cost < routes[to].cost {
-        // The estimate can drop by more than a move costs, so this may reopen a finished state.
-        routes[to] = Route { ..routes[to], cost, last: (from, at) }
-      } else {
-        continue
-      }
-
-      if routes[to].bound() is some(least) { queue.push((least, to), (a, b) => a < b) }
+// Returns the positions of the cheapest moves that reach the goal, or none if no moves do.
+pub fn solve(puzzle: Puzzle) -> List<Int>? {
+  claim if result is some(moves) { solves(puzzle, puzzle.start, moves) }
+  claim every other: Attempt {
+    if solves(puzzle, puzzle.start, other.moves) {
+      result is some(moves)
+        and costs_no_more(
+          bytes_of(puzzle, moves),
+          moves.size,
+          bytes_of(puzzle, other.moves),
+          other.moves.size,
+        )
     }
   }
 
-  none
+  pruner = Pruner(puzzle)
+  var search = Search {}
+  search.offer(puzzle, copy puzzle.start, (0, 0), none)
+  loop {
+    invariant search.is_sound(puzzle), search.knows(puzzle.start, 0, 0)
+    invariant search.is_settled_except(puzzle, none)
+
+    from = try search.take_next(proof_only(puzzle))
+    if puzzle.is_goal(search.states.key_at(from)) {
+      proof goal_has_nothing_left(puzzle, search.state(from), search.routes[from].bytes_left)
+      return toward_release_order(search.moves_to(from, proof_only(puzzle)), puzzle)
+    }
+
+    search.expand(puzzle, pruner, from)
+  }
 }
 
-fn moves_to(end: Int, routes: [Route], puzzle: Puzzle) -> List<Move> {
-  var moves = List<Move>(), state = end
-  while routes[state].last is some((before, at)) {
-    moves.push(puzzle.moves[at])
+// Takes the state with the least bound off the queue.
+fn Search.take_next(edit self, puzzle: ProofOnly<Puzzle>) -> Int? {
+  proved require @is_sound(puzzle), @knows(puzzle.start, 0, 0), @is_settled_except(puzzle, none)
+  claim @is_sound(puzzle), @knows(puzzle.start, 0, 0), @is_settled_except(puzzle, result)
+  claim if result is some(from) { 0 <= from < @routes.size }
+  claim every attempt: Attempt {
+    if solves(puzzle, puzzle.start, attempt.moves) {
+      result is some(from)
+        and @routes[from].bytes_left is some(left)
+        and costs_no_more(
+          @routes[from].cost.0 + left,
+          @routes[from].cost.1,
+          bytes_of(puzzle, attempt.moves),
+          attempt.moves.size,
+        )
+    }
+  }
+
+  loop {
+    invariant @is_sound(puzzle), @knows(puzzle.start, 0, 0), @is_settled_except(puzzle, none)
+
+    spec earlier = self
+    prove every attempt: Attempt {
+      if solves(puzzle, puzzle.start, attempt.moves) {
+        @has_queued(bytes_of(puzzle, attempt.moves), attempt.moves.size)
+      }
+    } by {
+      queue_undercuts(puzzle, self, puzzle.start, 0, 0, attempt.moves)
+    }
+
+    (bound, from) = try @queue.pop(goes_first)
+    prove every entry in earlier.queue.items() {
+      costs_no_more(bound.0, bound.1, entry.0.0, entry.0.1)
+    }
+
+    proof popping_unsettles_one(puzzle, earlier, self, (bound, from))
+
+    // Otherwise a cheaper route has been found since.
+    if @routes[from].bound() == bound { return from }
+  }
+}
+
+// Tries the moves from a state that isn't a goal.
+fn Search.expand(edit self, puzzle: Puzzle, pruner: Pruner, from: Int) {
+  proved require pruner.is_for(puzzle), 0 <= from < @routes.size
+  proved require @is_sound(puzzle), @knows(puzzle.start, 0, 0), @is_settled_except(puzzle, from)
+  claim @is_sound(puzzle), @knows(puzzle.start, 0, 0), @is_settled_except(puzzle, none)
+
+  state = copy @states.key_at(from)
+  (bytes, count) = @routes[from].cost
+  tried = pruner.moves_to_try(puzzle, state)
+  for done, at in tried {
+    invariant @is_sound(puzzle), @is_settled_except(puzzle, from), @knows(puzzle.start, 0, 0)
+    invariant from < @routes.size and @state(from) == state and @routes[from].cost == (bytes, count)
+    invariant every i in 0..done { @knows_next(puzzle, state, (bytes, count), tried[i]) }
+
+    move = puzzle.moves[at]
+    spec earlier = self
+    @offer(puzzle, move.apply(copy state), (bytes + move.bytes, count + 1), (from, at))
+    proof improving_keeps_settled(puzzle, earlier, self, from)
+  }
+
+  proof trying_enough_expands(puzzle, self, state, (bytes, count), tried)
+}
+
+// Notes a route to a state, and queues the state, unless it has a route that's as cheap.
+fn Search.offer(edit self, puzzle: Puzzle, take state: State, cost: Cost, last: (Int, Int)?) {
+  proved require @is_sound(puzzle), @leads_to(puzzle, state, cost, last)
+  claim @is_sound(puzzle), @knows(old state, cost.0, cost.1)
+  claim @improves_on(old self), @has_queued_changes(old self)
+  claim every at, route in old @routes { @routes[at].cost == route.cost or cost < route.cost }
+
+  spec earlier = self
+  to = @states.position(state) else @states.size
+  if @states.add(state) {
+    @routes.push(Route { cost, last, bytes_left: estimate.least_bytes(puzzle, state) })
+  } else if cost < @routes[to].cost {
+    // The estimate can drop by more than a move costs, so this may reopen a finished state.
+    @routes[to] = Route { ..@routes[to], cost, last }
+  } else {
+    prove @state(to) == state
+    return
+  }
+
+  if @routes[to].bound() is some(least) { @queue.push((least, to), goes_first) }
+  prove @state(to) == state
+  prove @improves_on(earlier)
+  prove every at in 0..@routes.size {
+    @leads_to(puzzle, @state(at), @routes[at].cost, @routes[at].last)
+  }
+
+  prove every entry in earlier.queue.items() { @queue.items().has(entry) }
+}
+
+fn Search.moves_to(self, end: Int, puzzle: ProofOnly<Puzzle>) -> List<Int> {
+  proved require @is_sound(puzzle), 0 <= end < @routes.size, holds_all(@state(end), puzzle.goal)
+  claim solves(puzzle, puzzle.start, result)
+  claim costs_no_more(
+    bytes_of(puzzle, result),
+    result.size,
+    @routes[end].cost.0,
+    @routes[end].cost.1,
+  )
+
+  var moves = List<Int>(), state = end
+  while @routes[state].last is some((before, at)) {
+    invariant 0 <= state < @routes.size, solves(puzzle, @state(state), moves)
+    invariant costs_no_more(
+      @routes[state].cost.0 + bytes_of(puzzle, moves),
+      @routes[state].cost.1 + moves.size,
+      @routes[end].cost.0,
+      @routes[end].cost.1,
+    )
+
+    spec rest = moves
+    moves.insert(0, at)
+    prove moves[1..] == rest
     state = before
   }
 
-  moves.reverse()
   moves
 }
 
 // Moves each older pack ahead of a newer neighbor, where the plan still works that way. It costs
 // the same, and an old pack is then less likely to bring back what a newer one removed.
-fn toward_release_order(take moves: List<Move>, puzzle: Puzzle) -> List<Move> {
+fn toward_release_order(take moves: List<Int>, puzzle: Puzzle) -> List<Int> {
+  proved require solves(puzzle, puzzle.start, moves)
+  claim solves(puzzle, puzzle.start, result)
+  claim result.size == (old moves).size, bytes_of(puzzle, result) == bytes_of(puzzle, old moves)
+
   var has_moved = true
   while has_moved {
+    invariant solves(puzzle, puzzle.start, moves), is_permutation(moves, old moves)
+
     has_moved = false
     for at in 1..moves.size {
-      if moves[at - 1].pack <= moves[at].pack { continue }
+      invariant solves(puzzle, puzzle.start, moves), is_permutation(moves, old moves)
+
+      if puzzle.moves[moves[at - 1]].pack <= puzzle.moves[moves[at]].pack { continue }
+      spec earlier = moves
       moves.swap(at - 1, at)
-      if puzzle.is_solved_by(moves) { has_moved = true } else { moves.swap(at - 1, at) }
+      if puzzle.is_solved_by(moves) {
+        has_moved = true
+      } else {
+        moves.swap(at - 1, at)
+        prove moves == earlier
+      }
     }
   }
 

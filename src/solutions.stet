@@ -46,6 +46,11 @@ pub spec fn bytes_of(puzzle: Puzzle, moves: [Int]) -> Int {
   moves.sum(at => move_bytes(puzzle, at))
 }
 
+// Bytes count first, and then the number of moves.
+pub spec fn costs_no_more(bytes: Int, count: Int, other_bytes: Int, other_count: Int) -> Bool {
+  bytes < other_bytes or (bytes == other_bytes and count <= other_count)
+}
+
 // Having more facts never spoils a solution.
 pub proof fn solves_with_more(puzzle: Puzzle, state: [Bool], larger: [Bool], moves: [Int]) {
   require is_within(state, larger), solves(puzzle, state, moves)

@@ -1,0 +1,230 @@
+// Why the first goal off the queue is the cheapest. Each known state is queued, or is a dead end,
+// or has been expanded. So any solution can be followed, after some reordering, through expanded
+// states to a queued one, whose bound is no more than that solution costs.
+part of search
+
+spec fn Search.state(self, at: Int) -> [Bool] {
+  if 0 <= at < @states.size { @states.key_at(at) } else { [] }
+}
+
+// The last move of this route leads to the state, and its cost covers the way there.
+spec fn Search.leads_to(
+  self,
+  puzzle: Puzzle,
+  state: [Bool],
+  cost: Cost,
+  last: (Int, Int)?,
+) -> Bool {
+  some((from, at)) = last else return state == puzzle.start and cost.0 == 0 and cost.1 == 0
+  0 <= from < @routes.size
+    and 0 <= at < puzzle.moves.size
+    and holds_all(@state(from), puzzle.moves[at].needs)
+    and state == state_after(puzzle.moves[at], @state(from))
+    and costs_no_more(
+      @routes[from].cost.0 + puzzle.moves[at].bytes,
+      @routes[from].cost.1 + 1,
+      cost.0,
+      cost.1,
+    )
+}
+
+spec fn Search.is_sound(self, puzzle: Puzzle) -> Bool {
+  @states.size == @routes.size
+    and is_heap(@queue.items(), goes_first)
+    and every at, route in @routes {
+      @leads_to(puzzle, @state(at), route.cost, route.last)
+        and is_lower_bound(puzzle, @state(at), route.bytes_left)
+    }
+}
+
+// There's a route to the state that costs no more than this.
+spec fn Search.knows(self, state: [Bool], bytes: Int, count: Int) -> Bool {
+  any at, route in @routes {
+    @state(at) == state and costs_no_more(route.cost.0, route.cost.1, bytes, count)
+  }
+}
+
+spec fn Search.knows_next(self, puzzle: Puzzle, state: [Bool], cost: Cost, at: Int) -> Bool {
+  0 <= at < puzzle.moves.size
+    and @knows(state_after(puzzle.moves[at], state), cost.0 + puzzle.moves[at].bytes, cost.1 + 1)
+}
+
+// Every solution from the state can be reordered to begin with a move that has been tried.
+spec fn Search.has_expanded(self, puzzle: Puzzle, state: [Bool], cost: Cost) -> Bool {
+  opaque
+  every attempt: Attempt {
+    if solves(puzzle, state, attempt.moves) {
+      any at in 0..attempt.moves.size {
+        can_lead(puzzle, state, attempt.moves, at)
+          and @knows_next(puzzle, state, cost, attempt.moves[at])
+      }
+    }
+  }
+}
+
+spec fn is_entry_for(entry: (Cost, Int), at: Int, route: Route) -> Bool {
+  route.bytes_left is some(left)
+    and entry.1 == at
+    and entry.0.0 == route.cost.0 + left
+    and entry.0.1 == route.cost.1
+}
+
+spec fn Search.is_queued_or_dead(self, at: Int, route: Route) -> Bool {
+  route.bytes_left is none or any entry in @queue.items() { is_entry_for(entry, at, route) }
+}
+
+spec fn Search.is_settled_except(self, puzzle: Puzzle, taken: Int?) -> Bool {
+  every at, route in @routes {
+    taken == at or @is_queued_or_dead(at, route) or @has_expanded(puzzle, @state(at), route.cost)
+  }
+}
+
+spec fn Search.has_queued(self, bytes: Int, count: Int) -> Bool {
+  any entry in @queue.items() { costs_no_more(entry.0.0, entry.0.1, bytes, count) }
+}
+
+// No state has been lost, and no route has got dearer.
+spec fn Search.improves_on(self, earlier: Search) -> Bool {
+  @routes.size >= earlier.routes.size and every at, route in earlier.routes {
+    @state(at) == earlier.state(at)
+      and costs_no_more(@routes[at].cost.0, @routes[at].cost.1, route.cost.0, route.cost.1)
+  }
+}
+
+// The queue has all that it had, and each state whose route is new.
+spec fn Search.has_queued_changes(self, earlier: Search) -> Bool {
+  (every entry in earlier.queue.items() { @queue.items().has(entry) })
+    and every at, route in @routes {
+      @is_queued_or_dead(at, route)
+        or (at < earlier.routes.size and identical(route, earlier.routes[at]))
+    }
+}
+
+proof fn stays_expanded(
+  puzzle: Puzzle,
+  earlier: Search,
+  search: Search,
+  state: [Bool],
+  cost: Cost,
+) {
+  require search.improves_on(earlier), earlier.has_expanded(puzzle, state, cost)
+  claim search.has_expanded(puzzle, state, cost)
+
+  prove every at in 0..puzzle.moves.size {
+    if earlier.knows_next(puzzle, state, cost, at) { search.knows_next(puzzle, state, cost, at) }
+  }
+}
+
+proof fn improving_keeps_settled(puzzle: Puzzle, earlier: Search, search: Search, taken: Int?) {
+  require search.improves_on(earlier), search.has_queued_changes(earlier)
+  require earlier.is_settled_except(puzzle, taken)
+  claim search.is_settled_except(puzzle, taken)
+
+  prove every at, route in earlier.routes {
+    if earlier.has_expanded(puzzle, earlier.state(at), route.cost) {
+      search.has_expanded(puzzle, earlier.state(at), route.cost)
+    }
+  } by {
+    stays_expanded(puzzle, earlier, search, earlier.state(at), route.cost)
+  }
+}
+
+proof fn popping_unsettles_one(
+  puzzle: Puzzle,
+  earlier: Search,
+  search: Search,
+  entry: (Cost, Int),
+) {
+  require identical(search.states, earlier.states), identical(search.routes, earlier.routes)
+  require is_permutation(search.queue.items() + [entry], earlier.queue.items())
+  require earlier.is_settled_except(puzzle, none)
+  claim search.is_settled_except(puzzle, entry.1)
+  claim (search.routes.get(entry.1) is some(route) and is_entry_for(entry, entry.1, route))
+    or search.is_settled_except(puzzle, none)
+
+  prove every other in earlier.queue.items() { other == entry or search.queue.items().has(other) }
+  prove every at, route in earlier.routes {
+    if earlier.has_expanded(puzzle, earlier.state(at), route.cost) {
+      search.has_expanded(puzzle, earlier.state(at), route.cost)
+    }
+  } by {
+    stays_expanded(puzzle, earlier, search, earlier.state(at), route.cost)
+  }
+}
+
+proof fn trying_enough_expands(
+  puzzle: Puzzle,
+  search: Search,
+  state: [Bool],
+  cost: Cost,
+  tried: [Int],
+) {
+  require is_enough(puzzle, state, tried),
+    every at in tried { search.knows_next(puzzle, state, cost, at) }
+  claim search.has_expanded(puzzle, state, cost)
+}
+
+proof fn bounds_solution(puzzle: Puzzle, state: [Bool], bound: i128?, moves: [Int]) {
+  require is_lower_bound(puzzle, state, bound), solves(puzzle, state, moves)
+  claim bound is some(bytes) and 0 <= bytes <= bytes_of(puzzle, moves)
+
+  prove solves(puzzle, state, Attempt { moves }.moves)
+}
+
+proof fn goal_has_nothing_left(puzzle: Puzzle, state: [Bool], bound: i128?) {
+  require is_lower_bound(puzzle, state, bound), holds_all(state, puzzle.goal)
+  claim bound == 0
+
+  bounds_solution(puzzle, state, bound, [])
+}
+
+proof fn has_tried_lead(puzzle: Puzzle, search: Search, state: [Bool], cost: Cost, moves: [Int]) {
+  require search.has_expanded(puzzle, state, cost), solves(puzzle, state, moves)
+  claim any at in 0..moves.size {
+    can_lead(puzzle, state, moves, at) and search.knows_next(puzzle, state, cost, moves[at])
+  }
+
+  prove solves(puzzle, state, Attempt { moves }.moves)
+}
+
+proof fn queue_undercuts(
+  puzzle: Puzzle,
+  search: Search,
+  state: [Bool],
+  bytes: Int,
+  count: Int,
+  moves: [Int],
+) {
+  require search.is_sound(puzzle), search.is_settled_except(puzzle, none)
+  require search.knows(state, bytes, count), solves(puzzle, state, moves)
+  decreases moves.size
+  claim search.has_queued(bytes + bytes_of(puzzle, moves), count + moves.size)
+
+  prove every at, route in search.routes {
+    if search.state(at) == state and costs_no_more(route.cost.0, route.cost.1, bytes, count) {
+      search.has_queued(bytes + bytes_of(puzzle, moves), count + moves.size)
+    }
+  } by {
+    bounds_solution(puzzle, state, route.bytes_left, moves)
+    if not search.is_queued_or_dead(at, route) {
+      has_tried_lead(puzzle, search, state, route.cost, moves)
+      prove every lead in 0..moves.size {
+        if can_lead(puzzle, state, moves, lead)
+            and search.knows_next(puzzle, state, route.cost, moves[lead]) {
+          search.has_queued(bytes + bytes_of(puzzle, moves), count + moves.size)
+        }
+      } by {
+        move = puzzle.moves[moves[lead]]
+        sum_without(moves, lead, each => move_bytes(puzzle, each))
+        queue_undercuts(
+          puzzle,
+          search,
+          state_after(move, state),
+          route.cost.0 + move.bytes,
+          route.cost.1 + 1,
+          moves.without(lead),
+        )
+      }
+    }
+  }
+}
