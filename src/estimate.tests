@@ -1,9 +1,8 @@
-import ./catalog { Catalog }
 import ./manifests { Pack }
-import ./samples { lineup, pack, survey_of }
+import ./samples { files, pack, survey_of }
 
 fn estimate_for(wanted: Str, packs: [Pack]) -> i128? {
-  puzzle = Puzzle(Catalog(lineup([("All", wanted)]), copy packs), survey_of(""))
+  puzzle = Puzzle(files(wanted), packs, survey_of(""))
   least_bytes(puzzle, puzzle.start)
 }
 

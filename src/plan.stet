@@ -33,7 +33,7 @@ pub fn cheapest(catalog: Catalog, survey: Survey) -> List<Pack>? {
     every step in steps { catalog.packs.has(step) }
   }
 
-  puzzle = Puzzle(catalog, survey)
+  puzzle = Puzzle(catalog.lineup.files(), catalog.packs, survey)
   moves = try search.solve(puzzle)
   steps = moves.map(at => catalog.packs[puzzle.moves[at].pack])
   if not works(survey, steps, catalog.lineup) { panic("the search found a plan that doesn't work") }

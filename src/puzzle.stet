@@ -1,7 +1,8 @@
 // Boils the manifests down to what the search needs. A *fact* says that a path has a certain
 // content, and is known by its number. Only facts that can matter to the lineup are kept, and those
 // that always hold together share a number, so a pack of ten thousand files usually has just a few.
-import ./catalog { Catalog }
+part proofs/puzzle
+
 import ./manifests { Content, Files, Pack }
 import ./solutions { holds, holds_all, solves, state_after }
 import ./survey { Survey }
@@ -84,40 +85,112 @@ pub fn Puzzle.is_solved_by(self, moves: [Int]) -> Bool {
   @is_goal(state)
 }
 
+spec fn has_effect_of(move: Move, fact: Int, pack: Pack, path: Str, content: Content) -> Bool {
+  move.gives.has(fact) == (pack.adds.get(path) == content)
+    and move.spoils.has(fact)
+      == (pack.adds.get(path) != content and (pack.adds.has(path) or pack.removes.has(path)))
+}
+
+// The fact comes and goes just as this file does, and each pack that adds the file is a move.
+pub spec fn Puzzle.stands_for(
+  self,
+  fact: Int,
+  path: Str,
+  content: Content,
+  packs: [Pack],
+  survey: Survey,
+) -> Bool {
+  0 <= fact < @start.size
+    and @start[fact] == (survey.findings.get(path) == :hashed(content))
+    and (every move in @moves {
+      0 <= move.pack < packs.size and has_effect_of(move, fact, packs[move.pack], path, content)
+    })
+    and every at, pack in packs {
+      if pack.adds.get(path) == content {
+        any move in @moves { move.pack == at }
+      }
+    }
+}
+
+// Each of the facts stands for one of the files, and each of the files has a fact.
+pub spec fn Puzzle.mirrors(
+  self,
+  facts: [Int],
+  files: Files,
+  packs: [Pack],
+  survey: Survey,
+) -> Bool {
+  (every fact in facts {
+    any path, content in files { @stands_for(fact, path, content, packs, survey) }
+  })
+    and every path, content in files {
+      any fact in facts { @stands_for(fact, path, content, packs, survey) }
+    }
+}
+
+pub spec fn Puzzle.models(self, wanted: Files, packs: [Pack], survey: Survey) -> Bool {
+  @mirrors(@goal, wanted, packs, survey) and every move in @moves {
+    0 <= move.pack < packs.size
+      and move.bytes == packs[move.pack].bytes
+      and @mirrors(move.needs, packs[move.pack].requires, packs, survey)
+  }
+}
+
 // All that decides whether a fact holds: whether it does today, and which moves change that.
 data Behavior { holds_today: Bool, given_by: List<Int>, spoiled_by: List<Int> }
 
-pub fn Puzzle.new(catalog: Catalog, survey: Survey) -> Puzzle {
-  var moves = useful_packs(catalog).map(pack => Move { pack, bytes: catalog.packs[pack].bytes })
-  var facts = Set<Behavior>()
-  goal = number_facts(edit facts, catalog.lineup.files(), catalog.packs, moves, survey)
-  for at in 0..moves.size {
-    requires = catalog.packs[moves[at].pack].requires
-    moves[at].needs = number_facts(edit facts, requires, catalog.packs, moves, survey)
+pub fn Puzzle.new(wanted: Files, packs: [Pack], survey: Survey) -> Puzzle {
+  claim result.models(wanted, packs, survey)
+
+  useful = useful_packs(wanted, packs)
+  var facts = Set<Behavior>(), moves = List<Move>()
+  goal = number_facts(edit facts, wanted, packs, useful, survey)
+  for done, pack in useful {
+    invariant are_numbered(goal, wanted, facts.keys(), packs, useful, survey)
+    invariant moves.size == done and every at, move in moves {
+      move.pack == useful[at]
+        and move.bytes == packs[useful[at]].bytes
+        and move.gives.is_empty()
+        and move.spoils.is_empty()
+    }
+
+    invariant every at, move in moves {
+      are_numbered(move.needs, packs[useful[at]].requires, facts.keys(), packs, useful, survey)
+    }
+
+    spec earlier = facts.keys()
+    needs = number_facts(edit facts, packs[pack].requires, packs, useful, survey)
+    proof numbers_last(goal, wanted, earlier, facts.keys(), packs, useful, survey)
+    prove every at, move in moves {
+      are_numbered(move.needs, packs[useful[at]].requires, facts.keys(), packs, useful, survey)
+    } by {
+      numbers_last(
+        move.needs,
+        packs[useful[at]].requires,
+        earlier,
+        facts.keys(),
+        packs,
+        useful,
+        survey,
+      )
+    }
+
+    moves.push(Move { pack, bytes: packs[pack].bytes, needs })
   }
 
-  behaviors = facts.into_list()
+  behaviors = facts.keys()
   add_effects(edit moves, behaviors)
   users = users_of(behaviors, moves)
-  Puzzle { start: behaviors.map(fact => fact.holds_today), goal, moves, users }
-}
-
-// Each move gives and spoils just the facts whose behaviors say so.
-spec fn has_effects(moves: [Move], facts: [Behavior]) -> Bool {
-  every at, move in moves {
-    every fact: Int {
-      move.gives.has(fact) == (0 <= fact < facts.size and facts[fact].given_by.has(at))
-        and move.spoils.has(fact) == (0 <= fact < facts.size and facts[fact].spoiled_by.has(at))
-    }
+  puzzle = Puzzle { start: behaviors.map(fact => fact.holds_today), goal, moves, users }
+  prove is_built_from(puzzle, behaviors, packs, useful)
+  proof numbers_mirror(puzzle, puzzle.goal, wanted, behaviors, packs, useful, survey)
+  prove every at, move in puzzle.moves {
+    puzzle.mirrors(move.needs, packs[useful[at]].requires, packs, survey)
+  } by {
+    numbers_mirror(puzzle, move.needs, packs[useful[at]].requires, behaviors, packs, useful, survey)
   }
-}
 
-spec fn differ_only_in_effects(moves: [Move], earlier: [Move]) -> Bool {
-  moves.size == earlier.size and every at, move in moves {
-    move.pack == earlier[at].pack
-      and move.bytes == earlier[at].bytes
-      and move.needs == earlier[at].needs
-  }
+  puzzle
 }
 
 fn add_effects(edit moves: List<Move>, facts: [Behavior]) {
@@ -158,19 +231,43 @@ fn users_of(facts: [Behavior], moves: [Move]) -> List<Users> {
   users
 }
 
-// The packs that add a file which the lineup needs, or which another such pack requires.
-fn useful_packs(catalog: Catalog) -> List<Int> {
-  var useful = Set<Int>(), pending: List<Files> = [catalog.lineup.files()]
-  while pending.pop() is some(wanted) {
-    for at, pack in catalog.packs {
-      if not useful.has(at) and wanted.any((path, content) => pack.supplies(path, content)) {
-        useful.add(at)
-        pending.push(pack.requires)
-      }
+// The packs that add a file which is wanted, or which another such pack requires.
+fn useful_packs(wanted: Files, packs: [Pack]) -> List<Int> {
+  claim has_suppliers(result, wanted, packs)
+  claim every at in result {
+    0 <= at < packs.size and has_suppliers(result, packs[at].requires, packs)
+  }
+
+  var useful = Set<Int>(), pending = List<Int>()
+  add_suppliers(edit useful, edit pending, wanted, packs)
+  while pending.pop() is some(at) {
+    invariant has_suppliers(useful.keys(), wanted, packs)
+    invariant every each in useful {
+      0 <= each < packs.size
+        and (pending.has(each) or has_suppliers(useful.keys(), packs[each].requires, packs))
     }
+
+    add_suppliers(edit useful, edit pending, packs[at].requires, packs)
   }
 
   useful.keys().sorted()
+}
+
+// Adds the packs that supply any of these files to `useful`, and the new ones to `pending` too.
+fn add_suppliers(edit useful: Set<Int>, edit pending: List<Int>, files: Files, packs: [Pack]) {
+  claim has_suppliers(useful.keys(), files, packs)
+  claim every at in old useful { useful.has(at) }
+  claim every at in old pending { pending.has(at) }
+  claim every at in useful {
+    (old useful).has(at) or (0 <= at < packs.size and pending.has(at))
+  }
+
+  for at, pack in packs {
+    if not useful.has(at) and files.any((path, content) => pack.supplies(path, content)) {
+      useful.add(at)
+      pending.push(at)
+    }
+  }
 }
 
 // Returns the numbers of the facts for these files, and adds any new ones to `facts`.
@@ -178,14 +275,32 @@ fn number_facts(
   edit facts: Set<Behavior>,
   files: Files,
   packs: [Pack],
-  moves: [Move],
+  useful: [Int],
   survey: Survey,
 ) -> List<Int> {
+  claim (old facts).keys().is_prefix_of(facts.keys())
+  claim are_numbered(result, files, facts.keys(), packs, useful, survey)
+
   var numbers = Set<Int>()
   for path, content in files {
-    behavior = behavior_of(path, content, packs, moves, survey)
+    invariant (old facts).keys().is_prefix_of(facts.keys())
+    invariant every number in numbers {
+      any each, its_content in files {
+        is_number_of(number, each, its_content, facts.keys(), packs, useful, survey)
+      }
+    }
+
+    invariant every each, its_content in files {
+      _rest.has(each) or any number in numbers {
+        is_number_of(number, each, its_content, facts.keys(), packs, useful, survey)
+      }
+    }
+
+    behavior = behavior_of(path, content, packs, useful, survey)
     facts.add(behavior)
-    numbers.add(facts.position(behavior) else panic("it has just been added"))
+    number = facts.position(behavior) else panic("it has just been added")
+    prove is_number_of(number, path, content, facts.keys(), packs, useful, survey)
+    numbers.add(number)
   }
 
   numbers.into_list()
@@ -195,12 +310,14 @@ fn behavior_of(
   path: Str,
   content: Content,
   packs: [Pack],
-  moves: [Move],
+  useful: [Int],
   survey: Survey,
 ) -> Behavior {
+  claim describes(result, path, content, packs, useful, survey)
+
   var behavior = Behavior { holds_today: survey.holds(path, content), given_by: [], spoiled_by: [] }
-  for at, move in moves {
-    pack = packs[move.pack]
+  for at, position in useful {
+    pack = packs[position]
     if pack.supplies(path, content) {
       behavior.given_by.push(at)
     } else if pack.adds.has(path) or pack.removes.has(path) {
