@@ -49,8 +49,26 @@ pub spec fn names_part(titles: Map<Text, Parts>, path: Str) -> Bool {
 
 pub data Lineup is Json { version: Text, titles: Map<Text, Parts> }
 
+// Titles that share a path need the same content there.
+pub spec fn Lineup.titles_agree(self) -> Bool {
+  every _, parts in @titles {
+    every _, other_parts in @titles {
+      every path, content in parts {
+        not other_parts.has(path) or other_parts.get(path) == content
+      }
+    }
+  }
+}
+
 // The parts of all the titles. `parse_lineup` has checked that they agree on any that they share.
 pub fn Lineup.files(self) -> Files {
+  claim every path, content in result { has_part(@titles, path, content) }
+  claim if @titles_agree() {
+    every _, parts in @titles {
+      every path, content in parts { result.get(path) == content }
+    }
+  }
+
   var files = Map<Text, Content>()
   for _, parts in @titles {
     for path, content in parts { files[path] = content }
@@ -92,32 +110,48 @@ fn check_path(path: Str) {
   if path == label_path or path.starts_with("{label_path}/") { fail Invalid.names_label }
 }
 
+fn check_paths(files: Files) {
+  for path, _ in files { check_path(path) }
+}
+
 pub fn parse_pack(source: [u8]) -> Pack {
   pack = json.decode_strict<Pack>(source)
-  for path, _ in pack.requires { check_path(path) }
-  for path, _ in pack.adds { check_path(path) }
+  check_paths(pack.requires)
+  check_paths(pack.adds)
   for path in pack.removes {
     check_path(path)
     if pack.adds.has(path) { fail Invalid.added_and_removed(path) }
   }
 
-  for _, parts in pack.titles {
-    for path, _ in parts { check_path(path) }
-  }
-
+  for _, parts in pack.titles { check_paths(parts) }
   pack
 }
 
 pub fn parse_lineup(source: [u8]) -> Lineup {
+  claim if succeeds { result.titles_agree() }
+
   lineup = json.decode_strict<Lineup>(source)
   if lineup.titles.is_empty() { fail Invalid.no_titles }
   var seen = Map<Text, Content>()
   for _, parts in lineup.titles {
-    for path, content in parts {
-      check_path(path)
-      if seen.get_or_insert(path, content) != content { fail Invalid.two_contents(path) }
+    invariant every name, earlier in lineup.titles {
+      _rest.has(name) or every path, content in earlier { seen.get(path) == content }
     }
+
+    check_paths(parts)
+    add_agreeing(edit seen, parts)
   }
 
   lineup
+}
+
+fn add_agreeing(edit seen: Files, parts: Files) {
+  claim every path, content in old seen { seen.get(path) == content }
+  claim if succeeds {
+    every path, content in parts { seen.get(path) == content }
+  }
+
+  for path, content in parts {
+    if seen.get_or_insert(path, content) != content { fail Invalid.two_contents(path) }
+  }
 }

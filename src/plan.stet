@@ -1,9 +1,12 @@
-// The cheapest sequence of packs. The search proposes one, and it's then checked against the
-// manifests themselves, so a slip in the search can't lead to a plan that doesn't work.
+// The cheapest sequence of packs. The search finds it in a puzzle that models the manifests, and
+// it's then checked against the manifests themselves.
+part proofs/plan
+
 import ./catalog { Catalog }
-import ./manifests { Content, Files, Lineup, Pack }
-import ./puzzle { Puzzle }
+import ./manifests { Content, Files, Lineup, Pack, has_part }
+import ./puzzle { Move, Puzzle }
 import ./search
+import ./solutions { Attempt, bytes_of, costs_no_more, holds_all, solves, state_after }
 import ./survey { Survey }
 
 // Whether the drive has this file once the steps have been applied to it.
@@ -25,17 +28,61 @@ spec fn reaches(survey: Survey, steps: [Pack], lineup: Lineup) -> Bool {
   every _, parts in lineup.titles { are_present(survey, steps, parts) }
 }
 
+// Whether these packs, applied in this order, bring the drive up to date.
+pub spec fn is_plan(catalog: Catalog, survey: Survey, steps: [Pack]) -> Bool {
+  (every step in steps { catalog.packs.has(step) })
+    and meets_requirements(survey, steps)
+    and reaches(survey, steps, catalog.lineup)
+}
+
+pub spec fn total_bytes(steps: [Pack]) -> Int { steps.sum(step => step.bytes) }
+
+// Any packs in any order, as many times as you like.
+pub spec data Sequence { steps: List<Pack> }
+
 // Returns the packs to apply, in order, or none if no sequence reaches the lineup.
 pub fn cheapest(catalog: Catalog, survey: Survey) -> List<Pack>? {
-  claim if result is some(steps) { meets_requirements(survey, steps) }
-  claim if result is some(steps) { reaches(survey, steps, catalog.lineup) }
-  claim if result is some(steps) {
-    every step in steps { catalog.packs.has(step) }
+  claim if result is some(steps) { is_plan(catalog, survey, steps) }
+
+  // If any sequence works, there's a plan. It has no more bytes, and if as many, no more packs.
+  claim every other: Sequence {
+    if is_plan(catalog, survey, other.steps) {
+      result is some(steps)
+        and costs_no_more(
+          total_bytes(steps),
+          steps.size,
+          total_bytes(other.steps),
+          other.steps.size,
+        )
+    }
   }
 
-  puzzle = Puzzle(catalog.lineup.files(), catalog.packs, survey)
-  moves = try search.solve(puzzle)
+  wanted = catalog.lineup.files()
+  puzzle = Puzzle(wanted, catalog.packs, survey)
+  solution = search.solve(puzzle)
+  prove every other: Sequence {
+    if is_plan(catalog, survey, other.steps) {
+      solution is some(found)
+        and costs_no_more(
+          bytes_of(puzzle, found),
+          found.size,
+          total_bytes(other.steps),
+          other.steps.size,
+        )
+    }
+  } by {
+    has_solution_as_cheap(puzzle, wanted, catalog, survey, other.steps)
+  }
+
+  moves = try solution
   steps = moves.map(at => catalog.packs[puzzle.moves[at].pack])
+  proof {
+    steps_cost_the_same(puzzle, wanted, catalog.packs, survey, moves, steps)
+    solution_gives_steps(puzzle, wanted, catalog.packs, survey, puzzle.start, moves, steps, 0)
+  }
+
+  // So the check below can't fail, on any lineup that `parse_lineup` accepts.
+  prove if catalog.lineup.titles_agree() { is_plan(catalog, survey, steps) }
   if not works(survey, steps, catalog.lineup) { panic("the search found a plan that doesn't work") }
   steps
 }
