@@ -11,6 +11,10 @@ pub data Catalog { lineup: Lineup, packs: List<Pack> }
 pub data BadCatalog { message: Text }
 
 pub fn Catalog.new(take lineup: Lineup, take packs: List<Pack>) -> Catalog {
+  claim if succeeds {
+    identical(result.lineup, old lineup) and is_permutation(result.packs, old packs)
+  }
+
   var names = Set<Text>()
   for pack in packs {
     if not names.add(pack.name) {
@@ -158,6 +162,13 @@ fn folder_among(paths: Sizes) -> Text? {
 
 // Reads lineup.json and packs/*.json from a folder.
 pub fn load(folder: Path) -> Catalog {
+  claim if succeeds { result.lineup.titles_agree() }
+  claim if succeeds {
+    every path: Text {
+      if result.names(path) { not manifests.involves_label(path) }
+    }
+  }
+
   lineup = read_manifest("{folder}/lineup.json", manifests.parse_lineup)
   names = io.list_names("{folder}/packs") catch e { fail BadCatalog { message: "{e}" } }
   var packs = List<Pack>()

@@ -10,7 +10,8 @@ const max_label_bytes = 4096
 
 pub type Label = missing | unreadable(FsError) | says(Text)
 
-pub fn read_label(top: io.Folder) -> Label {
+// Trouble with the label mustn't stop the report, so this never fails.
+pub fn read_label(top: io.Folder) -> Label fails nothing {
   bytes = top.read(manifests.label_path, max_label_bytes) catch e {
     return if e.reason is :missing { :missing } else { :unreadable(e.reason) }
   }

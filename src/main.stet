@@ -2,12 +2,11 @@
 import cli
 import io
 import system
+import ./assessment { Assessment, Outcome, assess, due_exit_code }
 import ./catalog
 import ./drive
 import ./label
-import ./landing
-import ./obstacles
-import ./plan
+import ./manifests { involves_label }
 import ./report
 
 // Surveys an aircraft's media folder, and finds the cheapest update packs that bring it up to date.
@@ -18,45 +17,48 @@ data Options {
 
 Options is cli.Cli { drive as "DRIVE", updates as "UPDATES" }
 
-table Outcome  | exit_code: u8 {
-  up_to_date   | 0
-  needs_packs  | 1
-  no_report    | 2
-  out_of_reach | 3
-}
+const no_report: u8 = 2
 
 fn run(options: Options) -> Outcome {
   claim never uses files except [files.read, drive.keep_loaders_out]
+  claim catalog.load.calls.size <= 1 and drive.take_survey.calls.size <= 1
 
-  // No pack is judged by a path that wasn't surveyed, which would count as missing.
-  claim before landing.judge(_, found) {
-    any catalog.load(_) returned loaded { loaded.is_covered_by(found) }
+  // The survey leaves the label out.
+  claim before drive.take_survey(_, sizes) {
+    every path, _ in sizes { not involves_label(path) }
   }
 
-  manifests = catalog.load(options.updates.path())
+  // So the label has no say in what's assessed,
+  claim before assess(assessed_updates, assessed_survey) {
+    (last catalog.load returned loaded and identical(loaded, assessed_updates))
+      and (last drive.take_survey returned found and identical(found, assessed_survey))
+  }
+
+  // nor in the exit code, nor in what's printed below its own section.
+  claim if succeeds {
+    any assess(loaded, found) returned assessed {
+      result.exit_code == due_exit_code(loaded, found)
+        and any report.label_section(_, _, _, _) returned section {
+          io.printed() == section + "\n" + assessed.text
+        }
+    }
+  }
+
+  updates = catalog.load(options.updates.path())
   top = io.Folder.open_to_read(options.drive.path())
   _lock = drive.keep_loaders_out(top)
-  survey = drive.take_survey(top, manifests.sizes_by_path())
-  landings = landing.judge(manifests.packs, survey)
-  (outcome, plan_section) = match plan.cheapest(manifests, survey) {
-    some(steps) if steps.is_empty() => (Outcome.up_to_date, report.plan_section(steps))
-    some(steps) => (Outcome.needs_packs, report.plan_section(steps))
-    none =>
-      (Outcome.out_of_reach, report.no_plan_section(obstacles.unsupplied_files(manifests, survey)))
-  }
-
-  sections = [
-    report.label_section(label.read_label(top), manifests, landings, outcome is :up_to_date),
-    report.packs_section(manifests.packs, landings),
-    plan_section,
-    report.titles_section(manifests, survey),
-  ]
-
-  io.write_stdout(sections.join("\n"))
+  survey = drive.take_survey(top, updates.sizes_by_path())
+  Assessment { outcome, landings, text } = assess(updates, survey)
+  label_section =
+    report.label_section(label.read_label(top), updates, landings, outcome is :up_to_date)
+  io.write_stdout(label_section + "\n" + text)
   outcome
 }
 
 fn main() -> u8 {
+  claim every run(_) returned outcome { result == outcome.exit_code }
+  claim every run(_) failed _ { result == 2 }
+
   options = cli.read<Options>("seatback") catch e { return cli.report(e) }
   outcome = run(options) catch e {
     message = match e {
@@ -65,7 +67,7 @@ fn main() -> u8 {
       io.Error(error) => "{error}"
     }
 
-    return io.report(Outcome.no_report.exit_code, "seatback: {system.unquoted_line(message)}")
+    return io.report(no_report, "seatback: {system.unquoted_line(message)}")
   }
 
   outcome.exit_code

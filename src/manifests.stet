@@ -111,10 +111,20 @@ fn check_path(path: Str) {
 }
 
 fn check_paths(files: Files) {
+  claim if succeeds {
+    every path, _ in files { not involves_label(path) }
+  }
+
   for path, _ in files { check_path(path) }
 }
 
 pub fn parse_pack(source: [u8]) -> Pack {
+  claim if succeeds {
+    every path: Text {
+      if result.names(path) { not involves_label(path) }
+    }
+  }
+
   pack = json.decode_strict<Pack>(source)
   check_paths(pack.requires)
   check_paths(pack.adds)
@@ -129,6 +139,11 @@ pub fn parse_pack(source: [u8]) -> Pack {
 
 pub fn parse_lineup(source: [u8]) -> Lineup {
   claim if succeeds { result.titles_agree() }
+  claim if succeeds {
+    every path: Text {
+      if names_part(result.titles, path) { not involves_label(path) }
+    }
+  }
 
   lineup = json.decode_strict<Lineup>(source)
   if lineup.titles.is_empty() { fail Invalid.no_titles }

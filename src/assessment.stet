@@ -1,0 +1,59 @@
+// All that's worked out from the manifests and the survey. The label isn't among the inputs.
+import ./catalog { Catalog }
+import ./landing { Landing }
+import ./obstacles
+import ./plan { Sequence, is_plan, total_bytes }
+import ./report
+import ./survey { Survey }
+
+pub table Outcome | exit_code: u8 {
+  up_to_date      | 0
+  needs_packs     | 1
+  out_of_reach    | 3
+}
+
+// `text` is the whole report, apart from the label's section.
+pub data Assessment { outcome: Outcome, landings: List<Landing>, text: Text }
+
+pub spec fn has_lineup(catalog: Catalog, survey: Survey) -> Bool {
+  every _, parts in catalog.lineup.titles {
+    every path, content in parts { survey.findings.get(path) == :hashed(content) }
+  }
+}
+
+pub spec fn is_within_reach(catalog: Catalog, survey: Survey) -> Bool {
+  any sequence: Sequence { is_plan(catalog, survey, sequence.steps) }
+}
+
+// The exit code that README.md gives.
+pub spec fn due_exit_code(catalog: Catalog, survey: Survey) -> Int {
+  if has_lineup(catalog, survey) { 0 } else if is_within_reach(catalog, survey) { 1 } else { 3 }
+}
+
+pub fn assess(catalog: Catalog, survey: Survey) -> Assessment uses nothing {
+  // A path that wasn't surveyed would count as missing, and so as removed.
+  proved require catalog.is_covered_by(survey)
+  claim result.outcome.exit_code == due_exit_code(catalog, survey)
+
+  landings = landing.judge(catalog.packs, survey)
+  steps = plan.cheapest(catalog, survey)
+  prove is_plan(catalog, survey, Sequence { steps: [] }.steps) == has_lineup(catalog, survey)
+  prove if steps is some(found) {
+    is_plan(catalog, survey, Sequence { steps: found }.steps) and total_bytes(found) >= 0
+  }
+
+  (outcome, plan_section) = match steps {
+    some(found) if found.is_empty() => (Outcome.up_to_date, report.plan_section(found))
+    some(found) => (Outcome.needs_packs, report.plan_section(found))
+    none =>
+      (Outcome.out_of_reach, report.no_plan_section(obstacles.unsupplied_files(catalog, survey)))
+  }
+
+  sections = [
+    report.packs_section(catalog.packs, landings),
+    plan_section,
+    report.titles_section(catalog, survey),
+  ]
+
+  Assessment { outcome, landings, text: sections.join("\n") }
+}
