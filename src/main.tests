@@ -1,9 +1,12 @@
 // These tests run the real main on a simulated machine.
 import json
+import random
 import sim
-import server/scenarios { CommandResult, check_concurrent, remove_file, run_command, write_file }
-import ./manifests { Pack }
-import ./samples { lineup, pack, titles }
+import server/scenarios {
+  CommandResult, check_concurrent, read_file, remove_file, run_command, write_file,
+}
+import ./manifests { Files, Pack }
+import ./samples { content, lineup, pack, titles }
 
 // Sets up three months of updates, and a drive with the files in `listing`.
 fn with_drive(listing: Str, scene: fn()) {
@@ -150,4 +153,135 @@ test "a drive that's written during the survey is reported as it was at one mome
 
 test "two surveys can run at once" with scenarios {
   with_drive("old=o song=s", () => check_concurrent("d u", "d u"))
+}
+
+// The proofs go from the survey to the decisions. The tests below go from the files to the printed
+// words, and judge those by the files alone.
+
+const paths: List<Text> = ["a", "b", "film/c", "film/d"]
+
+// Two editions have the same size, so that only the hash tells them apart.
+const editions: List<Text> = ["one", "one", "two", "three"]
+
+fn draw_listing(edit rng: random.Rng, texts: [Text], percent: Int) -> Text {
+  var listing = ""
+  for path in paths {
+    if rng.below(100) < percent { listing.add("{path}={texts[rng.below(texts.size)]} ") }
+  }
+
+  listing
+}
+
+fn draw_pack(edit rng: random.Rng, name: Str) -> Pack {
+  adds = draw_listing(edit rng, editions, 50)
+  removed = paths[rng.below(paths.size)]
+  removes = if adds.contains("{removed}=") { "" } else { removed }
+  pack(name, rng.below(9), draw_listing(edit rng, editions, 10), adds, removes, 1 + rng.below(3))
+}
+
+fn is_on_drive(files: Files) -> Bool {
+  files.all((path, wanted) => read_file("d/{path}") is some(text) and content(text) == wanted)
+}
+
+// The words of each line in the section that has this heading, or nothing if there's no such one.
+fn rows_under(heading: Str, printed: Str) -> List<List<Text>> {
+  for section in printed.split_text("\n\n") {
+    if section.starts_with(heading) {
+      return section.lines()[1..].map(line => line.words().map(word => copy word))
+    }
+  }
+
+  []
+}
+
+// Loads the packs as the printed plan says to.
+fn follow_plan(printed: Str, packs: [Pack]) {
+  var total = 0
+  for row in rows_under("Plan", printed) {
+    step = packs.first_where(known => known.name == row[1]) else panic("no such pack")
+    expect is_on_drive(step.requires) and row[2] == "{step.bytes}"
+    total += step.bytes
+    for path in step.removes {
+      if read_file("d/{path}") is not none { remove_file("d/{path}") }
+    }
+
+    for path, added in step.adds {
+      write_file(
+        "d/{path}",
+        editions.first_where(text => content(text) == added) else panic("no such edition"),
+      )
+    }
+  }
+
+  expect printed.contains(", {total} byte")
+}
+
+// Runs the program on a random drive and catalog, and returns its exit code.
+fn check_report(seed: Int) -> Int {
+  var rng = random.new(seed), parts = List<Text>()
+  for path in paths { parts.push("{path}={editions[rng.below(3)]}") }
+  wanted = lineup([("One", parts[0][..]), ("Two", parts[..3].join(" ")[..])])
+  var packs = List<Pack>()
+  for at in 0..5 { packs.push(draw_pack(edit rng, "p{at}")) }
+  packs[0].titles = titles([("Old", parts[3][..]), ("Two", "b=one")])
+
+  write_file("u/lineup.json", json.encode(wanted))
+  for each_pack in packs {
+    write_file("u/packs/{each_pack.name}.json", json.encode(each_pack))
+  }
+
+  for part in parts {
+    (path, some(right)) = part.cut('=') else panic("a part has an =")
+    write_file("d/{path}", ["", "bad", "two", right, right, right][rng.below(6)])
+    if rng.below(6) == 0 { remove_file("d/{path}") }
+  }
+
+  before = paths.map(path => read_file("d/{path}"))
+  result = run_command("d u")
+  expect paths.map(path => read_file("d/{path}")) == before
+
+  var playable = wanted.titles.filter((_, files) => is_on_drive(files)).keys()
+  expect (result.exit_code == 0) == (playable.size == 2)
+  expect rows_under("Not playable", result.stdout)
+    .map(row => row[0])
+    .all(name => not playable.has(name))
+  if is_on_drive(packs[0].titles["Old"]) { playable.push("Old") }
+  expect rows_under("Playable", result.stdout).map(row => row[0]) == playable
+
+  if result.exit_code == 1 {
+    follow_plan(result.stdout, packs)
+    expect wanted.titles.all((_, files) => is_on_drive(files))
+    expect run_command("d u").exit_code == 0
+  }
+
+  result.exit_code
+}
+
+test "the printed titles are the playable ones, and the printed plan works" (seed: Int)
+    with scenarios {
+  with_empty_drive(() => { _ = check_report(seed) })
+}
+
+test "those hold on drives that are up to date, behind and out of reach" with scenarios {
+  set_time_limit(120s)
+  with_empty_drive(() => {
+    codes = List.filled_by(150, seed => check_report(seed))
+    expect [0, 1, 3].all(code => codes.count(found => found == code) >= 10)
+    expect not codes.has(2)
+  })
+}
+
+fn with_empty_drive(scene: fn()) {
+  scenarios.run(main, autostart: false, files: [("d/unrelated", "")], scene)
+}
+
+test "any bytes in the label take up one line, and change no other" (text: List<u8>)
+    with scenarios {
+  with_drive("old=o song=s film/video=vvv", () => {
+    unlabeled = run_command("d u")
+    write_file("d/VERSION", concat(["jan", text, "\r\nPlan"]))
+    labeled = run_command("d u")
+    expect labeled.exit_code == unlabeled.exit_code and not labeled.stdout.has('\r')
+    expect labeled.stdout.lines()[2..] == unlabeled.stdout.lines()[2..]
+  })
 }
