@@ -46,6 +46,31 @@ test "trouble that isn't the file's ends the survey" {
   expect finding_at("video") fails io.Error { reason: :too_many, .. }
 }
 
+test "so does trouble in looking a file up, which mustn't pass for a missing file" {
+  Fs.write_file("d/video", "abc")
+  top = io.Folder.open_to_read("d")
+  FileInfo.stat.answer_next(:failed(:too_many))
+  expect look_at(top, "video") fails io.Error { reason: :too_many, .. }
+}
+
+test "a name that's too long for the drive is a finding" {
+  Fs.write_file("d/video", "abc")
+  expect finding_at("a".repeat(300)) == :unreadable(:invalid)
+}
+
+test "a rewrite shows, even if it keeps the size and puts the time back" {
+  Fs.write_file("d/video", "abc")
+  top = io.Folder.open_to_read("d")
+  before = look_at(top, "video")
+  was = file_details.metadata("d/video", follow: false) else panic("it's there")
+  expect look_at(top, "video") == before
+
+  Fs.time += 1_000_000_000
+  io.open_to_write("d/video").write_at(0, "x")
+  file_details.set_times("d/video", was.modified, was.accessed)
+  expect look_at(top, "video") != before
+}
+
 test "surveys share the lock, and a loader can't have it meanwhile" {
   Fs.write_file("d/video", "abc")
   _first = keep_loaders_out(io.Folder.open_to_read("d"))
