@@ -95,6 +95,8 @@ test "the label is set beside what the survey found" with scenarios {
     expect run_command("d u").stdout.starts_with("Version label\n  none\n")
     expect label_line("nov\r\n") == "nov (this month's is jan)"
     expect label_line("dec") == "dec (WRONG: that pack didn't land)"
+    expect label_line("nov".pad_end(4096)) == "nov (this month's is jan)"
+    expect label_line("nov".pad_end(4097)).starts_with("can't be read")
     write_file("d/film/video", "vvv")
     expect label_line("dec") == "dec (WRONG: that pack only partly landed)"
     write_file("d/film/audio", "aaa")

@@ -1,4 +1,4 @@
-import ./samples { pack }
+import ./samples { lineup, pack, survey_of }
 
 test "a total too large for 64 bits is still exact" {
   huge = List.filled(200, pack(bytes: 50_000_000_000_000_000))
@@ -7,4 +7,27 @@ test "a total too large for 64 bits is still exact" {
 
 test "a name can't forge a line of the report" {
   expect plan_section([pack("a\nPlan: b")]).lines().size == 2
+}
+
+test "each of a pack's counts is printed under its own name" {
+  changes = pack("jan", adds: "a=1 b=1 c=1 d=1", removes: "e f g h i")
+  landing = Landing { verdict: :partial, tally: Tally { in_place: 1, gone: 2, undone: 3 } }
+  expect packs_section([changes], [landing]).lines()[1]
+    == "  jan  partly landed  1 of 4 in place, 2 of 5 removed, 3 changed by later packs"
+}
+
+test "a part that can't be read isn't called missing" {
+  var survey = survey_of("")
+  survey.findings["video"] = :unreadable(:denied)
+  expect titles_section(Catalog(lineup([("Film", "video=1")]), []), survey)
+    .contains("  Film  video  can't be read: ")
+}
+
+test "nor is a label that can't be read" {
+  catalog = Catalog(lineup([("Film", "video=1")]), [])
+  expect label_section(:unreadable(:denied), catalog, [], false).contains("  can't be read: ")
+}
+
+test "packs that block each other are given as the reason when no file is" {
+  expect no_plan_section([]).contains("wait for each other or undo each other")
 }
