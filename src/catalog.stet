@@ -160,8 +160,19 @@ fn folder_among(paths: Sizes) -> Text? {
   none
 }
 
+fn is_manifest_name(name: Str) -> Bool {
+  name.lower_ascii().ends_with(".json") and not name.starts_with(".")
+}
+
 // Reads lineup.json and packs/*.json from a folder.
 pub fn load(folder: Path) -> Catalog {
+  // No pack is left out, which could make a dearer plan seem the cheapest.
+  claim if succeeds {
+    any io.list_names(_) returned listed {
+      result.packs.size == listed.count(name => is_manifest_name(name))
+    }
+  }
+
   claim if succeeds { result.lineup.titles_agree() }
   claim if succeeds {
     every path: Text {
@@ -172,8 +183,10 @@ pub fn load(folder: Path) -> Catalog {
   lineup = read_manifest("{folder}/lineup.json", manifests.parse_lineup)
   names = io.list_names("{folder}/packs") catch e { fail BadCatalog { message: "{e}" } }
   var packs = List<Pack>()
-  for name in names {
-    if name.lower_ascii().ends_with(".json") and not name.starts_with(".") {
+  for done, name in names {
+    invariant packs.size == names[..done].count(each => is_manifest_name(each))
+
+    if is_manifest_name(name) {
       packs.push(read_manifest("{folder}/packs/{name}", manifests.parse_pack))
     }
   }
