@@ -8,6 +8,9 @@
   the lineup's manifest counts.
 - **What are a pack's bytes?** Here they're the size that its manifest gives. A pack is carried
   whole, even if half of it is on the drive already, and counts again each time that it's applied.
+- **Does the drive ignore case?** Here `Film/a` and `film/a` are two files. On FAT or exFAT they're
+  one, so manifests that used both spellings could get a plan that doesn't work there. They aren't
+  refused, since they're sound on other drives.
 - The spec gives no file formats. README.md has the ones that were chosen.
 
 ## Rules that must always hold
@@ -41,7 +44,7 @@
 - The label is the file `VERSION` at the top of the drive. One of over 4,096 bytes is reported as
   unreadable, which changes nothing else.
 - Manifests are refused for an unknown field, a path with an empty, `.` or `..` component, a path
-  that's used as both a file and a folder, or naming `VERSION` or a path below it. So is a pack that
-  adds and removes one path, a title with no parts, and a lineup with no titles or with two contents
-  for one path.
+  that's used as both a file and a folder, or naming `VERSION` or a path below it, in upper or lower
+  case. So is a pack that adds and removes one path, a title with no parts, and a lineup with no
+  titles or with two contents for one path.
 - In packs/, hidden files and those that don't end in .json are skipped.

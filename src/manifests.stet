@@ -94,9 +94,11 @@ pub fn Invalid.message(self) -> Text {
   }
 }
 
-// Whether what's found at this path could depend on the label. Below a label that's a file, a path
-// is missing, but below one that's a link, it isn't.
-pub spec fn involves_label(path: Str) -> Bool { path == "VERSION" or path.starts_with("VERSION/") }
+// Whether what's found at this path could depend on the label. FAT and exFAT drives ignore case.
+// Below a label that's a file, a path is missing, but below one that's a link, it isn't.
+pub spec fn involves_label(path: Str) -> Bool {
+  path.upper_ascii() == "VERSION" or path.upper_ascii().starts_with("VERSION/")
+}
 
 // Each file has just one spelling, so that paths can be compared as text.
 fn check_path(path: Str) {
@@ -107,7 +109,8 @@ fn check_path(path: Str) {
   }
 
   // If a manifest could name the label, the label would count as evidence.
-  if path == label_path or path.starts_with("{label_path}/") { fail Invalid.names_label }
+  upper = path.upper_ascii()
+  if upper == label_path or upper.starts_with("{label_path}/") { fail Invalid.names_label }
 }
 
 fn check_paths(files: Files) {

@@ -46,6 +46,12 @@ test "refuses a path below the label, but not one that's only like it" {
   expect parse_pack(json.encode(pack(adds: "VERSIONS=1 film/VERSION=1"))) succeeds
 }
 
+test "refuses the label in another case, which is the same file on a FAT drive" {
+  expect parse_pack(
+    json.encode(pack(requires: each("version=jan", "Version/x=1")))
+  ) fails Invalid.names_label
+}
+
 test "titles may share a part, if they agree on it" {
   agreed = lineup([("One", "a=1 logo=1"), ("Two", "b=1 logo=1")])
   expect parse_lineup(json.encode(agreed)) == agreed
