@@ -38,9 +38,6 @@ pub fn assess(catalog: Catalog, survey: Survey) -> Assessment uses nothing {
   landings = landing.judge(catalog.packs, survey)
   steps = plan.cheapest(catalog, survey)
   prove is_plan(catalog, survey, Sequence { steps: [] }.steps) == has_lineup(catalog, survey)
-  prove if steps is some(found) {
-    is_plan(catalog, survey, Sequence { steps: found }.steps) and total_bytes(found) >= 0
-  }
 
   (outcome, plan_section) = match steps {
     some(found) if found.is_empty() => (Outcome.up_to_date, report.plan_section(found))

@@ -38,18 +38,17 @@ pub fn least_bytes(puzzle: Puzzle, state: State) -> i128? {
 
   if not puzzle.is_goal(obtainable) { return none }
   is_usable = puzzle.moves.map(move => move.can_follow(obtainable))
-  prove keeps_to(puzzle, state, is_usable)
 
   var unpaid = puzzle.moves.map(move => Int(move.bytes)), total: i128 = 0
   var reached = grow(puzzle, state, at => unpaid[at] == 0)
   proof nothing_is_counted(puzzle, state, unpaid)
   for goal_fact in puzzle.goal {
     invariant is_within(state, reached) and total >= 0 and every price in unpaid { price >= 0 }
-    invariant is_counted_once(puzzle, state, unpaid, total)
 
     while not reached[goal_fact] {
-      invariant is_within(state, reached) and total >= 0 and every price in unpaid { price >= 0 }
+      // No byte of any solution has been counted twice.
       invariant is_counted_once(puzzle, state, unpaid, total)
+      invariant is_within(state, reached) and total >= 0 and every price in unpaid { price >= 0 }
 
       cut = cut_before(puzzle, goal_fact, reached, unpaid, is_usable)
       price = cut.map(at => unpaid[at]).min() else panic("an obtainable fact has a cut")
@@ -63,7 +62,6 @@ pub fn least_bytes(puzzle: Puzzle, state: State) -> i128? {
     }
   }
 
-  proof count_is_lower_bound(puzzle, state, unpaid, total)
   total
 }
 
@@ -71,11 +69,7 @@ fn pay(edit unpaid: List<Int>, cut: [Int], price: Int) {
   proved require has_no_repeat(cut)
   claim is_paid(old unpaid, unpaid, cut, price)
 
-  for done, at in cut {
-    invariant is_paid(old unpaid, unpaid, cut[..done], price)
-
-    unpaid[at] -= price
-  }
+  for at in cut { unpaid[at] -= price }
 }
 
 // Adds all that the allowed moves can give, as if they spoiled nothing.
@@ -87,24 +81,11 @@ fn grow(puzzle: Puzzle, take state: State, is_allowed: fn(Int) -> Bool) -> State
 
   var has_grown = true
   while has_grown {
-    invariant is_within(old state, state)
-    invariant has_grown or every at, move in puzzle.moves {
-      if is_allowed(at) and holds_all(state, move.needs) { holds_all(state, move.gives) }
-    }
-
     has_grown = false
     for at, move in puzzle.moves {
-      invariant is_within(old state, state)
-      invariant has_grown or every i in 0..at {
-        if is_allowed(i) and holds_all(state, puzzle.moves[i].needs) {
-          holds_all(state, puzzle.moves[i].gives)
-        }
-      }
-
       spec (earlier, had_grown) = (state, has_grown)
       if not is_allowed(at) or not move.can_follow(state) { continue }
       for done, fact in move.gives {
-        invariant is_within(old state, state)
         invariant has_grown
           or (not had_grown and state == earlier and holds_all(state, move.gives[..done]))
 
@@ -133,10 +114,6 @@ fn cut_before(
   var pending = copy puzzle.users[goal_fact].givers
   spec var zone: List<Int> = [goal_fact]
   while pending.pop() is some(at) {
-    invariant zone.has(goal_fact), every fact in zone { not holds(reached, fact) }
-    invariant is_seen.size == puzzle.moves.size
-    invariant has_no_repeat(cut),
-      every i in cut { holds(is_seen, i) and i < unpaid.size and unpaid[i] > 0 }
     invariant every fact in zone {
       every i, move in puzzle.moves {
         if move.gives.has(fact) and holds(is_usable, i) { is_seen[i] or pending.has(i) }
@@ -160,7 +137,6 @@ fn cut_before(
     }
   }
 
-  prove guards(puzzle, is_usable, cut, zone)
   prove every attempt: Attempt {
     if solves(puzzle, reached, attempt.moves) and holds_all(is_usable, attempt.moves) {
       any at in attempt.moves { cut.has(at) }

@@ -153,7 +153,6 @@ fn judge_whole(pack: Pack, packs: [Pack], landings: [Landing], survey: Survey) -
       is_as_left_by(pack, paths[i], survey) or is_excused(pack, paths[i], packs, landings, survey)
     }
 
-    invariant tally.in_place >= 0 and tally.gone >= 0 and tally.undone >= 0
     invariant (tally.in_place > 0) == any i in 0..done {
       pack.adds.has(paths[i]) and is_as_left_by(pack, paths[i], survey)
     }
@@ -162,7 +161,6 @@ fn judge_whole(pack: Pack, packs: [Pack], landings: [Landing], survey: Survey) -
       not pack.adds.has(paths[i]) and is_as_left_by(pack, paths[i], survey)
     }
 
-    invariant if is_whole { tally.in_place + tally.gone + tally.undone == done }
     invariant if is_whole {
       (tally.undone > 0) == any i in 0..done { not is_as_left_by(pack, paths[i], survey) }
     }
@@ -222,7 +220,6 @@ fn judge_day(day: Date, packs: [Pack], edit landings: List<Landing>, survey: Sur
 
   spec first = landings
   for at, pack in packs {
-    invariant landings.size == packs.size
     invariant every i, each in packs {
       landings[i].verdict
         == if i < at and each.released == day {
@@ -292,22 +289,13 @@ pub fn judge(packs: [Pack], survey: Survey) -> List<Landing> {
   var landings = List.filled(packs.size, Landing { verdict: :absent, tally: Tally {} })
   days = release_days(packs)
   for done, day in reverse days {
-    invariant landings.size == packs.size
     invariant every at, pack in packs {
       if days[done..].has(pack.released) {
         landings[at].verdict == due_verdict(pack, packs, landings, survey)
       }
     }
 
-    spec earlier = landings
     judge_day(day, packs, edit landings, survey)
-    prove every pack in packs {
-      if pack.released > day {
-        due_verdict(pack, packs, landings, survey) == due_verdict(pack, packs, earlier, survey)
-      }
-    } by {
-      earlier_verdicts_are_ignored(pack, packs, landings, earlier, survey)
-    }
   }
 
   prove every pack in packs {

@@ -77,7 +77,6 @@ pub fn cheapest(catalog: Catalog, survey: Survey) -> List<Pack>? {
   moves = try solution
   steps = moves.map(at => catalog.packs[puzzle.moves[at].pack])
   proof {
-    steps_cost_the_same(puzzle, wanted, catalog.packs, survey, moves, steps)
     solution_gives_steps(puzzle, wanted, catalog.packs, survey, puzzle.start, moves, steps, 0)
   }
 

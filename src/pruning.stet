@@ -94,10 +94,6 @@ pub fn Pruner.moves_to_try(self, puzzle: Puzzle, state: State) -> List<Int> {
   waits_for = puzzle.moves.map(move => move.awaited(state))
   var fewest: List<Int>? = none
   for fact in puzzle.goal {
-    invariant if fewest is some(best) {
-      is_enough(puzzle, state, best) and can_all_be_made(puzzle, state, best)
-    }
-
     if state[fact] { continue }
     moves = @ready_moves_of_set(puzzle, proof_only(state), fact, waits_for)
     if moves.size <= 1 { return moves }
@@ -130,7 +126,6 @@ fn Pruner.ready_moves_of_set(
   var is_in_set = List.filled(waits_for.size, false), ready = List<Int>()
   var pending = copy puzzle.users[goal_fact].givers
   while pending.pop() is some(at) {
-    invariant is_in_set.size == puzzle.moves.size, can_all_be_made(puzzle, state, ready)
     invariant are_coming(puzzle.users[goal_fact].givers, is_in_set, pending)
     invariant every i in 0..is_in_set.size {
       if is_in_set[i] {

@@ -74,9 +74,7 @@ pub fn Puzzle.is_solved_by(self, moves: [Int]) -> Bool {
   claim result == solves(self, @start, moves)
 
   var state = @start
-  for done, at in moves {
-    invariant solves(self, @start, moves) == solves(self, state, moves[done..])
-
+  for at in moves {
     move = @moves[at]
     if not move.can_follow(state) { return false }
     state = move.apply(state)
@@ -146,7 +144,6 @@ pub fn Puzzle.new(wanted: Files, packs: [Pack], survey: Survey) -> Puzzle {
   var facts = Set<Behavior>(), moves = List<Move>()
   goal = number_facts(edit facts, wanted, packs, useful, survey)
   for done, pack in useful {
-    invariant are_numbered(goal, wanted, facts.keys(), packs, useful, survey)
     invariant moves.size == done and every at, move in moves {
       move.pack == useful[at]
         and move.bytes == packs[useful[at]].bytes
@@ -161,19 +158,6 @@ pub fn Puzzle.new(wanted: Files, packs: [Pack], survey: Survey) -> Puzzle {
     spec earlier = facts.keys()
     needs = number_facts(edit facts, packs[pack].requires, packs, useful, survey)
     proof numbers_last(goal, wanted, earlier, facts.keys(), packs, useful, survey)
-    prove every at, move in moves {
-      are_numbered(move.needs, packs[useful[at]].requires, facts.keys(), packs, useful, survey)
-    } by {
-      numbers_last(
-        move.needs,
-        packs[useful[at]].requires,
-        earlier,
-        facts.keys(),
-        packs,
-        useful,
-        survey,
-      )
-    }
 
     moves.push(Move { pack, bytes: packs[pack].bytes, needs })
   }
@@ -182,7 +166,6 @@ pub fn Puzzle.new(wanted: Files, packs: [Pack], survey: Survey) -> Puzzle {
   add_effects(edit moves, behaviors)
   users = users_of(behaviors, moves)
   puzzle = Puzzle { start: behaviors.map(fact => fact.holds_today), goal, moves, users }
-  prove is_built_from(puzzle, behaviors, packs, useful)
   proof numbers_mirror(puzzle, puzzle.goal, wanted, behaviors, packs, useful, survey)
   prove every at, move in puzzle.moves {
     puzzle.mirrors(move.needs, packs[useful[at]].requires, packs, survey)
@@ -197,11 +180,7 @@ fn add_effects(edit moves: List<Move>, facts: [Behavior]) {
   proved require every move in moves { move.gives.is_empty() and move.spoils.is_empty() }
   claim has_effects(moves, facts), differ_only_in_effects(moves, old moves)
 
-  for fact, behavior in facts {
-    invariant has_effects(moves, facts[..fact]), differ_only_in_effects(moves, old moves)
-
-    add_fact(edit moves, fact, behavior)
-  }
+  for fact, behavior in facts { add_fact(edit moves, fact, behavior) }
 }
 
 fn add_fact(edit moves: List<Move>, fact: Int, behavior: Behavior) {

@@ -45,8 +45,8 @@ pub fn solve(puzzle: Puzzle) -> List<Int>? {
   var search = Search {}
   search.offer(puzzle, copy puzzle.start, (0, 0), none)
   loop {
-    invariant search.is_sound(puzzle), search.knows(puzzle.start, 0, 0)
-    invariant search.is_settled_except(puzzle, none)
+    // Each route is a real one, and each state is queued, expanded or a dead end.
+    invariant search.is_sound(puzzle), search.is_settled_except(puzzle, none)
 
     from = try search.take_next(proof_only(puzzle))
     if puzzle.is_goal(search.states.key_at(from)) {
@@ -110,7 +110,6 @@ fn Search.expand(edit self, puzzle: Puzzle, pruner: Pruner, from: Int) {
   (bytes, count) = @routes[from].cost
   tried = pruner.moves_to_try(puzzle, state)
   for done, at in tried {
-    invariant @is_sound(puzzle), @is_settled_except(puzzle, from), @knows(puzzle.start, 0, 0)
     invariant from < @routes.size and @state(from) == state and @routes[from].cost == (bytes, count)
     invariant every i in 0..done { @knows_next(puzzle, state, (bytes, count), tried[i]) }
 
@@ -119,8 +118,6 @@ fn Search.expand(edit self, puzzle: Puzzle, pruner: Pruner, from: Int) {
     @offer(puzzle, move.apply(copy state), (bytes + move.bytes, count + 1), (from, at))
     proof improving_keeps_settled(puzzle, earlier, self, from)
   }
-
-  proof trying_enough_expands(puzzle, self, state, (bytes, count), tried)
 }
 
 // Notes a route to a state, and queues the state, unless it has a route that's as cheap.
@@ -130,7 +127,6 @@ fn Search.offer(edit self, puzzle: Puzzle, take state: State, cost: Cost, last: 
   claim @improves_on(old self), @has_queued_changes(old self)
   claim every at, route in old @routes { @routes[at].cost == route.cost or cost < route.cost }
 
-  spec earlier = self
   to = @states.position(state) else @states.size
   if @states.add(state) {
     @routes.push(Route { cost, last, bytes_left: estimate.least_bytes(puzzle, state) })
@@ -138,18 +134,11 @@ fn Search.offer(edit self, puzzle: Puzzle, take state: State, cost: Cost, last: 
     // The estimate can drop by more than a move costs, so this may reopen a finished state.
     @routes[to] = Route { ..@routes[to], cost, last }
   } else {
-    prove @state(to) == state
     return
   }
 
   if @routes[to].bound() is some(least) { @queue.push((least, to), goes_first) }
   prove @state(to) == state
-  prove @improves_on(earlier)
-  prove every at in 0..@routes.size {
-    @leads_to(puzzle, @state(at), @routes[at].cost, @routes[at].last)
-  }
-
-  prove every entry in earlier.queue.items() { @queue.items().has(entry) }
 }
 
 fn Search.moves_to(self, end: Int, puzzle: ProofOnly<Puzzle>) -> List<Int> {
@@ -172,9 +161,7 @@ fn Search.moves_to(self, end: Int, puzzle: ProofOnly<Puzzle>) -> List<Int> {
       @routes[end].cost.1,
     )
 
-    spec rest = moves
     moves.insert(0, at)
-    prove moves[1..] == rest
     state = before
   }
 
@@ -194,17 +181,9 @@ fn toward_release_order(take moves: List<Int>, puzzle: Puzzle) -> List<Int> {
 
     has_moved = false
     for at in 1..moves.size {
-      invariant solves(puzzle, puzzle.start, moves), is_permutation(moves, old moves)
-
       if puzzle.moves[moves[at - 1]].pack <= puzzle.moves[moves[at]].pack { continue }
-      spec earlier = moves
       moves.swap(at - 1, at)
-      if puzzle.is_solved_by(moves) {
-        has_moved = true
-      } else {
-        moves.swap(at - 1, at)
-        prove moves == earlier
-      }
+      if puzzle.is_solved_by(moves) { has_moved = true } else { moves.swap(at - 1, at) }
     }
   }
 

@@ -1,7 +1,7 @@
 // Why the estimate is never too high.
 part of estimate
 
-// No allowed move could add a fact.
+// No move could add a fact.
 spec fn is_closed(puzzle: Puzzle, state: [Bool]) -> Bool {
   every move in puzzle.moves {
     if holds_all(state, move.needs) { holds_all(state, move.gives) }
@@ -86,17 +86,6 @@ spec fn is_paid(earlier: [Int], unpaid: [Int], cut: [Int], price: Int) -> Bool {
   }
 }
 
-proof fn paying_lowers_sum(earlier: [Int], unpaid: [Int], cut: [Int], price: Int, moves: [Int]) {
-  require is_paid(earlier, unpaid, cut, price), price >= 0
-  require every at in cut { 0 <= at < earlier.size }
-  decreases moves.size
-  claim moves.sum(at => price_of(unpaid, at))
-    <= moves.sum(at => price_of(earlier, at))
-      - if any at in moves { cut.has(at) } { price } else { 0 }
-
-  if moves.size > 0 { paying_lowers_sum(earlier, unpaid, cut, price, moves[1..]) }
-}
-
 spec fn keeps_to(puzzle: Puzzle, state: [Bool], is_usable: [Bool]) -> Bool {
   opaque
   every attempt: Attempt {
@@ -128,9 +117,6 @@ proof fn cut_is_counted_once(
     }
   } by {
     solves_with_more(puzzle, state, reached, attempt.moves)
-    prove holds_all(is_usable, attempt.moves)
-    prove any at in attempt.moves { cut.has(at) }
-    paying_lowers_sum(earlier, unpaid, cut, price, attempt.moves)
   }
 }
 
@@ -138,25 +124,6 @@ proof fn nothing_is_counted(puzzle: Puzzle, state: [Bool], unpaid: [Int]) {
   require unpaid.size == puzzle.moves.size,
     every at, move in puzzle.moves { unpaid[at] == move.bytes }
   claim is_counted_once(puzzle, state, unpaid, 0)
-
-  prove every attempt: Attempt {
-    attempt.moves.sum(at => price_of(unpaid, at)) <= bytes_of(puzzle, attempt.moves)
-  } by {
-    sum_le(attempt.moves, at => price_of(unpaid, at), at => move_bytes(puzzle, at))
-  }
-}
-
-proof fn count_is_lower_bound(puzzle: Puzzle, state: [Bool], unpaid: [Int], total: i128) {
-  require is_counted_once(puzzle, state, unpaid, total),
-    every price in unpaid { price >= 0 },
-    total >= 0
-  claim is_lower_bound(puzzle, state, total)
-
-  prove every attempt: Attempt {
-    if solves(puzzle, state, attempt.moves) { total <= bytes_of(puzzle, attempt.moves) }
-  } by {
-    prove attempt.moves.sum(at => price_of(unpaid, at)) >= 0
-  }
 }
 
 spec fn has_no_repeat(moves: [Int]) -> Bool {

@@ -26,10 +26,6 @@ proof fn gaps_go_by_later_packs(
 ) {
   require agree_after(pack.released, packs, one, other)
   claim has_no_gap(pack, packs, one, survey) == has_no_gap(pack, packs, other, survey)
-
-  prove every path in pack.adds.keys() + pack.removes.keys() {
-    is_excused(pack, path, packs, one, survey) == is_excused(pack, path, packs, other, survey)
-  }
 }
 
 proof fn earlier_verdicts_are_ignored(
@@ -42,19 +38,9 @@ proof fn earlier_verdicts_are_ignored(
   require agree_on(pack.released, packs, one, other)
   claim has_no_gap(pack, packs, one, survey) == has_no_gap(pack, packs, other, survey)
   claim due_verdict(pack, packs, one, survey) == due_verdict(pack, packs, other, survey)
-
-  gaps_go_by_later_packs(pack, packs, one, other, survey)
-  prove every path in telling_paths(pack) {
-    has_other_source(pack, path, packs, one, survey)
-      == has_other_source(pack, path, packs, other, survey)
-  }
 }
 
 proof fn all_in_effect_is_landed(pack: Pack, packs: [Pack], landings: [Landing], survey: Survey) {
   require is_all_in_effect(pack, survey)
   claim due_verdict(pack, packs, landings, survey) == :landed
-
-  prove every path in pack.adds.keys() { is_as_left_by(pack, path, survey) }
-  prove every path in pack.removes.keys() { is_as_left_by(pack, path, survey) }
-  prove if telling_paths(pack).size > 0 { is_as_left_by(pack, telling_paths(pack)[0], survey) }
 }

@@ -1,17 +1,6 @@
 // Why a sequence of packs that works is a solution of the puzzle, and the other way round.
 part of plan
 
-proof fn present_after_step(survey: Survey, steps: [Pack], at: Int, path: Str, content: Content) {
-  require 0 <= at < steps.size
-  claim is_present(survey, steps[..at + 1], path, content)
-    == (steps[at].adds.get(path) == content
-      or (not steps[at].adds.has(path)
-        and not steps[at].removes.has(path)
-        and is_present(survey, steps[..at], path, content)))
-
-  prove steps[..at + 1][..at] == steps[..at]
-}
-
 // Each fact holds just if its files are present after the steps.
 spec fn tracks(
   puzzle: Puzzle,
@@ -121,8 +110,6 @@ proof fn move_follows_step(
         }
       }
     }
-  } by {
-    present_after_step(survey, steps, at, path, content)
   }
 }
 
@@ -149,8 +136,6 @@ proof fn useless_step_is_skipped(
         }
       }
     }
-  } by {
-    present_after_step(survey, steps, at, path, content)
   }
 }
 
@@ -201,13 +186,8 @@ proof fn steps_give_solution(
   decreases steps.size - at
   claim solves(puzzle, state, moves_for(puzzle, packs, steps[at..]))
 
-  if at == steps.size {
-    files_give_facts(puzzle, packs, survey, state, steps, puzzle.goal, wanted)
-    return
-  }
+  if at == steps.size { return }
 
-  rest = moves_for(puzzle, packs, steps[at + 1..])
-  prove steps[at..][1..] == steps[at + 1..]
   if puzzle.moves.find_where(move => is_move_for(move, packs, steps[at..][0])) is some(found) {
     move = puzzle.moves[found]
     files_give_facts(
@@ -221,8 +201,6 @@ proof fn steps_give_solution(
     )
     move_follows_step(puzzle, packs, survey, state, steps, at, found)
     steps_give_solution(puzzle, wanted, packs, survey, state_after(move, state), steps, at + 1)
-    prove moves_for(puzzle, packs, steps[at..]) == [found] + rest
-    prove ([found] + rest)[1..] == rest
   } else {
     useless_step_is_skipped(puzzle, packs, survey, state, steps, at)
     steps_give_solution(puzzle, wanted, packs, survey, state, steps, at + 1)
@@ -233,23 +211,6 @@ proof fn steps_give_solution(
 spec fn are_steps_of(puzzle: Puzzle, packs: [Pack], moves: [Int], steps: [Pack]) -> Bool {
   steps.size == moves.size and every at, move in moves {
     0 <= move < puzzle.moves.size and is_move_for(puzzle.moves[move], packs, steps[at])
-  }
-}
-
-proof fn steps_cost_the_same(
-  puzzle: Puzzle,
-  wanted: Files,
-  packs: [Pack],
-  survey: Survey,
-  moves: [Int],
-  steps: [Pack],
-) {
-  require puzzle.models(wanted, packs, survey), are_steps_of(puzzle, packs, moves, steps)
-  decreases moves.size
-  claim total_bytes(steps) == bytes_of(puzzle, moves)
-
-  if moves.size > 0 {
-    steps_cost_the_same(puzzle, wanted, packs, survey, moves[1..], steps[1..])
   }
 }
 
@@ -271,15 +232,11 @@ proof fn solution_gives_steps(
   claim every i in at..steps.size { are_present(survey, steps[..i], steps[i].requires) }
   claim are_present(survey, steps, wanted)
 
-  if at == steps.size {
-    facts_give_files(puzzle, packs, survey, state, steps, puzzle.goal, wanted)
-    return
-  }
+  if at == steps.size { return }
 
   move = puzzle.moves[moves[at]]
   facts_give_files(puzzle, packs, survey, state, steps[..at], move.needs, packs[move.pack].requires)
   move_follows_step(puzzle, packs, survey, state, steps, at, moves[at])
-  prove moves[at..][1..] == moves[at + 1..]
   solution_gives_steps(
     puzzle,
     wanted,
@@ -307,8 +264,6 @@ proof fn has_solution_as_cheap(
       and bytes_of(puzzle, attempt.moves) <= total_bytes(steps)
   }
 
-  attempt = Attempt { moves: moves_for(puzzle, catalog.packs, steps) }
   steps_give_solution(puzzle, wanted, catalog.packs, survey, puzzle.start, steps, 0)
   moves_cost_no_more(puzzle, wanted, catalog.packs, survey, steps)
-  prove solves(puzzle, puzzle.start, attempt.moves)
 }

@@ -39,17 +39,6 @@ spec fn first_of_set(set: [Bool], moves: [Int]) -> Int {
   if moves.size == 0 or holds(set, moves[0]) { 0 } else { 1 + first_of_set(set, moves[1..]) }
 }
 
-proof fn stays_stubborn(puzzle: Puzzle, state: [Bool], set: [Bool], ready: [Int], at: Int) {
-  require is_stubborn(puzzle, state, set, ready), 0 <= at < puzzle.moves.size, not holds(set, at)
-  claim is_stubborn(puzzle, state_after(puzzle.moves[at], state), set, ready)
-
-  prove every fact: Int {
-    if waits_on_set(puzzle, state, set, fact) {
-      waits_on_set(puzzle, state_after(puzzle.moves[at], state), set, fact)
-    }
-  }
-}
-
 proof fn can_swap(puzzle: Puzzle, state: [Bool], move: Move, at: Int, rest: [Int]) {
   require 0 <= at < puzzle.moves.size, not interferes(move, puzzle.moves[at])
   require holds_all(state, puzzle.moves[at].needs)
@@ -64,7 +53,6 @@ proof fn can_swap(puzzle: Puzzle, state: [Bool], move: Move, at: Int, rest: [Int
     rest,
   )
   prove holds_all(state_after(move, state), other.needs)
-  prove ([at] + rest)[1..] == rest
 }
 
 proof fn first_of_set_can_lead(
@@ -84,11 +72,7 @@ proof fn first_of_set_can_lead(
     and can_lead(puzzle, state, moves, first)
     and has_rivals_in(puzzle, set, puzzle.moves[moves[first]])
 
-  prove moves.size > 0
-  if holds(set, moves[0]) {
-    prove moves.without(0) == moves[1..]
-  } else {
-    stays_stubborn(puzzle, state, set, ready, moves[0])
+  if not holds(set, moves[0]) {
     first_of_set_can_lead(
       puzzle,
       state_after(puzzle.moves[moves[0]], state),
@@ -96,9 +80,7 @@ proof fn first_of_set_can_lead(
       ready,
       moves[1..],
     )
-    prove moves[first] == moves[1..][first - 1]
     can_swap(puzzle, state, puzzle.moves[moves[first]], moves[0], moves[1..].without(first - 1))
-    prove moves.without(first) == [moves[0]] + moves[1..].without(first - 1)
   }
 }
 

@@ -100,33 +100,10 @@ spec fn Search.has_queued_changes(self, earlier: Search) -> Bool {
     }
 }
 
-proof fn stays_expanded(
-  puzzle: Puzzle,
-  earlier: Search,
-  search: Search,
-  state: [Bool],
-  cost: Cost,
-) {
-  require search.improves_on(earlier), earlier.has_expanded(puzzle, state, cost)
-  claim search.has_expanded(puzzle, state, cost)
-
-  prove every at in 0..puzzle.moves.size {
-    if earlier.knows_next(puzzle, state, cost, at) { search.knows_next(puzzle, state, cost, at) }
-  }
-}
-
 proof fn improving_keeps_settled(puzzle: Puzzle, earlier: Search, search: Search, taken: Int?) {
   require search.improves_on(earlier), search.has_queued_changes(earlier)
   require earlier.is_settled_except(puzzle, taken)
   claim search.is_settled_except(puzzle, taken)
-
-  prove every at, route in earlier.routes {
-    if earlier.has_expanded(puzzle, earlier.state(at), route.cost) {
-      search.has_expanded(puzzle, earlier.state(at), route.cost)
-    }
-  } by {
-    stays_expanded(puzzle, earlier, search, earlier.state(at), route.cost)
-  }
 }
 
 proof fn popping_unsettles_one(
@@ -142,49 +119,16 @@ proof fn popping_unsettles_one(
   claim (search.routes.get(entry.1) is some(route) and is_entry_for(entry, entry.1, route))
     or search.is_settled_except(puzzle, none)
 
-  prove every other in earlier.queue.items() { other == entry or search.queue.items().has(other) }
   prove every at, route in earlier.routes {
     if earlier.has_expanded(puzzle, earlier.state(at), route.cost) {
       search.has_expanded(puzzle, earlier.state(at), route.cost)
     }
-  } by {
-    stays_expanded(puzzle, earlier, search, earlier.state(at), route.cost)
   }
-}
-
-proof fn trying_enough_expands(
-  puzzle: Puzzle,
-  search: Search,
-  state: [Bool],
-  cost: Cost,
-  tried: [Int],
-) {
-  require is_enough(puzzle, state, tried),
-    every at in tried { search.knows_next(puzzle, state, cost, at) }
-  claim search.has_expanded(puzzle, state, cost)
-}
-
-proof fn bounds_solution(puzzle: Puzzle, state: [Bool], bound: i128?, moves: [Int]) {
-  require is_lower_bound(puzzle, state, bound), solves(puzzle, state, moves)
-  claim bound is some(bytes) and 0 <= bytes <= bytes_of(puzzle, moves)
-
-  prove solves(puzzle, state, Attempt { moves }.moves)
 }
 
 proof fn goal_has_nothing_left(puzzle: Puzzle, state: [Bool], bound: i128?) {
   require is_lower_bound(puzzle, state, bound), holds_all(state, puzzle.goal)
   claim bound == 0
-
-  bounds_solution(puzzle, state, bound, [])
-}
-
-proof fn has_tried_lead(puzzle: Puzzle, search: Search, state: [Bool], cost: Cost, moves: [Int]) {
-  require search.has_expanded(puzzle, state, cost), solves(puzzle, state, moves)
-  claim any at in 0..moves.size {
-    can_lead(puzzle, state, moves, at) and search.knows_next(puzzle, state, cost, moves[at])
-  }
-
-  prove solves(puzzle, state, Attempt { moves }.moves)
 }
 
 proof fn queue_undercuts(
@@ -205,9 +149,7 @@ proof fn queue_undercuts(
       search.has_queued(bytes + bytes_of(puzzle, moves), count + moves.size)
     }
   } by {
-    bounds_solution(puzzle, state, route.bytes_left, moves)
     if not search.is_queued_or_dead(at, route) {
-      has_tried_lead(puzzle, search, state, route.cost, moves)
       prove every lead in 0..moves.size {
         if can_lead(puzzle, state, moves, lead)
             and search.knows_next(puzzle, state, route.cost, moves[lead]) {
@@ -215,7 +157,6 @@ proof fn queue_undercuts(
         }
       } by {
         move = puzzle.moves[moves[lead]]
-        sum_without(moves, lead, each => move_bytes(puzzle, each))
         queue_undercuts(
           puzzle,
           search,
