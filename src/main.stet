@@ -56,6 +56,7 @@ fn run(options: Options) -> Outcome {
 }
 
 fn main() -> u8 {
+  claim run called or cli.read<Options> failed _
   claim every run(_) returned outcome { result == outcome.exit_code }
   claim every run(_) failed _ { result == 2 }
 
