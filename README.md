@@ -68,22 +68,43 @@ the drive and hashes as `sha256sum` prints them.
 | | `titles` | Like the lineup's, so that older titles can be listed as playable (optional) |
 
 ## What's proved, and what isn't
-**Proved,** given what the survey found:
-- A title is counted as playable exactly when every part of it matches its manifest in size and
-  hash. For a title in the lineup, that's the lineup's manifest.
-- A pack is judged landed or superseded only if each path that it changes is as it left it, or as a
-  later pack would leave it, or is damaged and also written by a later pack.
+The proofs start from the manifests as they were read, and from what the survey found at each path.
+They're about runs that finish.
 
-**Checked on every run,** by a check that's proved right: each pack in a plan has its required files
-at its step, and the plan ends with the whole lineup. A plan that failed would stop the program
-before it printed anything. That its packs all come from the given manifests is proved.
+**Proved:**
+- **The plan works.** Its packs come from the manifests, each has its required files at its step,
+  and it ends with the whole lineup. That's also checked on every run, by a check that's proved
+  never to fail.
+- **The plan is the cheapest.** No sequence of these packs that works has fewer bytes, or as many
+  bytes in fewer packs, however long it is and whatever it repeats. There's no plan only if no
+  sequence works.
+- **Titles.** A title is counted as playable exactly when every part of it matches its manifest in
+  size and hash. For a title in the lineup, that's the lineup's manifest.
+- **Packs.** Each gets exactly the verdict that NOTES.md describes, so a later pack that's judged not
+  landed excuses nothing. A pack is never judged landed or superseded if the drive lacks a file that
+  it adds and no later pack touches. One whose changes are all in effect is always judged landed.
+- **Nothing is left out.** Every path of every manifest is surveyed, including those that are only
+  removed. A file is passed over for its size only if no manifest gives that size for it.
+- **The exit code.** After a report, it's 0 exactly when the drive has the whole lineup, 1 when some
+  packs would get it there, and 3 when none would. A run that fails exits with 2.
+- **The label.** No manifest that's accepted names it, so it isn't surveyed. The exit code, and all
+  that's printed below the label's own section, are worked out from the manifests and the survey
+  alone.
 
 **Enforced by the compiler and the runtime:** the program can only read, and only in its two folders.
 
 **Only tested:**
-- That the plan has the fewest bytes, and that one is found whenever there is one. This is compared
-  with an exhaustive search on thousands of random catalogs.
-- That the label changes nothing but its own line of the report, and that a pack which did land is
-  recognized.
-- Reading the manifests, surveying the drive and printing the report. test/large.py runs 24 packs
-  with 30,000 files, and slow/huge_film.sh adds a file of 4 GiB.
+- That what the survey finds at a path is what's there: the hashing, the refusal of links and pipes,
+  the lock, and noticing a file that changes. Also that a manifest is read as it was written.
+- That the printed words say what was decided. On random drives, the printed titles are compared
+  with the files, and the printed plan is followed. The counts beside each verdict, the files that
+  are said to be lacking, the remark on the label, and that the label stays on one line are only
+  tested too.
+- That the search ends, and without a panic. It's run on thousands of random catalogs, and compared
+  there with an exhaustive search. Nothing limits its time or memory.
+- That older packs go first in a plan where they can.
+- Real sizes. test/large.py runs 24 packs with 30,000 files, and slow/huge_film.sh adds a file of
+  4 GiB.
+
+The main claims are on `cheapest`, `judge`, `assess`, `run` and the functions in src/titles.stet.
+src/proofs/ has their lemmas.
