@@ -80,9 +80,9 @@ They're about runs that finish.
   sequence works.
 - **Titles.** A title is counted as playable exactly when every part of it matches its manifest in
   size and hash. For a title in the lineup, that's the lineup's manifest.
-- **Packs.** Each gets exactly the verdict that NOTES.md describes, so a later pack that's judged not
-  landed excuses nothing. A pack is never judged landed or superseded if the drive lacks a file that
-  it adds and no later pack touches. One whose changes are all in effect is always judged landed.
+- **Packs.** Each gets exactly the verdict that NOTES.md describes, so a later pack that's judged
+  not landed excuses nothing. A pack is never judged landed or superseded if the drive lacks a file
+  that it adds and no later pack touches. One whose changes are all in effect is judged landed.
 - **Nothing is left out.** Every path of every manifest is surveyed, including those that are only
   removed. A file is passed over for its size only if no manifest gives that size for it.
 - **The exit code.** After a report, it's 0 exactly when the drive has the whole lineup, 1 when some
@@ -91,7 +91,8 @@ They're about runs that finish.
   that's printed below the label's own section, are worked out from the manifests and the survey
   alone.
 
-**Enforced by the compiler and the runtime:** the program can only read, and only in its two folders.
+**Enforced by the compiler and the runtime:** the program can only read, and only in its two
+folders.
 
 **Only tested:**
 - That what the survey finds at a path is what's there: the hashing, the refusal of links and pipes,
