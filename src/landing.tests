@@ -57,6 +57,11 @@ test "a menu that two packs failed to replace counts against both" {
   expect verdicts(months(), "a=1 b=1 c=1 menu=1") == "landed partial partial absent"
 }
 
+test "it does so even if the pack that brought the old menu is no longer in the catalog" {
+  packs = [pack(requires: "menu=1", adds: "b=1 menu=2"), pack(adds: "c=1 menu=3", month: 2)]
+  expect verdicts(packs, "b=1 c=1 menu=1") == "partial partial"
+}
+
 test "a later pack that never came is no excuse for a missing file" {
   expect verdicts(months(), "menu=1") == "partial absent absent absent"
 }
