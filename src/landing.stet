@@ -281,6 +281,23 @@ pub fn judge(packs: [Pack], survey: Survey) -> List<Landing> {
     }
   }
 
+  // Nor if a file that it should have replaced or removed is still there, and no later pack brings
+  // that file back.
+  claim every at, pack in packs {
+    every path, found in survey.findings {
+      if found is :hashed(content)
+          and (pack.adds.has(path) or pack.removes.has(path))
+          and pack.adds.get(path) != content
+          and (any other in packs {
+            other.released <= pack.released and other.lists(path, content)
+          }) {
+        result[at].verdict is :partial | :absent or any later in packs {
+          later.released > pack.released and later.supplies(path, content)
+        }
+      }
+    }
+  }
+
   // A pack is never doubted if the drive is just as it would leave it.
   claim every at, pack in packs {
     if is_all_in_effect(pack, survey) { result[at].verdict == :landed }
