@@ -33,7 +33,9 @@
   damaged after it landed looks the same.
 - "Later" goes by `released`, so packs of one day don't excuse each other. The date doesn't limit
   the order of a plan: only `requires` does.
-- A damaged file counts against the last pack that wrote it and left a trace, and no earlier one.
+- A damaged file counts against the last pack that wrote it and left a trace, and no earlier one. A
+  file isn't damaged if some pack adds it. Nor does it excuse a pack if that pack's manifest, or one
+  that's no later, lists it, since it's then an old edition that's still there.
 - Packs that bring the same files, such as a full refresh and the months that it sums up, are all
   reported as landed when those files are there.
 - A required file is present only if its size and hash match.

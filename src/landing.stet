@@ -26,9 +26,11 @@ spec fn is_as_left_by(pack: Pack, path: Str, survey: Survey) -> Bool {
   pack.removes.has(path) and survey.findings.get(path) is none | some(:missing)
 }
 
-spec fn holds_no_known_file(path: Str, packs: [Pack], survey: Survey) -> Bool {
+// What's at this path isn't a file that any pack adds, or one that was known by this day.
+spec fn holds_no_known_file(day: Date, path: Str, packs: [Pack], survey: Survey) -> Bool {
   survey.findings.get(path) is some(found) and found is not :missing and every pack in packs {
-    not (pack.adds.has(path) and is_as_left_by(pack, path, survey))
+    not (found is :hashed(content)
+      and (pack.adds.get(path) == content or (pack.released <= day and pack.lists(path, content))))
   }
 }
 
@@ -46,7 +48,7 @@ spec fn is_excused(
       and landings.get(at) is some(landing)
       and landing.verdict != :absent
       and (is_as_left_by(later, path, survey)
-        or (later.adds.has(path) and holds_no_known_file(path, packs, survey)))
+        or (later.adds.has(path) and holds_no_known_file(pack.released, path, packs, survey)))
   }
 }
 
@@ -101,6 +103,22 @@ spec fn is_all_in_effect(pack: Pack, survey: Survey) -> Bool {
     and every path in pack.removes { pack.adds.has(path) or survey.findings.get(path) == :missing }
 }
 
+// The drive has a file that the pack replaces or removes. It was known by the pack's day, and no
+// later pack brings it back.
+spec fn left_old_file(pack: Pack, packs: [Pack], survey: Survey) -> Bool {
+  any path, found in survey.findings {
+    found is :hashed(content)
+      and (pack.adds.has(path) or pack.removes.has(path))
+      and pack.adds.get(path) != content
+      and (any other in packs {
+        other.released <= pack.released and other.lists(path, content)
+      })
+      and every later in packs {
+        if later.released > pack.released { later.adds.get(path) != content }
+      }
+  }
+}
+
 spec fn whole_verdict(pack: Pack, packs: [Pack], landings: [Landing], survey: Survey) -> Verdict {
   if has_no_gap(pack, packs, landings, survey) {
     due_verdict(pack, packs, landings, survey)
@@ -117,12 +135,14 @@ fn accounts_for(pack: Pack, path: Str, survey: Survey) -> Bool {
   pack.removes.has(path) and survey.finding(path) is :missing
 }
 
-// Whether there's something at this path that no pack adds.
-fn is_damaged(path: Str, packs: [Pack], survey: Survey) -> Bool {
-  claim result == holds_no_known_file(path, packs, survey)
+// Whether what's at this path could be a write that broke off after this day. It can't if a pack
+// adds that very file, or if it's an old edition, whose own pack needn't be in the catalog.
+fn is_damaged(day: Date, path: Str, packs: [Pack], survey: Survey) -> Bool {
+  claim result == holds_no_known_file(day, path, packs, survey)
 
-  survey.finding(path) is not :missing
-    and not packs.any(pack => pack.adds.has(path) and accounts_for(pack, path, survey))
+  :hashed(found) = survey.finding(path) else return survey.finding(path) is not :missing
+  not packs.any(pack => pack.supplies(path, found))
+    and not packs.any(pack => pack.released <= day and pack.relies_on(path, found))
 }
 
 // Whether a later pack, which may have been loaded, explains what's at this path. Damage is blamed
@@ -135,7 +155,7 @@ fn is_undone(pack: Pack, path: Str, packs: [Pack], landings: [Landing], survey: 
     may_have_followed = other.released > pack.released and landings[at].verdict != :absent
     if not may_have_followed { continue }
     if accounts_for(other, path, survey) { return true }
-    if other.adds.has(path) and is_damaged(path, packs, survey) { return true }
+    if other.adds.has(path) and is_damaged(pack.released, path, packs, survey) { return true }
   }
 
   false
@@ -281,21 +301,9 @@ pub fn judge(packs: [Pack], survey: Survey) -> List<Landing> {
     }
   }
 
-  // Nor if a file that it should have replaced or removed is still there, and no later pack brings
-  // that file back.
+  // Nor if a file that it should have replaced or removed is still there.
   claim every at, pack in packs {
-    every path, found in survey.findings {
-      if found is :hashed(content)
-          and (pack.adds.has(path) or pack.removes.has(path))
-          and pack.adds.get(path) != content
-          and (any other in packs {
-            other.released <= pack.released and other.lists(path, content)
-          }) {
-        result[at].verdict is :partial | :absent or any later in packs {
-          later.released > pack.released and later.supplies(path, content)
-        }
-      }
-    }
+    if left_old_file(pack, packs, survey) { result[at].verdict is :partial | :absent }
   }
 
   // A pack is never doubted if the drive is just as it would leave it.
@@ -313,6 +321,12 @@ pub fn judge(packs: [Pack], survey: Survey) -> List<Landing> {
     }
 
     judge_day(day, packs, edit landings, survey)
+  }
+
+  prove every pack in packs {
+    if left_old_file(pack, packs, survey) { not has_no_gap(pack, packs, landings, survey) }
+  } by {
+    old_file_is_a_gap(pack, packs, landings, survey)
   }
 
   prove every pack in packs {

@@ -1,4 +1,4 @@
-import ./samples { pack, survey_of }
+import ./samples { pack, survey_of, titles }
 
 fn verdicts(packs: [Pack], listing: Str) -> Text {
   judge(packs, survey_of(listing)).map(landing => landing.verdict.name).join(" ")
@@ -60,6 +60,22 @@ test "a menu that two packs failed to replace counts against both" {
 test "it does so even if the pack that brought the old menu is no longer in the catalog" {
   packs = [pack(requires: "menu=1", adds: "b=1 menu=2"), pack(adds: "c=1 menu=3", month: 2)]
   expect verdicts(packs, "b=1 c=1 menu=1") == "partial partial"
+}
+
+test "an old edition that's known only as a part of a title isn't damage either" {
+  subtitles = Pack { ..pack(adds: "text=1"), titles: titles([("Film", "video=1 text=1")]) }
+  packs = [
+    subtitles,
+    pack(adds: "a=1", removes: "video", month: 2),
+    pack(adds: "b=1 video=2", month: 3),
+  ]
+  expect verdicts(packs, "text=1 a=1 b=1 video=1") == "landed partial partial"
+  expect verdicts(packs, "text=1 a=1 b=1 video=cut") == "landed landed partial"
+}
+
+test "a newer menu, from a pack that the catalog skips, casts no doubt on an earlier pack" {
+  packs = [pack(adds: "a=1 menu=1"), pack(requires: "menu=2", adds: "c=1 menu=3", month: 3)]
+  expect verdicts(packs, "a=1 c=1 menu=2") == "landed partial"
 }
 
 test "a later pack that never came is no excuse for a missing file" {

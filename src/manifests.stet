@@ -30,6 +30,11 @@ pub data Pack is Json {
 
 pub fn Pack.supplies(self, path: Str, content: Content) -> Bool { @adds.get(path) == content }
 
+// Whether the pack requires this file, or has it as a part of a title.
+pub fn Pack.relies_on(self, path: Str, content: Content) -> Bool {
+  @requires.get(path) == content or @titles.any((_, parts) => parts.get(path) == content)
+}
+
 // Whether the pack's manifest has this file, in any of its lists.
 pub spec fn Pack.lists(self, path: Str, content: Content) -> Bool {
   @requires.get(path) == content or @adds.get(path) == content or has_part(@titles, path, content)

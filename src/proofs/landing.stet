@@ -44,3 +44,8 @@ proof fn all_in_effect_is_landed(pack: Pack, packs: [Pack], landings: [Landing],
   require is_all_in_effect(pack, survey)
   claim due_verdict(pack, packs, landings, survey) == :landed
 }
+
+proof fn old_file_is_a_gap(pack: Pack, packs: [Pack], landings: [Landing], survey: Survey) {
+  require left_old_file(pack, packs, survey)
+  claim not has_no_gap(pack, packs, landings, survey)
+}
