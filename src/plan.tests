@@ -84,3 +84,34 @@ test "the check refuses a wrong order and an unfinished plan" {
   expect works(survey_of(""), [a, b], wanted)
   expect not works(survey_of(""), [b, a], wanted) and not works(survey_of(""), [a], wanted)
 }
+
+// A channel's monthly packs, up to the year's end. Each requires last month's film, brings a film
+// and a menu, and removes the film that has had its months.
+fn monthly_packs(channel: Int, months_shown: Int) -> List<Pack> {
+  List.filled_by(12, before => {
+    month = before + 1
+    requires = if month > 1 { "{channel}-{before}=1" } else { "" }
+    removes = if month > months_shown { "{channel}-{month - months_shown}" } else { "" }
+    adds = "{channel}-{month}=1 menu{channel}={month}"
+    pack("{channel}-{month}", 100 + month, requires, adds, removes, month)
+  })
+}
+
+// What those packs leave on a drive by this month.
+fn showing(channel: Int, months_shown: Int, month: Int) -> Text {
+  var listing = "menu{channel}={month} "
+  for film in max(month - months_shown + 1, 1)..=month { listing.add("{channel}-{film}=1 ") }
+  listing
+}
+
+test "a film that the lineup keeps and December's pack removes is soon seen to be out of reach" {
+  var packs = List<Pack>(), drive = "", wanted = ""
+  for channel in 0..5 {
+    packs.append(monthly_packs(channel, 6))
+    drive.add(showing(channel, 6, 9))
+    wanted.add(showing(channel, 6, 12))
+  }
+
+  expect plan_for(drive, wanted, packs).words().count() == 5 * 3
+  expect plan_for(drive, "{wanted} 4-6=1", packs) == "no way"
+}
