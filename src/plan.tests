@@ -115,3 +115,42 @@ test "a film that the lineup keeps and December's pack removes is soon seen to b
   expect plan_for(drive, wanted, packs).words().count() == 5 * 3
   expect plan_for(drive, "{wanted} 4-6=1", packs) == "no way"
 }
+
+type Channels = Int where 1 <= it <= 8
+type EarlyMonth = Int where 1 <= it <= 11
+
+// `kept` is a film of the catalog that December's pack removes. `classic` is one that no pack adds,
+// and that a pack which the drive still needs removes.
+type Clash = kept | classic | classic_with_refresh
+
+// The time limit is part of the test: trying every state of these drives would take far longer.
+test "a pack that removes a wanted film doesn't make monthly chains slow" (
+  channels: Channels,
+  months_shown: EarlyMonth,
+  loaded: EarlyMonth,
+  later: EarlyMonth,
+  clash: Clash,
+) {
+  var packs = List<Pack>(), drive = "classic=1 ", wanted = ""
+  for channel in 0..channels {
+    packs.append(monthly_packs(channel, months_shown))
+    drive.add(showing(channel, months_shown, loaded))
+    wanted.add(showing(channel, months_shown, 12))
+  }
+
+  last = channels - 1
+  if clash is :kept {
+    wanted.add("{last}-{12 - months_shown}=1")
+  } else {
+    wanted.add("classic=1")
+    packs[12 * last + max(loaded, later)].removes.add("classic")
+  }
+
+  if clash is :classic_with_refresh {
+    packs.push(pack("refresh", 5000, adds: showing(last, months_shown, 12), month: 12))
+    steps = plan_for(drive, wanted, packs)
+    expect steps.ends_with("refresh") and steps.words().count() == last * (12 - loaded) + 1
+  } else {
+    expect plan_for(drive, wanted, packs) == "no way"
+  }
+}
