@@ -1,14 +1,16 @@
 // A lower bound on the bytes that it still takes to reach the goal, which steers the search.
 //
-// It supposes that moves spoil nothing. It finds a *cut*, a set of moves of which every plan needs
-// one, counts the least unpaid price among them, and takes that much off each of their prices, so
-// that no byte is counted twice. It goes on until the moves that are paid for reach the goal.
+// It leaves out the moves that no solution can make, and supposes that the rest spoil nothing. It
+// finds a *cut*, a set of moves of which every plan needs one, counts the least unpaid price among
+// them, and takes that much off each of their prices, so that no byte is counted twice. It goes on
+// until the moves that are paid for reach the goal.
 part proofs/estimate
 
 import ./puzzle { Puzzle, State }
 import ./solutions {
   Attempt, bytes_of, holds, holds_all, is_within, move_bytes, solves, solves_with_more, state_after,
 }
+import ./usable { keeps_to, usable_moves }
 
 // No solution from this state has fewer bytes. A bound of none says that there's no solution.
 pub spec fn is_lower_bound(puzzle: Puzzle, state: [Bool], bound: i128?) -> Bool {
@@ -24,23 +26,9 @@ pub spec fn is_lower_bound(puzzle: Puzzle, state: [Bool], bound: i128?) -> Bool 
 pub fn least_bytes(puzzle: Puzzle, state: State) -> i128? {
   claim is_lower_bound(puzzle, state, result)
 
-  obtainable = grow(puzzle, state, _ => true)
-  prove is_closed(puzzle, obtainable)
-  prove every attempt: Attempt {
-    if solves(puzzle, state, attempt.moves) {
-      holds_all(obtainable, puzzle.goal) and every at in attempt.moves {
-        0 <= at < puzzle.moves.size and holds_all(obtainable, puzzle.moves[at].needs)
-      }
-    }
-  } by {
-    stays_within(puzzle, state, obtainable, attempt.moves)
-  }
-
-  if not puzzle.is_goal(obtainable) { return none }
-  is_usable = puzzle.moves.map(move => move.can_follow(obtainable))
-
+  is_usable = try usable_moves(puzzle, state)
   var unpaid = puzzle.moves.map(move => Int(move.bytes)), total: i128 = 0
-  var reached = grow(puzzle, state, at => unpaid[at] == 0)
+  var reached = puzzle.grow(state, at => unpaid[at] == 0)
   proof nothing_is_counted(puzzle, state, unpaid)
   for goal_fact in puzzle.goal {
     invariant is_within(state, reached) and total >= 0 and every price in unpaid { price >= 0 }
@@ -58,7 +46,7 @@ pub fn least_bytes(puzzle: Puzzle, state: State) -> i128? {
         puzzle, state, reached, is_usable, cut, earlier, unpaid, total, price,
       )
       total += price
-      reached = grow(puzzle, reached, at => unpaid[at] == 0)
+      reached = puzzle.grow(reached, at => unpaid[at] == 0)
     }
   }
 
@@ -70,31 +58,6 @@ fn pay(edit unpaid: List<Int>, cut: [Int], price: Int) {
   claim is_paid(old unpaid, unpaid, cut, price)
 
   for at in cut { unpaid[at] -= price }
-}
-
-// Adds all that the allowed moves can give, as if they spoiled nothing.
-fn grow(puzzle: Puzzle, take state: State, is_allowed: fn(Int) -> Bool) -> State {
-  claim is_within(old state, result)
-  claim every at, move in puzzle.moves {
-    if is_allowed(at) and holds_all(result, move.needs) { holds_all(result, move.gives) }
-  }
-
-  var has_grown = true
-  while has_grown {
-    has_grown = false
-    for at, move in puzzle.moves {
-      spec (earlier, had_grown) = (state, has_grown)
-      if not is_allowed(at) or not move.can_follow(state) { continue }
-      for done, fact in move.gives {
-        invariant has_grown
-          or (not had_grown and state == earlier and holds_all(state, move.gives[..done]))
-
-        if not state[fact] { (state[fact], has_grown) = (true, true) }
-      }
-    }
-  }
-
-  state
 }
 
 // Works back from a fact that isn't reached, through the moves that are paid for, to those that

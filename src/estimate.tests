@@ -16,3 +16,10 @@ test "counts a whole chain, and a shared pack just once" {
   expect estimate_for("a=1 b=1", packs + [pack("full", 110, adds: "a=1 b=1")]) == 110
   expect estimate_for("a=1 b=1", packs[1..]) is none
 }
+
+test "sees when the packs would lose a wanted file for good" {
+  rivals = [pack("a", 1, adds: "a=1", removes: "b"), pack("b", 1, adds: "b=1", removes: "a")]
+  expect estimate_for("a=1 b=1", rivals) is none
+  expect estimate_for("a=1 b=1", rivals + [pack("dear", 50, adds: "b=1")]) == 2
+  expect estimate_for("a=1 b=1", rivals + [pack("locked", requires: "key=1", adds: "b=1")]) is none
+}

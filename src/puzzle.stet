@@ -4,7 +4,7 @@
 part proofs/puzzle
 
 import ./manifests { Content, Files, Pack }
-import ./solutions { holds, holds_all, solves, state_after }
+import ./solutions { holds, holds_all, is_within, solves, state_after }
 import ./survey { Survey }
 
 // Applying the pack at position `pack` of the catalog.
@@ -81,6 +81,31 @@ pub fn Puzzle.is_solved_by(self, moves: [Int]) -> Bool {
   }
 
   @is_goal(state)
+}
+
+// Adds all that the allowed moves can give, as if they spoiled nothing.
+pub fn Puzzle.grow(self, take state: State, is_allowed: fn(Int) -> Bool) -> State {
+  claim is_within(old state, result)
+  claim every at, move in @moves {
+    if is_allowed(at) and holds_all(result, move.needs) { holds_all(result, move.gives) }
+  }
+
+  var has_grown = true
+  while has_grown {
+    has_grown = false
+    for at, move in @moves {
+      spec (earlier, had_grown) = (state, has_grown)
+      if not is_allowed(at) or not move.can_follow(state) { continue }
+      for done, fact in move.gives {
+        invariant has_grown
+          or (not had_grown and state == earlier and holds_all(state, move.gives[..done]))
+
+        if not state[fact] { (state[fact], has_grown) = (true, true) }
+      }
+    }
+  }
+
+  state
 }
 
 spec fn has_effect_of(move: Move, fact: Int, pack: Pack, path: Str, content: Content) -> Bool {

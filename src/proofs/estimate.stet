@@ -1,26 +1,6 @@
 // Why the estimate is never too high.
 part of estimate
 
-// No move could add a fact.
-spec fn is_closed(puzzle: Puzzle, state: [Bool]) -> Bool {
-  every move in puzzle.moves {
-    if holds_all(state, move.needs) { holds_all(state, move.gives) }
-  }
-}
-
-proof fn stays_within(puzzle: Puzzle, state: [Bool], closed: [Bool], moves: [Int]) {
-  require is_within(state, closed), is_closed(puzzle, closed), solves(puzzle, state, moves)
-  decreases moves.size
-  claim holds_all(closed, puzzle.goal)
-  claim every at in moves {
-    0 <= at < puzzle.moves.size and holds_all(closed, puzzle.moves[at].needs)
-  }
-
-  if moves.size > 0 {
-    stays_within(puzzle, state_after(puzzle.moves[moves[0]], state), closed, moves[1..])
-  }
-}
-
 // Every solution that keeps to the usable moves has one of the cut's.
 spec fn is_cut(puzzle: Puzzle, state: [Bool], is_usable: [Bool], cut: [Int]) -> Bool {
   opaque
@@ -83,13 +63,6 @@ spec fn is_counted_once(puzzle: Puzzle, state: [Bool], unpaid: [Int], total: Int
 spec fn is_paid(earlier: [Int], unpaid: [Int], cut: [Int], price: Int) -> Bool {
   unpaid.size == earlier.size and every at in 0..earlier.size {
     unpaid[at] == earlier[at] - if cut.has(at) { price } else { 0 }
-  }
-}
-
-spec fn keeps_to(puzzle: Puzzle, state: [Bool], is_usable: [Bool]) -> Bool {
-  opaque
-  every attempt: Attempt {
-    if solves(puzzle, state, attempt.moves) { holds_all(is_usable, attempt.moves) }
   }
 }
 
