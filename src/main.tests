@@ -106,6 +106,12 @@ test "the label is set beside what the survey found" with scenarios {
   })
 }
 
+test "a label that begins with a byte-order mark reads as one without" with scenarios {
+  with_drive("song=s film/video=vvv film/audio=aaa show=w", () => {
+    expect label_line("\u{feff}jan\r\n") == "jan (the survey agrees)"
+  })
+}
+
 test "no label changes the exit code, or any line but its own" with scenarios {
   listing = each("", "old=o song=s film/video=vvv", "song=s film/video=vvv film/audio=aaa show=w")
   with_drive(listing, () => {
