@@ -43,8 +43,8 @@
   newer neighbor wherever the plan still works that way.
 - A file that can't be read, or is a link or behind one, doesn't match. The report says so if it's a
   part of the lineup. Files that no manifest names are ignored.
-- The label is the file `VERSION` at the top of the drive. One of over 4,096 bytes is reported as
-  unreadable, which changes nothing else.
+- The label is the file `VERSION` at the top of the drive, without a byte-order mark or the white
+  space around it. One of over 4,096 bytes is reported as unreadable, which changes nothing else.
 - Manifests are refused for an unknown field, a path with an empty, `.` or `..` component, a path
   that's used as both a file and a folder, or naming `VERSION` or a path below it, in upper or lower
   case. So is a pack that adds and removes one path, a title with no parts, and a lineup with no

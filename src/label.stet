@@ -8,6 +8,8 @@ import ./manifests
 // A longer file isn't a label, and mustn't be able to use up the memory.
 const max_label_bytes = 4096
 
+const byte_order_mark = "\u{feff}"
+
 pub type Label = missing | unreadable(FsError) | says(Text)
 
 // Trouble with the label mustn't stop the report, so this never fails.
@@ -16,7 +18,7 @@ pub fn read_label(top: io.Folder) -> Label fails nothing {
     return if e.reason is :missing { :missing } else { :unreadable(e.reason) }
   }
 
-  :says(bytes.trim().utf8_lossy())
+  :says(bytes.utf8_lossy().trim_prefix(byte_order_mark).trim())
 }
 
 // Sets what a label says beside what the survey found. It may name a lineup or a pack.
