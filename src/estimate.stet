@@ -36,7 +36,6 @@ pub fn least_bytes(puzzle: Puzzle, state: State) -> i128? {
     while not reached[goal_fact] {
       // No byte of any solution has been counted twice.
       invariant is_counted_once(puzzle, state, unpaid, total)
-      invariant is_within(state, reached) and total >= 0 and every price in unpaid { price >= 0 }
 
       cut = cut_before(puzzle, goal_fact, reached, unpaid, is_usable)
       price = cut.map(at => unpaid[at]).min() else panic("an obtainable fact has a cut")

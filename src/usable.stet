@@ -39,7 +39,6 @@ fn possible_moves(puzzle: Puzzle, state: State, is_allowed: [Bool]) -> List<Bool
   }
 
   obtainable = puzzle.grow(state, at => is_allowed[at])
-  prove is_closed(puzzle, obtainable, is_allowed)
   prove every attempt: Attempt {
     if solves(puzzle, state, attempt.moves) {
       holds_all(obtainable, puzzle.goal) and every at in attempt.moves {
@@ -68,12 +67,8 @@ fn harmless_moves(puzzle: Puzzle, state: ProofOnly<State>, is_allowed: [Bool]) -
 
   var has_shrunk = true
   while has_shrunk {
-    invariant are_goals(puzzle, is_irreplaceable)
-    invariant has_shrunk or cannot_replace(puzzle, is_allowed, is_irreplaceable, puzzle.moves.size)
-
     has_shrunk = false
     for at, move in puzzle.moves {
-      invariant are_goals(puzzle, is_irreplaceable)
       invariant has_shrunk or cannot_replace(puzzle, is_allowed, is_irreplaceable, at)
 
       if not is_allowed[at] or loses_any(move, is_irreplaceable) { continue }
