@@ -2,15 +2,31 @@
 
 ## Open questions about the spec
 - **Must old files be gone for the lineup to be reached?** The spec doesn't say. Here the lineup is
-  reached once all its titles are playable, whatever else is on the drive. If expired licences have
-  to be enforced, the lineup needs a list of files that must be absent.
+  reached once all its titles are playable, whatever else is on the drive. So a title that a pack
+  withdraws can stay playable with exit code 0, and a plan can even bring it back. If expired
+  licences have to be enforced, the lineup needs a list of files that must be absent.
 - **Is last month's edition of a title playable?** Here it isn't: for a title in the lineup, only
   the lineup's manifest counts.
 - **What are a pack's bytes?** Here they're the size that its manifest gives. A pack is carried
   whole, even if half of it is on the drive already, and counts again each time that it's applied.
 - **Does the drive ignore case?** Here `Film/a` and `film/a` are two files. On FAT or exFAT they're
-  one, so manifests that used both spellings could get a plan that doesn't work there. They aren't
-  refused, since they're sound on other drives.
+  one, so a pack that removes `film/a` is proposed though it would delete the lineup's `Film/a`.
+  Such manifests aren't refused, since they're sound on other drives. If any aircraft has FAT or
+  exFAT, they should be.
+- **Should the search give up after some time?** Here it never does, and it keeps loaders out
+  meanwhile. README.md says when it's slow. A limit would mean no plan, or one that may be dearer.
+- **Who's to blame for a file that no manifest lists?** Here it's damage by the last pack that wrote
+  there. If it's really an old edition that several packs failed to replace, the earlier ones are
+  reported as landed. The alternative is to doubt every pack that writes there.
+- **Can the loader clear what's in its way?** Here a plan takes it that a pack's files can always be
+  written, even where the drive has a folder, or a file or a link in place of their folder. The
+  alternative is to ask for a repair first.
+- **Should a file that can't be read stop the report?** Here it counts as not matching. If only a
+  pack requires it, the plan may be dearer, or there may be none, with no word on why.
+- **Can a pack follow another of the same day?** Here "later" goes by the date alone, so a pack is
+  reported as partly landed once its twin has replaced one of its files. Manifests could give a time.
+- **May the label name a pack?** Here a drive that's up to date has to have the lineup's `version`,
+  so a label such as `2027-01-full` is called WRONG, even if that pack landed.
 - The spec gives no file formats. README.md has the ones that were chosen.
 
 ## Rules that must always hold
@@ -34,8 +50,8 @@
 - "Later" goes by `released`, so packs of one day don't excuse each other. The date doesn't limit
   the order of a plan: only `requires` does.
 - A damaged file counts against the last pack that wrote it and left a trace, and no earlier one. A
-  file isn't damaged if some pack adds it. Nor does it excuse a pack if that pack's manifest, or one
-  that's no later, lists it, since it's then an old edition that's still there.
+  file that some pack adds isn't damaged. One that a manifest only requires, or has in a title, is an
+  old edition to the packs of that day and later, so it counts against each of them that changes it.
 - Packs that bring the same files, such as a full refresh and the months that it sums up, are all
   reported as landed when those files are there.
 - A required file is present only if its size and hash match.
@@ -49,4 +65,7 @@
   that's used as both a file and a folder, or naming `VERSION` or a path below it, in upper or lower
   case. So is a pack that adds and removes one path, a title with no parts, and a lineup with no
   titles or with two contents for one path.
-- In packs/, hidden files and those that don't end in .json are skipped.
+- In packs/, names that are hidden or don't end in .json are skipped, so subfolders aren't read. A
+  link that leads out of packs/ is refused.
+- Rule 7 leaves out access times, which reading may update unless the drive is mounted read-only or
+  with `noatime`.

@@ -39,16 +39,19 @@ Not playable: 2 titles
 | 0 | The drive has the whole lineup. |
 | 1 | It needs the packs in the plan. |
 | 2 | There's no report: an argument or a manifest is bad, or the drive is locked or changing. |
-| 3 | No sequence of these packs reaches the lineup. The report says what's lacking. |
+| 3 | No sequence of these packs reaches the lineup. The report names any needed file that neither the drive nor a pack has. |
 
 Files are hashed on all cores, and only if their size could be right. No link on the drive is
 followed, and no pipe or device is opened. The survey holds a shared `flock` on the folder, so a
 loader that runs under `flock DRIVE …` never overlaps with it. If any other program changes a
-surveyed file meanwhile, the survey gives up.
+surveyed file meanwhile, the survey gives up. It tells that by the file's size and times, so it can
+miss a write that leaves those alone, such as one through a memory map.
 
-The search is exact. A few hundred packs that come in chains or stand alone take under a second. It
-can take exponential time, though: 30 packs that require and remove each other's files at random
-took several seconds, and 40 were stopped after 15.
+The search is exact. A few hundred packs that come in chains or stand alone usually take under a
+second. It can take exponential time and memory, though, mainly where a plan has to restore files
+that its own packs remove. With several monthly chains and a film to restore, 80 packs have taken
+10 seconds, and 140 were stopped after 100. Packs that require and remove each other's files at
+random can take seconds from about 30.
 
 ## Manifests
 The folder has `lineup.json`, and a `packs/*.json` for each pack. demo/updates has examples. Below,
@@ -69,7 +72,8 @@ the drive and hashes as `sha256sum` prints them.
 
 ## What's proved, and what isn't
 The proofs start from the manifests as they were read, and from what the survey found at each path.
-They're about runs that finish.
+They're about runs that finish. They take it that loading a pack does just what its manifest says,
+and that paths which are spelled differently are different files.
 
 **Proved:**
 - **The plan works.** Its packs come from the manifests, each has its required files at its step,
@@ -82,7 +86,9 @@ They're about runs that finish.
   size and hash. For a title in the lineup, that's the lineup's manifest.
 - **Packs.** Each gets exactly the verdict that NOTES.md describes, so a later pack that's judged
   not landed excuses nothing. A pack is never judged landed or superseded if the drive lacks a file
-  that it adds and no later pack touches. One whose changes are all in effect is judged landed.
+  that it adds and no later pack touches. Nor is it if the drive still has an old file that it
+  replaces or removes, where its own or an earlier manifest lists that file and no later pack adds
+  it. One whose changes are all in effect is judged landed.
 - **Nothing is left out.** Every path of every manifest is surveyed, including those that are only
   removed. A file is passed over for its size only if no manifest gives that size for it.
 - **The exit code.** After a report, it's 0 exactly when the drive has the whole lineup, 1 when some
@@ -102,7 +108,8 @@ folders.
   are said to be lacking, the remark on the label, and that the label stays on one line are only
   tested too.
 - That the search ends, and without a panic. It's run on thousands of random catalogs, and compared
-  there with an exhaustive search. Nothing limits its time or memory.
+  there with an exhaustive search, and on monthly chains that remove a wanted file. Nothing limits
+  its time or memory.
 - That older packs go first in a plan where they can.
 - Real sizes. test/large.py runs 24 packs with 30,000 files, and slow/huge_film.sh adds a file of
   4 GiB.
