@@ -24,7 +24,8 @@
 - **Should a file that can't be read stop the report?** Here it counts as not matching. If only a
   pack requires it, the plan may be dearer, or there may be none, with no word on why.
 - **Can a pack follow another of the same day?** Here "later" goes by the date alone, so a pack is
-  reported as partly landed once its twin has replaced one of its files. Manifests could give a time.
+  reported as partly landed once its twin has replaced one of its files. Manifests could give a
+  time.
 - **May the label name a pack?** Here a drive that's up to date has to have the lineup's `version`,
   so a label such as `2027-01-full` is called WRONG, even if that pack landed.
 - The spec gives no file formats. README.md has the ones that were chosen.
@@ -50,8 +51,8 @@
 - "Later" goes by `released`, so packs of one day don't excuse each other. The date doesn't limit
   the order of a plan: only `requires` does.
 - A damaged file counts against the last pack that wrote it and left a trace, and no earlier one. A
-  file that some pack adds isn't damaged. One that a manifest only requires, or has in a title, is an
-  old edition to the packs of that day and later, so it counts against each of them that changes it.
+  file that some pack adds isn't damaged. One that a manifest only requires, or has in a title, is
+  an old edition to the packs of that day and later, so it counts against each that changes it.
 - Packs that bring the same files, such as a full refresh and the months that it sums up, are all
   reported as landed when those files are there.
 - A required file is present only if its size and hash match.
