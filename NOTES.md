@@ -1,34 +1,17 @@
 # Notes
 
 ## Open questions about the spec
-- **Must old files be gone for the lineup to be reached?** The spec doesn't say. Here the lineup is
-  reached once all its titles are playable, whatever else is on the drive. So a title that a pack
-  withdraws can stay playable with exit code 0, and a plan can even bring it back. If expired
-  licences have to be enforced, the lineup needs a list of files that must be absent.
-- **Is last month's edition of a title playable?** Here it isn't: for a title in the lineup, only
-  the lineup's manifest counts.
-- **What are a pack's bytes?** Here they're the size that its manifest gives. A pack is carried
-  whole, even if half of it is on the drive already, and counts again each time that it's applied.
 - **Does the drive ignore case?** Here `Film/a` and `film/a` are two files. On FAT or exFAT they're
   one, so a pack that removes `film/a` is proposed though it would delete the lineup's `Film/a`.
   Such manifests aren't refused, since they're sound on other drives. If any aircraft has FAT or
   exFAT, they should be.
-- **Should the search give up after some time?** Here it never does, and it keeps loaders out
-  meanwhile. README.md says when it's slow. A limit would mean no plan, or one that may be dearer.
-- **Who's to blame for a file that no manifest lists?** Here it's damage by the last pack that wrote
-  there. If it's really an old edition that several packs failed to replace, the earlier ones are
-  reported as landed. The alternative is to doubt every pack that writes there.
 - **Can the loader clear what's in its way?** Here a plan takes it that a pack's files can always be
   written, even where the drive has a folder, or a file or a link in place of their folder. The
   alternative is to ask for a repair first.
 - **Should a file that can't be read stop the report?** Here it counts as not matching. If only a
   pack requires it, the plan may be dearer, or there may be none, with no word on why.
-- **Can a pack follow another of the same day?** Here "later" goes by the date alone, so a pack is
-  reported as partly landed once its twin has replaced one of its files. Manifests could give a
-  time.
 - **May the label name a pack?** Here a drive that's up to date has to have the lineup's `version`,
   so a label such as `2027-01-full` is called WRONG, even if that pack landed.
-- The spec gives no file formats. README.md has the ones that were chosen.
 
 ## Rules that must always hold
 1. A pack is proposed only when its required files will be present at that step.
@@ -40,6 +23,9 @@
 7. A survey never changes the drive.
 
 ## Other rules
+- The lineup is reached once all its titles are playable, and old files needn't be gone. So a title
+  that a pack withdraws can stay playable with exit code 0, and a plan can even bring it back.
+- An older edition of a title in the lineup isn't playable: only the lineup's manifest counts.
 - Rule 5 goes by what the files show. Where a later pack that left a trace would have removed or
   replaced the missing half anyway, nothing can tell, and the earlier pack gets the benefit. A pack
   left a trace unless it's reported as *not landed*.
@@ -48,20 +34,27 @@
 - A pack has *partly landed* if it isn't whole, but a file of its own is in place that no earlier or
   landed pack explains. For a pack that only removes, a file that's gone counts. A pack that was
   damaged after it landed looks the same.
-- "Later" goes by `released`, so packs of one day don't excuse each other. The date doesn't limit
-  the order of a plan: only `requires` does.
+- "Later" goes by `released`, so packs of one day don't excuse each other: one is reported as partly
+  landed once its twin has replaced one of its files. The date doesn't limit the order of a plan:
+  only `requires` does.
 - A damaged file counts against the last pack that wrote it and left a trace, and no earlier one. A
   file that some pack adds isn't damaged. One that a manifest only requires, or has in a title, is
   an old edition to the packs of that day and later, so it counts against each that changes it.
+- A file that no manifest lists is such damage, even if it's really an old edition that several
+  packs failed to replace. The earlier ones are then reported as landed.
 - Packs that bring the same files, such as a full refresh and the months that it sums up, are all
   reported as landed when those files are there.
 - A required file is present only if its size and hash match.
+- A pack costs the whole size that its manifest gives, each time that it's applied, even if half of
+  it is on the drive already.
+- The search is exact and has no time limit. It keeps loaders out meanwhile.
 - Of plans with the same bytes, the one with the fewest packs wins. An older pack is put ahead of a
   newer neighbor wherever the plan still works that way.
 - A file that can't be read, or is a link or behind one, doesn't match. The report says so if it's a
   part of the lineup. Files that no manifest names are ignored.
 - The label is the file `VERSION` at the top of the drive, without a byte-order mark or the white
   space around it. One of over 4,096 bytes is reported as unreadable, which changes nothing else.
+- The manifests' formats are those in README.md.
 - Manifests are refused for an unknown field, a path with an empty, `.` or `..` component, a path
   that's used as both a file and a folder, or naming `VERSION` or a path below it, in upper or lower
   case. So is a pack that adds and removes one path, a title with no parts, and a lineup with no
