@@ -5,7 +5,7 @@ import sim
 import server/scenarios {
   CommandResult, check_concurrent, read_file, remove_file, run_command, write_file,
 }
-import ./manifests { Files, Pack }
+import ./manifests { Files, Lineup, Pack }
 import ./samples { content, lineup, pack, titles }
 
 // Sets up three months of updates, and a drive with the files in `listing`.
@@ -19,9 +19,13 @@ fn with_drive(listing: Str, scene: fn()) {
   jan = pack("jan", 300, requires: "film/video=vvv", adds: "show=w", removes: "old", month: 3)
   wanted =
     lineup([("Song", "song=s"), ("Film", "film/video=vvv film/audio=aaa"), ("Show", "show=w")])
-  scenarios.run(main, autostart: false, files: [("d/unrelated", "")], () => {
+  with_updates(wanted, [nov, dec, jan], listing, scene)
+}
+
+fn with_updates(wanted: Lineup, packs: [Pack], listing: Str, scene: fn()) {
+  with_empty_drive(() => {
     write_file("u/lineup.json", json.encode(wanted))
-    for each_pack in [nov, dec, jan] {
+    for each_pack in packs {
       write_file("u/packs/{each_pack.name}.json", json.encode(each_pack))
     }
 
@@ -134,6 +138,30 @@ test "a drive or a manifest that can't be read gives no report" with scenarios {
     expect run_command("d u") == CommandResult {
       exit_code: 2,
       stderr: `seatback: "u/packs/dec.json": "released": is needed` + "\n",
+    }
+  })
+}
+
+test "a pack that removes a wanted film under another case is refused" with scenarios {
+  wanted = lineup([("Film", "Film/a=film"), ("New", "new/video=new")])
+  jan = pack("jan", 10, adds: "new/video=new", removes: "film/a")
+  with_updates(wanted, [jan], "VERSION=dec Film/a=film", () => {
+    expect run_command("d u") == CommandResult {
+      exit_code: 2,
+      stderr: `seatback: the manifests use "Film/a" and "film/a", `
+        + "which are one file on a drive that ignores case\n",
+    }
+  })
+}
+
+test "so is one whose file is another's folder when case is ignored" with scenarios {
+  packs = [pack("dec", 10, adds: "Film=old"), pack("jan", 10, adds: "film/a=film", month: 2)]
+  with_updates(lineup([("Film", "film/a=film")]), packs, "VERSION=dec", () => {
+    expect run_command("d u") == CommandResult {
+      exit_code: 2,
+      stderr: `seatback: the manifests use "Film" as a file, `
+        + `but it's a folder of "film/a" on a drive that ignores case`
+        + "\n",
     }
   })
 }
