@@ -15,6 +15,8 @@ pub fn Catalog.new(take lineup: Lineup, take packs: List<Pack>) -> Catalog {
     identical(result.lineup, old lineup) and is_permutation(result.packs, old packs)
   }
 
+  claim if succeeds { result.keeps_paths_apart() }
+
   var names = Set<Text>()
   for pack in packs {
     if not names.add(pack.name) {
@@ -39,6 +41,22 @@ pub spec fn Catalog.names(self, path: Str) -> Bool {
 // Whether any manifest has this path with this content.
 pub spec fn Catalog.lists(self, path: Str, content: Content) -> Bool {
   has_part(@lineup.titles, path, content) or any pack in @packs { pack.lists(path, content) }
+}
+
+// Whether `outer` is `inner` or one of its folders, on a drive that ignores the case of A to Z.
+spec fn encloses(outer: Str, inner: Str) -> Bool {
+  inner.lower_ascii() == outer.lower_ascii()
+    or inner.lower_ascii().starts_with(outer.lower_ascii() + "/")
+}
+
+// A change to one path leaves the others alone, as planning takes for granted, whether or not the
+// drive ignores case.
+pub spec fn Catalog.keeps_paths_apart(self) -> Bool {
+  every outer: Text {
+    every inner: Text {
+      if @names(outer) and @names(inner) and encloses(outer, inner) { outer == inner }
+    }
+  }
 }
 
 // Each path that a manifest names has a finding, and no file that might match was left unhashed.
@@ -173,7 +191,7 @@ pub fn load(folder: Path) -> Catalog {
     }
   }
 
-  claim if succeeds { result.lineup.titles_agree() }
+  claim if succeeds { result.lineup.titles_agree() and result.keeps_paths_apart() }
   claim if succeeds {
     every path: Text {
       if result.names(path) { not manifests.involves_label(path) }

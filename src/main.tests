@@ -3,7 +3,7 @@ import json
 import random
 import sim
 import server/scenarios {
-  CommandResult, check_concurrent, read_file, remove_file, run_command, write_file,
+  CommandResult, check_concurrent, main_host, read_file, remove_file, run_command, write_file,
 }
 import ./manifests { Files, Lineup, Pack }
 import ./samples { content, lineup, pack, titles }
@@ -345,6 +345,42 @@ test "those hold on drives that are up to date, behind and out of reach" with sc
     codes = List.filled_by(150, seed => check_report(seed))
     expect [0, 1, 3].all(code => codes.count(found => found == code) >= 10)
     expect not codes.has(2)
+  })
+}
+
+// One path in ten has a letter changed to a capital.
+fn draw_spelling(edit rng: random.Rng, path: Str) -> Text {
+  if rng.below(10) > 0 { return path }
+  letter = path[rng.below(path.size)..][..1]
+  path.replace(letter, letter.upper_ascii())
+}
+
+fn respell_files(edit rng: random.Rng, files: Files) -> Files {
+  var respelled: Files = Map()
+  for path, listed in files { respelled[draw_spelling(edit rng, path)] = listed }
+  respelled
+}
+
+test "following a plan leaves the whole lineup on a drive that ignores case" with scenarios {
+  set_time_limit(120s)
+  var rng = random.new(each(0..300)), packs = List<Pack>()
+  for at in 0..3 {
+    drawn = draw_pack(edit rng, "p{at}")
+    packs.push(Pack {
+      ..drawn,
+      requires: respell_files(edit rng, drawn.requires),
+      adds: respell_files(edit rng, drawn.adds),
+      removes: Set.of(drawn.removes.keys().map(path => draw_spelling(edit rng, path))),
+    })
+  }
+
+  wanted = lineup([("All", "a=one b=one film/c=one")])
+  with_updates(wanted, packs, draw_listing(edit rng, ["one"], 70), () => {
+    main_host().edit_disk(disk => { disk.ignores_case = true })
+    result = run_command("d u")
+    if result.exit_code == 1 { follow_plan(result.stdout, packs) }
+    if result.exit_code <= 1 { expect is_on_drive(wanted.titles["All"]) }
+    if result.exit_code == 2 { expect result.stderr.contains("ignores case") }
   })
 }
 
