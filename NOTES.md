@@ -1,10 +1,6 @@
 # Notes
 
 ## Open questions about the spec
-- **Does the drive ignore case?** Here `Film/a` and `film/a` are two files. On FAT or exFAT they're
-  one, so a pack that removes `film/a` is proposed though it would delete the lineup's `Film/a`.
-  Such manifests aren't refused, since they're sound on other drives. If any aircraft has FAT or
-  exFAT, they should be.
 - **Can the loader clear what's in its way?** Here a plan takes it that a pack's files can always be
   written, even where the drive has a folder, or a file or a link in place of their folder. The
   alternative is to ask for a repair first.
@@ -15,7 +11,8 @@
 
 ## Rules that must always hold
 1. A pack is proposed only when its required files will be present at that step.
-2. Following the plan leaves the drive with this month's whole lineup.
+2. Following the plan leaves the drive with this month's whole lineup, also on a drive that ignores
+   the case of A to Z.
 3. No other sequence gets there in fewer bytes, and I'm told that there's none only if there's none.
 4. A title is called playable only if every one of its parts matches its manifest.
 5. A pack that only half landed is never reported as landed.

@@ -70,10 +70,15 @@ the drive and hashes as `sha256sum` prints them.
 | | `removes` | A list of the paths that it deletes (optional) |
 | | `titles` | Like the lineup's, so that older titles can be listed as playable (optional) |
 
+FAT and exFAT drives ignore case. So on every drive, the manifests are refused if two differently
+spelled paths anywhere in them are the same when case is ignored, or if one is then a folder of the
+other, as with `Film` and `film/a`. `Film/a` beside `film/b` is accepted. Only the letters A to Z
+count: `É` and `é` are taken for two files, though such a drive may take them for one.
+
 ## What's proved, and what isn't
 The proofs start from the manifests as they were read, and from what the survey found at each path.
 They're about runs that finish. They take it that loading a pack does just what its manifest says,
-and that paths which are spelled differently are different files.
+and that paths which differ in more than the case of A to Z are different files.
 
 **Proved:**
 - **The plan works.** Its packs come from the manifests, each has its required files at its step,
@@ -82,6 +87,8 @@ and that paths which are spelled differently are different files.
 - **The plan is the cheapest.** No sequence of these packs that works has fewer bytes, or as many
   bytes in fewer packs, however long it is and whatever it repeats. There's no plan only if no
   sequence works.
+- **Case doesn't spoil it.** In manifests that are accepted, no path is another path or one of its
+  folders, even when the case of A to Z is ignored.
 - **Titles.** A title is counted as playable exactly when every part of it matches its manifest in
   size and hash. For a title in the lineup, that's the lineup's manifest.
 - **Packs.** Each gets exactly the verdict that NOTES.md describes, so a later pack that's judged
@@ -104,7 +111,7 @@ folders.
 - That what the survey finds at a path is what's there: the hashing, the refusal of links and pipes,
   the lock, and noticing a file that changes. Also that a manifest is read as it was written.
 - That the printed words say what was decided. On random drives, the printed titles are compared
-  with the files, and the printed plan is followed. The counts beside each verdict, the files that
+  with the files, and the printed plan is followed, also on a drive that ignores case. The counts beside each verdict, the files that
   are said to be lacking, the remark on the label, and that the label stays on one line are only
   tested too.
 - That the search ends, and without a panic. It's run on thousands of random catalogs, and compared

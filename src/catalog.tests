@@ -32,6 +32,31 @@ test "refuses manifests that disagree with each other" {
   }
 }
 
+// A pack that names this path in one of its four lists.
+fn naming(name: Str, path: Str) -> Pack {
+  file = "{path}=1"
+  each(pack(name, requires: file), pack(name, adds: file), pack(name, removes: path), Pack {
+    ..pack(name),
+    titles: samples.titles([("Old", file[..])]),
+  })
+}
+
+test "refuses paths that overlap when case is ignored, in any lists and in either order" {
+  (one, other) = each(("az", "AZ"), ("A", "a/b"), ("a/B", "A/b/c/d"), ("é/a", "é/A"))
+  packs = [naming("p", one), naming(each("o", "q"), other)]
+  _ = Catalog(film(), packs) catch e {
+    expect [json.quote(one), json.quote(other), "case"].all(word => e.message.contains(word))
+    return
+  }
+
+  panic("the manifests were accepted")
+}
+
+test "accepts folders in two cases, and takes only A to Z to have a case" {
+  listing = each("Film/a=1 film/b=1", "A=1 ab/c=1", "É=1 é=1", "@=1 `=1", "k=1 \u{212a}=1")
+  expect Catalog(film(), [pack(adds: listing)]) succeeds
+}
+
 test "lists every path with its sizes" {
   titled = Pack { ..pack("q"), titles: samples.titles([("Old", "old=1234")]) }
   catalog = Catalog(film(), [pack(requires: "a=1", adds: "a=22", removes: "b"), titled])
