@@ -110,6 +110,63 @@ test "the label is set beside what the survey found" with scenarios {
   })
 }
 
+test "a label may name the last pack that landed" with scenarios {
+  packs = [
+    pack("jan-full", 900, adds: "Film/a=a film/b=b"),
+    pack("feb", 20, adds: "next/video=next", month: 2),
+  ]
+
+  wanted = lineup([("Film", "Film/a=a film/b=b")])
+  with_updates(wanted, packs, "VERSION=jan-full Film/a=a film/b=b", () => {
+    expect run_command("d u") == CommandResult {
+      exit_code: 0,
+      stdout: """
+        Version label
+          jan-full (the survey agrees)
+
+        Packs surveyed: 2
+          jan-full  landed      2 of 2 in place
+          feb       not landed  0 of 1 in place
+
+        Plan: nothing to load, since the drive has the whole lineup
+
+        Playable today: 1 title
+          Film
+
+        """,
+    }
+  })
+}
+
+test "but not one that another has followed" with scenarios {
+  packs = [
+    pack("dec-full", 900, adds: "film/video=film"),
+    pack("jan", 20, adds: "new/video=new", month: 2),
+  ]
+
+  wanted = lineup([("Film", "film/video=film"), ("New", "new/video=new")])
+  with_updates(wanted, packs, "VERSION=dec-full film/video=film new/video=new", () => {
+    expect run_command("d u") == CommandResult {
+      exit_code: 0,
+      stdout: """
+        Version label
+          dec-full (WRONG: the drive has the whole jan lineup)
+
+        Packs surveyed: 2
+          dec-full  landed  1 of 1 in place
+          jan       landed  1 of 1 in place
+
+        Plan: nothing to load, since the drive has the whole lineup
+
+        Playable today: 2 titles
+          Film
+          New
+
+        """,
+    }
+  })
+}
+
 test "a label that begins with a byte-order mark reads as one without" with scenarios {
   with_drive("song=s film/video=vvv film/audio=aaa show=w", () => {
     expect label_line("\u{feff}jan\r\n") == "jan (the survey agrees)"
