@@ -21,8 +21,24 @@ pub fn read_label(top: io.Folder) -> Label fails nothing {
   :says(bytes.utf8_lossy().trim_prefix(byte_order_mark).trim())
 }
 
+// What a drive that has the whole lineup may be labeled: the lineup's version, or the name of a
+// pack that landed, if no pack of a later date left a trace.
+spec fn is_right_label(text: Str, catalog: Catalog, landings: [Landing]) -> Bool {
+  text == catalog.lineup.version or any at, pack in catalog.packs {
+    pack.name == text
+      and landings[at].verdict == :landed
+      and every other_at, other in catalog.packs {
+        if other.released > pack.released { landings[other_at].verdict == :absent }
+      }
+  }
+}
+
 // Sets what a label says beside what the survey found. It may name a lineup or a pack.
 pub fn remark(text: Str, catalog: Catalog, landings: [Landing], is_up_to_date: Bool) -> Text {
+  claim if landings.size == catalog.packs.size {
+    (result == "the survey agrees") == (is_up_to_date and is_right_label(text, catalog, landings))
+  }
+
   version = catalog.lineup.version
   if text == version {
     return if is_up_to_date {
