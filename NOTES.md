@@ -6,8 +6,6 @@
   alternative is to ask for a repair first.
 - **Should a file that can't be read stop the report?** Here it counts as not matching. If only a
   pack requires it, the plan may be dearer, or there may be none, with no word on why.
-- **May the label name a pack?** Here a drive that's up to date has to have the lineup's `version`,
-  so a label such as `2027-01-full` is called WRONG, even if that pack landed.
 
 ## Rules that must always hold
 1. A pack is proposed only when its required files will be present at that step.
@@ -51,6 +49,9 @@
   part of the lineup. Files that no manifest names are ignored.
 - The label is the file `VERSION` at the top of the drive, without a byte-order mark or the white
   space around it. One of over 4,096 bytes is reported as unreadable, which changes nothing else.
+- The survey agrees with a label only on a drive that has the whole lineup. The label then has to be
+  the lineup's `version`, or name a pack that's reported as *landed* while every pack of a later
+  date is reported as *not landed*. Any other label there is called WRONG.
 - The manifests' formats are those in README.md.
 - Manifests are refused for an unknown field, a path with an empty, `.` or `..` component, a path
   that's used as both a file and a folder, or naming `VERSION` or a path below it, in upper or lower

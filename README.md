@@ -102,7 +102,8 @@ and that paths which differ in more than the case of A to Z are different files.
   packs would get it there, and 3 when none would. A run that fails exits with 2.
 - **The label.** No manifest that's accepted names it, so it isn't surveyed. The exit code, and all
   that's printed below the label's own section, are worked out from the manifests and the survey
-  alone.
+  alone. The remark on it is "the survey agrees" exactly when NOTES.md says, given the verdicts and
+  whether the drive is up to date.
 
 **Enforced by the compiler and the runtime:** the program can only read, and only in its two
 folders.
@@ -112,8 +113,8 @@ folders.
   the lock, and noticing a file that changes. Also that a manifest is read as it was written.
 - That the printed words say what was decided. On random drives, the printed titles are compared
   with the files, and the printed plan is followed, also on a drive that ignores case. The counts beside each verdict, the files that
-  are said to be lacking, the remark on the label, and that the label stays on one line are only
-  tested too.
+  are said to be lacking, the other remarks on the label, and that the label stays on one line are
+  only tested too.
 - That the search ends, and without a panic. It's run on thousands of random catalogs, and compared
   there with an exhaustive search, and on monthly chains that remove a wanted file. Nothing limits
   its time or memory.

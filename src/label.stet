@@ -3,7 +3,7 @@ import io
 import system { FsError }
 import ./catalog { Catalog }
 import ./landing { Landing }
-import ./manifests
+import ./manifests { Pack }
 
 // A longer file isn't a label, and mustn't be able to use up the memory.
 const max_label_bytes = 4096
@@ -48,11 +48,39 @@ pub fn remark(text: Str, catalog: Catalog, landings: [Landing], is_up_to_date: B
     }
   }
 
-  if is_up_to_date { return "WRONG: the drive has the whole {version} lineup" }
+  if is_up_to_date {
+    return if names_last_landed(text, catalog.packs, landings) {
+      "the survey agrees"
+    } else {
+      "WRONG: the drive has the whole {version} lineup"
+    }
+  }
+
   at = catalog.packs.find_where(pack => pack.name == text) else return "this month's is {version}"
   match landings[at].verdict {
     :partial => "WRONG: that pack only partly landed"
     :absent => "WRONG: that pack didn't land"
     :landed | :superseded => "this month's is {version}"
   }
+}
+
+fn names_last_landed(text: Str, packs: [Pack], landings: [Landing]) -> Bool {
+  for at, pack in packs {
+    if pack.name == text
+        and landings[at].verdict == :landed
+        and not is_followed(pack, packs, landings) {
+      return true
+    }
+  }
+
+  false
+}
+
+// Whether a pack of a later date left a trace.
+fn is_followed(pack: Pack, packs: [Pack], landings: [Landing]) -> Bool {
+  for at, other in packs {
+    if other.released > pack.released and landings[at].verdict != :absent { return true }
+  }
+
+  false
 }
