@@ -89,6 +89,68 @@ test "a lineup that's out of reach exits with 3, and says what's lacking" with s
   })
 }
 
+test "trouble that makes a plan dearer, or is in its way, needs a look" with scenarios {
+  packs = [
+    pack("jan", 4000, requires: "base/index=index", adds: "film/video=film"),
+    pack("jan-full", 400_000, adds: "film/video=film"),
+  ]
+
+  wanted = lineup([("Film", "film/video=film")])
+  with_updates(wanted, packs, "VERSION=dec base/index/stray=x film=x", () => {
+    expect run_command("d u") == CommandResult {
+      exit_code: 1,
+      stdout: """
+        Version label
+          dec (this month's is jan)
+
+        Packs surveyed: 2
+          jan       not landed  0 of 1 in place
+          jan-full  not landed  0 of 1 in place
+
+        Plan: 1 pack, 400,000 bytes
+          1.  jan-full  400,000 bytes
+
+        Needs a look: 2 paths
+          base/index  not a regular file, or behind a link
+          film/video  a file is in place of its folder
+
+        Playable today: 0 titles
+
+        Not playable: 1 title
+          Film  film/video  missing
+
+        """,
+    }
+  })
+}
+
+test "so does trouble on a drive that's up to date, but not a file that's wrong or missing"
+    with scenarios {
+  jan = pack("jan", 10, adds: "film/video=film", removes: "old/audio old/subs old/video")
+  listing = "VERSION=jan film/video=film old/video/stray=x old/audio=cut"
+  with_updates(lineup([("Film", "film/video=film")]), [jan], listing, () => {
+    expect run_command("d u") == CommandResult {
+      exit_code: 0,
+      stdout: """
+        Version label
+          jan (the survey agrees)
+
+        Packs surveyed: 1
+          jan  partly landed  1 of 1 in place, 1 of 3 removed
+
+        Plan: nothing to load, since the drive has the whole lineup
+
+        Needs a look: 1 path
+          old/video  not a regular file, or behind a link
+
+        Playable today: 1 title
+          Film
+
+        """,
+    }
+  })
+}
+
 fn label_line(text: Str) -> Text {
   write_file("d/VERSION", text)
   run_command("d u").stdout.lines()[1].trim()
