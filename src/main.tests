@@ -1,4 +1,5 @@
 // These tests run the real main on a simulated machine.
+import file_details
 import json
 import random
 import sim
@@ -500,6 +501,72 @@ test "following a plan leaves the whole lineup on a drive that ignores case" wit
     if result.exit_code == 1 { follow_plan(result.stdout, packs) }
     if result.exit_code <= 1 { expect is_on_drive(wanted.titles["All"]) }
     if result.exit_code == 2 { expect result.stderr.contains("ignores case") }
+  })
+}
+
+// What may stand at a path or above it, and the trouble that it is in each place.
+table Thing      | at_path: Str                           | above_path: Str {
+  nothing        | ""                                     | ""
+  right_file     | ""                                     | "a file is in place of its folder"
+  wrong_file     | ""                                     | "a file is in place of its folder"
+  short_file     | ""                                     | "a file is in place of its folder"
+  locked_file    | "can't be read: permission denied"     | "a file is in place of its folder"
+  pipe           | "not a regular file, or behind a link" | "a file is in place of its folder"
+  folder         | "not a regular file, or behind a link" | ""
+  locked_folder  | "not a regular file, or behind a link" | "can't be read: permission denied"
+  link_to_file   | "not a regular file, or behind a link" | "not a regular file, or behind a link"
+  link_to_folder | "not a regular file, or behind a link" | "not a regular file, or behind a link"
+  broken_link    | "not a regular file, or behind a link" | "not a regular file, or behind a link"
+}
+
+// Puts it at this path, where the right file would hold "one".
+fn put(thing: Thing, path: Str) {
+  place = Path.inside("d", path) else panic("it's below the drive")
+  write_file("d/{path}", "one")  // This makes its folders.
+  if thing is not :right_file | :locked_file { remove_file("d/{path}") }
+  match thing {
+    :nothing | :right_file => {}
+    :wrong_file => write_file("d/{path}", "two")
+    :short_file => write_file("d/{path}", "")
+    :locked_file => file_details.chmod(place, 0)
+    :pipe => file_details.make_pipe(place, 0o600)
+    :folder => io.make_folders(place)
+    :locked_folder => {
+      io.make_folders(place)
+      file_details.chmod(place, 0)
+    }
+    :link_to_file => file_details.make_symlink("/here/d/unrelated", place)
+    :link_to_folder => file_details.make_symlink(".", place)
+    :broken_link => file_details.make_symlink("nowhere", place)
+  }
+}
+
+test "a path needs a look just when something is in its way, whichever list names it"
+    with scenarios {
+  set_time_limit(120s)
+  (thing, place) = (each(Thing.all), each("a", "a/b", "a/b/c"))
+  list = each("lineup", "requires", "adds", "removes", "titles")
+  wanted = lineup([("Film", if list == "lineup" { "a/b/c=one" } else { "film=one" })])
+  naming = match list {
+    "requires" => pack(requires: "a/b/c=one")
+    "adds" => pack(adds: "a/b/c=one film=one")
+    "removes" => pack(removes: "a/b/c")
+    "titles" => Pack { ..pack(), titles: titles([("Old", "a/b/c=one")]) }
+    else => pack()
+  }
+
+  with_updates(wanted, [naming], "", () => {
+    put(thing, place)
+    sections = run_command("d u").stdout.split_text("\n\n").list()
+    trouble = if place == "a/b/c" { thing.at_path } else { thing.above_path }
+
+    // A file that's only ever removed isn't read.
+    is_unread = list == "removes" and place == "a/b/c" and thing is :locked_file
+    if trouble == "" or is_unread {
+      expect sections[3].starts_with("Playable today")
+    } else {
+      expect sections[3] == "Needs a look: 1 path\n  a/b/c  {trouble}"
+    }
   })
 }
 
