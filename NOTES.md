@@ -1,11 +1,9 @@
 # Notes
 
 ## Open questions about the spec
-- **Can the loader clear what's in its way?** Here a plan takes it that a pack's files can always be
-  written, even where the drive has a folder, or a file or a link in place of their folder. The
-  alternative is to ask for a repair first.
-- **Should a file that can't be read stop the report?** Here it counts as not matching. If only a
-  pack requires it, the plan may be dearer, or there may be none, with no word on why.
+- **Should a file that there's no need to read be tried anyway, for "Needs a look"?** Here a file is
+  opened only if a manifest gives its size for that path. So one of another size, or one that packs
+  only remove, isn't listed even if it can't be read. That changes no verdict and no plan.
 
 ## Rules that must always hold
 1. A pack is proposed only when its required files will be present at that step.
@@ -45,8 +43,12 @@
 - The search is exact and has no time limit. It keeps loaders out meanwhile.
 - Of plans with the same bytes, the one with the fewest packs wins. An older pack is put ahead of a
   newer neighbor wherever the plan still works that way.
-- A file that can't be read, or is a link or behind one, doesn't match. The report says so if it's a
-  part of the lineup. Files that no manifest names are ignored.
+- A file that can't be read, or is a link or behind one, doesn't match, and doesn't stop the report.
+  Files that no manifest names are ignored.
+- A path with a file, a pipe or a device in place of one of its folders is missing, and so counts as
+  removed. Only "Needs a look" says why.
+- A plan takes it that the loader can write its files, even where the drive has a folder, or a file
+  or a link in place of their folder.
 - The label is the file `VERSION` at the top of the drive, without a byte-order mark or the white
   space around it. One of over 4,096 bytes is reported as unreadable, which changes nothing else.
 - The survey agrees with a label only on a drive that has the whole lineup. The label then has to be

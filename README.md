@@ -41,6 +41,15 @@ Not playable: 2 titles
 | 2 | There's no report: an argument or a manifest is bad, or the drive is locked or changing. |
 | 3 | No sequence of these packs reaches the lineup. The report names any needed file that neither the drive nor a pack has. |
 
+Whatever the plan says, a section such as `Needs a look: 2 paths` follows it if there's trouble at
+any path that a manifest names. It lists those paths in byte order, each with one of these:
+- `not a regular file, or behind a link`
+- `can't be read: REASON`
+- `a file is in place of its folder`, when something above it is neither a folder nor a link
+
+A file that's simply missing, or has the wrong size or contents, isn't listed. See to the listed
+paths first, since they can make a plan dearer, or be in the loader's way.
+
 Files are hashed on all cores, and only if their size could be right. No link on the drive is
 followed, and no pipe or device is opened. The survey holds a shared `flock` on the folder, so a
 loader that runs under `flock DRIVE …` never overlaps with it. If any other program changes a
@@ -115,6 +124,7 @@ folders.
   with the files, and the printed plan is followed, also on a drive that ignores case. The counts beside each verdict, the files that
   are said to be lacking, the other remarks on the label, and that the label stays on one line are
   only tested too.
+- Which paths need a look. Files, pipes, folders and links are each tried at a path and above it.
 - That the search ends, and without a panic. It's run on thousands of random catalogs, and compared
   there with an exhaustive search, and on monthly chains that remove a wanted file. Nothing limits
   its time or memory.

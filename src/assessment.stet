@@ -46,11 +46,9 @@ pub fn assess(catalog: Catalog, survey: Survey) -> Assessment uses nothing {
       (Outcome.out_of_reach, report.no_plan_section(obstacles.unsupplied_files(catalog, survey)))
   }
 
-  sections = [
-    report.packs_section(catalog.packs, landings),
-    plan_section,
-    report.titles_section(catalog, survey),
-  ]
+  var sections: List<Text> = [report.packs_section(catalog.packs, landings), plan_section]
+  if report.trouble_section(survey) is some(section) { sections.push(section) }
+  sections.push(report.titles_section(catalog, survey))
 
   Assessment { outcome, landings, text: sections.join("\n") }
 }

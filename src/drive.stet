@@ -14,7 +14,7 @@ import ./survey { Finding, Survey }
 // inode is left out because FAT and exFAT drives renumber files that nobody has touched.
 data Stamp { kind: FileKind, size: Int, modified: FileTime, changed: FileTime }
 
-type Look = nothing | found(Stamp) | failed(FsError)
+type Look = nothing | blocked | found(Stamp) | failed(FsError)
 type Reading = hashed(Content) | failed(FsError)
 
 pub data BeingLoaded {}
@@ -48,7 +48,7 @@ pub fn take_survey(top: io.Folder, sizes: Sizes) -> Survey {
 
   paths = sizes.keys()
   looks = cores.map(paths, path => look_at(top, path))
-  var findings = Map<Text, Finding>(), to_hash = List<(Text, Int)>()
+  var findings = Map<Text, Finding>(), blocked = Set<Text>(), to_hash = List<(Text, Int)>()
   for at, path in paths {
     invariant every surveyed, _ in findings { sizes.has(surveyed) }
     invariant every file in to_hash { sizes.has(file.0) }
@@ -60,6 +60,10 @@ pub fn take_survey(top: io.Folder, sizes: Sizes) -> Survey {
 
     match looks[at] {
       :nothing => findings[path] = :missing
+      :blocked => {
+        findings[path] = :missing
+        blocked.add(path)
+      }
       :failed(reason) => findings[path] = finding_for(reason)
       :found(stamp) if stamp.kind != :file => findings[path] = :not_a_file
       :found(stamp) if sizes[path].any(size => size == stamp.size) =>
@@ -88,11 +92,17 @@ pub fn take_survey(top: io.Folder, sizes: Sizes) -> Survey {
     if look != looks[at] { fail top.error(paths[at], :changed) }
   }
 
-  Survey { findings }
+  Survey { findings, blocked }
 }
 
 fn look_at(top: io.Folder, path: Str) -> Look {
-  metadata = file_details.metadata_in(top, path) catch e {
+  // Given the whole path, `metadata_in` wouldn't tell a missing folder from a file in its place.
+  metadata = top.with_parent(
+    path,
+    (folder, name) => file_details.metadata_in(folder, name),
+  ) catch e {
+    if e.reason is :missing { return :nothing }
+    if e.reason is :not_folder { return :blocked }
     if not is_about_file(e.reason) { fail e }
     return :failed(e.reason)
   }

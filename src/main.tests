@@ -510,10 +510,10 @@ table Thing      | at_path: Str                           | above_path: Str {
   right_file     | ""                                     | "a file is in place of its folder"
   wrong_file     | ""                                     | "a file is in place of its folder"
   short_file     | ""                                     | "a file is in place of its folder"
-  locked_file    | "can't be read: permission denied"     | "a file is in place of its folder"
+  locked_file    | "can't be read: access is denied"      | "a file is in place of its folder"
   pipe           | "not a regular file, or behind a link" | "a file is in place of its folder"
   folder         | "not a regular file, or behind a link" | ""
-  locked_folder  | "not a regular file, or behind a link" | "can't be read: permission denied"
+  locked_folder  | "not a regular file, or behind a link" | "can't be read: access is denied"
   link_to_file   | "not a regular file, or behind a link" | "not a regular file, or behind a link"
   link_to_folder | "not a regular file, or behind a link" | "not a regular file, or behind a link"
   broken_link    | "not a regular file, or behind a link" | "not a regular file, or behind a link"

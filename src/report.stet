@@ -1,5 +1,6 @@
 // The sections of the printed report. Names come from manifests and from the drive, so they all go
 // through `section`, which replaces control characters.
+import system { FsError }
 import unicode
 import ./catalog { Catalog }
 import ./label { Label }
@@ -8,6 +9,10 @@ import ./manifests { Content, Pack }
 import ./obstacles { Unsupplied }
 import ./survey { Finding, Survey }
 import ./titles
+
+const not_a_file = "not a regular file, or behind a link"
+
+fn unreadable(reason: FsError) -> Text { "can't be read: {reason}" }
 
 fn section(heading: Str, rows: [List<Text>]) -> Text {
   var text = "{heading}\n"
@@ -23,7 +28,7 @@ pub fn label_section(
 ) -> Text {
   line = match found {
     :missing => "none"
-    :unreadable(reason) => "can't be read: {reason}"
+    :unreadable(reason) => unreadable(reason)
     :says(text) => "{text} ({label.remark(text, catalog, landings, is_up_to_date)})"
   }
 
@@ -79,14 +84,30 @@ pub fn no_plan_section(unsupplied: [Unsupplied]) -> Text {
   section("Plan: no sequence of these packs reaches the lineup", rows)
 }
 
+// Returns none if no path needs a look.
+pub fn trouble_section(survey: Survey) -> Text? {
+  var rows = List<List<Text>>()
+  for path, finding in survey.findings {
+    match finding {
+      :not_a_file => rows.push([path, not_a_file])
+      :unreadable(reason) => rows.push([path, unreadable(reason)])
+      :missing if survey.blocked.has(path) => rows.push([path, "a file is in place of its folder"])
+      :missing | :wrong_size(_) | :hashed(_) => {}
+    }
+  }
+
+  if rows.is_empty() { return none }
+  section("Needs a look: {rows.size.with_noun("path", "paths")}", rows.sorted())
+}
+
 fn mismatch(finding: Finding, wanted: Content) -> Text {
   match finding {
     :missing => "missing"
     :hashed(found) if found.size == wanted.size => "wrong contents"
     :hashed(Content { size, .. }) => wrong_size(size, wanted)
     :wrong_size(size) => wrong_size(size, wanted)
-    :not_a_file => "not a regular file, or behind a link"
-    :unreadable(reason) => "can't be read: {reason}"
+    :not_a_file => not_a_file
+    :unreadable(reason) => unreadable(reason)
   }
 }
 

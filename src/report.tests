@@ -28,6 +28,13 @@ test "nor is a label that can't be read" {
   expect label_section(:unreadable(:denied), catalog, [], false).contains("  can't be read: ")
 }
 
+test "the paths that need a look are in byte order" {
+  var survey = survey_of("")
+  for path in ["é", "a/b", "z", "a-b", "B"] { survey.findings[path] = :not_a_file }
+  printed = trouble_section(survey) else panic("there's trouble")
+  expect printed.lines()[1..].map(line => line.trim().cut(' ').0) == ["B", "a-b", "a/b", "z", "é"]
+}
+
 test "packs that block each other are given as the reason when no file is" {
   expect no_plan_section([]).contains("wait for each other or undo each other")
 }

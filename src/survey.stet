@@ -11,7 +11,11 @@ pub type Finding =
   | unreadable(FsError)
 
 // A path with no finding counts as missing. In a real survey, each path of a manifest has one.
-pub data Survey { findings: Map<Text, Finding> }
+pub data Survey {
+  findings: Map<Text, Finding>,
+  // The missing paths that have a file in place of one of their folders
+  blocked: Set<Text> = Set(),
+}
 
 pub fn Survey.holds(self, path: Str, content: Content) -> Bool {
   claim result

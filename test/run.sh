@@ -61,6 +61,12 @@ rm drive/film/video
 mkfifo drive/film/video drive/VERSION
 expect_unplayable 'not a regular file'
 
+# A pipe in place of a folder
+rm -r drive/film
+mkfifo drive/film
+expect_unplayable 'film/video  a file is in place of its folder'
+expect_text out 'film/video  missing'
+
 expect_exit 2 "$PROGRAM" missing updates
 expect_text err 'no such file or folder'
 
