@@ -90,6 +90,48 @@ test "a lineup that's out of reach exits with 3, and says what's lacking" with s
   })
 }
 
+test "when packs undo each other, the report says what's lost" with scenarios {
+  wanted = lineup([
+    ("Classic", "classic/video=classic classic/audio=sound"),
+    ("Menu", "menu=menu"),
+    ("New", "new/video=new"),
+  ])
+
+  packs = [
+    pack("jan", 10, adds: "new/video=new", removes: "classic/audio classic/video menu"),
+    pack("jan-full", 900, adds: "new/video=new classic/video=remake! menu=menu"),
+  ]
+
+  listing = "VERSION=dec classic/video=classic classic/audio=sound menu=menu"
+  with_updates(wanted, packs, listing, () => {
+    expect run_command("d u") == CommandResult {
+      exit_code: 3,
+      stdout: """
+        Version label
+          dec (this month's is jan)
+
+        Packs surveyed: 2
+          jan       not landed     0 of 1 in place, 0 of 3 removed
+          jan-full  partly landed  1 of 3 in place
+
+        Plan: no sequence of these packs reaches the lineup
+          The packs that it takes wait for each other or undo each other.
+          jan removes or replaces classic/audio, which the lineup needs and no pack brings back.
+          jan removes or replaces classic/video, which the lineup needs and no pack brings back.
+          jan-full removes or replaces classic/video, which the lineup needs and no pack brings back.
+
+        Playable today: 2 titles
+          Classic
+          Menu
+
+        Not playable: 1 title
+          New  new/video  missing
+
+        """,
+    }
+  })
+}
+
 test "trouble that makes a plan dearer, or is in its way, needs a look" with scenarios {
   packs = [
     pack("jan", 4000, requires: "base/index=index", adds: "film/video=film"),
