@@ -546,6 +546,55 @@ test "following a plan leaves the whole lineup on a drive that ignores case" wit
   })
 }
 
+// Runs the program on a random drive that lacks a new film, which every pack adds. Returns how many
+// losses it had to report.
+fn check_losses(seed: Int) -> Int {
+  var rng = random.new(seed), packs = List<Pack>()
+  for at in 0..3 {
+    var drawn = draw_pack(edit rng, "p{at}")
+    drawn.adds["new"] = content("one")
+    packs.push(drawn)
+    write_file("u/packs/{drawn.name}.json", json.encode(drawn))
+  }
+
+  // The titles share a part, and don't have theirs in byte order.
+  wanted = lineup([("One", "film/c=one b=one"), ("Two", "new=one b=one a=one")])
+  write_file("u/lineup.json", json.encode(wanted))
+  for path in paths {
+    write_file("d/{path}", if rng.below(6) == 0 { "two" } else { "one" })
+  }
+
+  var expected = "", count = 0
+  for each_pack in packs.sorted_by(listed => listed.released) {
+    for path in ["a", "b", "film/c"] {
+      is_only_copy = read_file("d/{path}") == "one"
+        and packs.all(other => other.adds.get(path) != content("one"))
+      if is_only_copy and (each_pack.removes.has(path) or each_pack.adds.has(path)) {
+        expected.add("  {each_pack.name} removes or replaces {path}, ")
+        expected.add("which the lineup needs and no pack brings back.\n")
+        count += 1
+      }
+    }
+  }
+
+  printed = run_command("d u").stdout
+  (_, some(rest)) = printed.cut_text("or undo each other.\n") else {
+    expect not printed.contains("removes or replaces")
+    return 0
+  }
+
+  expect rest.starts_with("{expected}\nPlayable today")
+  count
+}
+
+test "where packs are said to undo each other, each loss of an only copy is named" with scenarios {
+  set_time_limit(120s)
+  with_empty_drive(() => {
+    counts = List.filled_by(150, seed => check_losses(seed))
+    expect counts.count(count => count >= 2) >= 10
+  })
+}
+
 // What may stand at a path or above it, and the trouble that it is in each place.
 table Thing      | at_path: Str                           | above_path: Str {
   nothing        | ""                                     | ""
