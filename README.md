@@ -41,6 +41,11 @@ Not playable: 2 titles
 | 2 | There's no report: an argument or a manifest is bad, or the drive is locked or changing. |
 | 3 | No sequence of these packs reaches the lineup. The report names any needed file that neither the drive nor a pack has. |
 
+If no such file is to blame for exit code 3, the report says that the packs wait for each other or
+undo each other. It then has a line for each pack and each part of the lineup that the pack would
+lose for good: the drive has the part right, the pack removes or replaces it, and no pack adds it.
+The lines go by the report's order of packs, and then by byte order of path.
+
 Whatever the plan says, a section such as `Needs a look: 2 paths` follows it if there's trouble at
 any path that a manifest names. It lists those paths in byte order, each with one of these:
 - `not a regular file, or behind a link`
@@ -121,9 +126,9 @@ folders.
 - That what the survey finds at a path is what's there: the hashing, the refusal of links and pipes,
   the lock, and noticing a file that changes. Also that a manifest is read as it was written.
 - That the printed words say what was decided. On random drives, the printed titles are compared
-  with the files, and the printed plan is followed, also on a drive that ignores case. The counts beside each verdict, the files that
-  are said to be lacking, the other remarks on the label, and that the label stays on one line are
-  only tested too.
+  with the files, and the printed plan is followed, also on a drive that ignores case. The counts
+  beside each verdict, the files that are said to be lacking or lost, the other remarks on the
+  label, and that the label stays on one line are only tested too.
 - Which paths need a look. Files, pipes, folders and links are each tried at a path and above it.
 - That the search ends, and without a panic. It's run on thousands of random catalogs, and compared
   there with an exhaustive search, and on monthly chains that remove a wanted file. Nothing limits

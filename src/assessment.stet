@@ -42,8 +42,10 @@ pub fn assess(catalog: Catalog, survey: Survey) -> Assessment uses nothing {
   (outcome, plan_section) = match steps {
     some(found) if found.is_empty() => (Outcome.up_to_date, report.plan_section(found))
     some(found) => (Outcome.needs_packs, report.plan_section(found))
-    none =>
-      (Outcome.out_of_reach, report.no_plan_section(obstacles.unsupplied_files(catalog, survey)))
+    none => {
+      unsupplied = obstacles.unsupplied_files(catalog, survey)
+      (Outcome.out_of_reach, report.no_plan_section(unsupplied, obstacles.losses(catalog, survey)))
+    }
   }
 
   var sections: List<Text> = [report.packs_section(catalog.packs, landings), plan_section]

@@ -1,4 +1,4 @@
-// Says what to fetch when no sequence of packs reaches the lineup.
+// Says what's in the way when no sequence of packs reaches the lineup.
 import ./catalog { Catalog }
 import ./manifests { Content, Files }
 import ./survey { Survey }
@@ -46,4 +46,30 @@ fn obtainable_files(catalog: Catalog, survey: Survey) -> Set<(Text, Content)> {
     applied.add(pack.name)
     for path, content in pack.adds { files.add((path, content)) }
   }
+}
+
+// A part of the lineup that the drive has right, and that loading the named pack would lose for
+// good.
+pub data Loss { pack: Text, path: Text }
+
+// Returns the losses in the catalog's order of packs, and then in byte order of path.
+pub fn losses(catalog: Catalog, survey: Survey) -> List<Loss> {
+  only_copies = catalog.lineup.files()
+    .filter((path, content) => {
+      survey.holds(path, content) and not catalog.packs.any(pack => pack.supplies(path, content))
+    })
+    .keys()
+    .sorted()
+
+  var found = List<Loss>()
+  for pack in catalog.packs {
+    for path in only_copies {
+      // No pack adds the right contents, so whatever this one adds there is wrong.
+      if pack.removes.has(path) or pack.adds.has(path) {
+        found.push(Loss { pack: pack.name, path })
+      }
+    }
+  }
+
+  found
 }

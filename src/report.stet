@@ -6,7 +6,7 @@ import ./catalog { Catalog }
 import ./label { Label }
 import ./landing { Landing, Tally }
 import ./manifests { Content, Pack }
-import ./obstacles { Unsupplied }
+import ./obstacles { Loss, Unsupplied }
 import ./survey { Finding, Survey }
 import ./titles
 
@@ -70,7 +70,7 @@ fn byte_count(bytes: i128) -> Text {
   if bytes == 1 { "1 byte" } else { "{bytes.text().with_commas()} bytes" }
 }
 
-pub fn no_plan_section(unsupplied: [Unsupplied]) -> Text {
+pub fn no_plan_section(unsupplied: [Unsupplied], losses: [Loss]) -> Text {
   var rows = List<List<Text>>()
   for file in unsupplied {
     user = file.required_by else "the lineup"
@@ -79,6 +79,10 @@ pub fn no_plan_section(unsupplied: [Unsupplied]) -> Text {
 
   if rows.is_empty() {
     rows.push(["The packs that it takes wait for each other or undo each other."])
+    for loss in losses {
+      harm = "{loss.pack} removes or replaces {loss.path}"
+      rows.push(["{harm}, which the lineup needs and no pack brings back."])
+    }
   }
 
   section("Plan: no sequence of these packs reaches the lineup", rows)

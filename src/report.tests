@@ -36,5 +36,5 @@ test "the paths that need a look are in byte order" {
 }
 
 test "packs that block each other are given as the reason when no file is" {
-  expect no_plan_section([]).contains("wait for each other or undo each other")
+  expect no_plan_section([], []).contains("wait for each other or undo each other")
 }
