@@ -96,24 +96,26 @@ pub fn take_survey(top: io.Folder, sizes: Sizes) -> Survey {
 }
 
 fn look_at(top: io.Folder, path: Str) -> Look {
-  // Given the whole path, `metadata_in` wouldn't tell a missing folder from a file in its place.
-  metadata = top.with_parent(
-    path,
-    (folder, name) => file_details.metadata_in(folder, name),
-  ) catch e {
-    if e.reason is :missing { return :nothing }
-    if e.reason is :not_folder { return :blocked }
+  metadata = file_details.metadata_in(top, path) catch e {
     if not is_about_file(e.reason) { fail e }
     return :failed(e.reason)
   }
 
-  found = metadata else return :nothing
+  found = metadata else return if is_blocked(top, path) { :blocked } else { :nothing }
   :found(Stamp {
     kind: found.kind,
     size: found.size,
     modified: found.modified,
     changed: found.changed,
   })
+}
+
+// Whether something above this missing path is neither a folder nor a link.
+fn is_blocked(top: io.Folder, path: Str) -> Bool {
+  top.with_parent(path, (_, _) => false) catch e {
+    if e.reason is not :missing | :not_folder and not is_about_file(e.reason) { fail e }
+    e.reason is :not_folder
+  }
 }
 
 fn hash_file(top: io.Folder, path: Str) -> Reading {

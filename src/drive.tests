@@ -24,6 +24,12 @@ test "a file is missing even if its folder is missing too, or is a file" {
   expect finding_at(each("film/audio", "other/audio", "film/video/audio")) == :missing
 }
 
+test "so is one in a folder that can be searched but not listed" {
+  Fs.write_file("d/film/video", "abc")
+  file_details.chmod("d/film", 0o100)
+  expect finding_at("film/audio") == :missing
+}
+
 test "links, folders and pipes don't count as files" {
   Fs.write_file("d/real/video", "abc")
   file_details.make_symlink("real/video", "d/link")
@@ -56,6 +62,7 @@ test "so does trouble in looking a file up, which mustn't pass for a missing fil
 test "a name that's too long for the drive is a finding" {
   Fs.write_file("d/video", "abc")
   expect finding_at("a".repeat(300)) == :unreadable(:invalid)
+  expect finding_at(each("missing/", "video/") + "a".repeat(300)) == :unreadable(:invalid)
 }
 
 test "a rewrite shows, even if it keeps the size and puts the time back" {
