@@ -43,8 +43,8 @@ Not playable: 2 titles
 
 If no such file is to blame for exit code 3, the report says that the packs wait for each other or
 undo each other. It then has a line for each pack and each part of the lineup that the pack would
-lose for good: the drive has the part right, the pack removes or replaces it, and no pack adds it.
-The lines go by the report's order of packs, and then by byte order of path.
+lose for good: the drive has the part right, the pack removes or replaces it, and no pack adds the
+right contents. The lines go by the report's order of packs, and then by byte order of path.
 
 Whatever the plan says, a section such as `Needs a look: 2 paths` follows it if there's trouble at
 any path that a manifest names. It lists those paths in byte order, each with one of these:
@@ -101,7 +101,7 @@ and that paths which differ in more than the case of A to Z are different files.
 - **The plan is the cheapest.** No sequence of these packs that works has fewer bytes, or as many
   bytes in fewer packs, however long it is and whatever it repeats. There's no plan only if no
   sequence works.
-- **Case doesn't spoil it.** In manifests that are accepted, no path is another path or one of its
+- **Paths don't overlap.** In manifests that are accepted, no path is another path or one of its
   folders, even when the case of A to Z is ignored.
 - **Titles.** A title is counted as playable exactly when every part of it matches its manifest in
   size and hash. For a title in the lineup, that's the lineup's manifest.
@@ -137,5 +137,5 @@ folders.
 - Real sizes. test/large.py runs 24 packs with 30,000 files, and slow/huge_film.sh adds a file of
   4 GiB.
 
-The main claims are on `cheapest`, `judge`, `assess`, `run` and the functions in src/titles.stet.
-src/proofs/ has their lemmas.
+The main claims are on `cheapest`, `judge`, `assess`, `run`, `Catalog.new`, `remark` and the
+functions in src/titles.stet. src/proofs/ has their lemmas.
