@@ -1,23 +1,36 @@
 # Notes
 
 ## Open questions about the spec
-- **Should a file that there's no need to read be tried anyway, for "Needs a look"?** Here a file is
-  opened only if a manifest gives its size for that path. So one of another size, or one that packs
-  only remove, isn't listed even if it can't be read. That changes no verdict and no plan.
+- **Should a withdrawn path that's behind a link be listed for deleting?** Here it is, since it
+  isn't missing, and it's also under "Needs a look". But it stays aboard until the link itself goes,
+  and deleting through the link deletes whatever that leads to, which could be a file of the lineup.
+  Rules 8 and 9 take it that the link is seen to first.
 
 ## Rules that must always hold
 1. A pack is proposed only when its required files will be present at that step.
 2. Following the plan leaves the drive with this month's whole lineup, also on a drive that ignores
    the case of A to Z.
-3. No other sequence gets there in fewer bytes, and I'm told that there's none only if there's none.
+3. No other sequence does the plan's job in fewer bytes, and I'm told that none reaches the lineup
+   only if none does. The job is the lineup with nothing withdrawn aboard, or the lineup alone if no
+   sequence does both or I give `--by-hand`.
 4. A title is called playable only if every one of its parts matches its manifest.
 5. A pack that only half landed is never reported as landed.
 6. The version label never overrides what the survey found.
 7. A survey never changes the drive.
+8. After I follow a plan and delete what it lists, the drive has the whole lineup, nothing is
+   aboard, and no withdrawn title is playable.
+9. I'm never told to delete a path that the lineup uses.
+10. Without `--by-hand`, I'm sent to delete only if no sequence of packs does it all.
+11. With no withdrawn titles, every report and exit code is as it was before there was such a list.
 
 ## Other rules
-- The lineup is reached once all its titles are playable, and old files needn't be gone. So a title
-  that a pack withdraws can stay playable with exit code 0, and a plan can even bring it back.
+- The lineup is reached once all its titles are playable. Old files needn't be gone unless their
+  title is in `withdrawn`. So a title that a pack only removes can stay playable with exit code 0,
+  and a plan can even bring it back.
+- A withdrawn part whose path can't be looked at is aboard, unless the lineup uses that path.
+- Withdrawn titles and their editions may have different contents for one path.
+- A plan takes it that a pack's removal clears the path, even of a folder or a link.
+- The list of withdrawn titles changes no pack's verdict.
 - An older edition of a title in the lineup isn't playable: only the lineup's manifest counts.
 - Rule 5 goes by what the files show. Where a later pack that left a trace would have removed or
   replaced the missing half anyway, nothing can tell, and the earlier pack gets the benefit. A pack
@@ -45,6 +58,8 @@
   newer neighbor wherever the plan still works that way.
 - A file that can't be read, or is a link or behind one, doesn't match, and doesn't stop the report.
   Files that no manifest names are ignored.
+- A file is opened only if a manifest gives its size for that path. So one of another size, or one
+  that packs only remove, isn't under "Needs a look" even if it can't be read.
 - A path with a file, a pipe or a device in place of one of its folders is missing, and so counts as
   removed. Only "Needs a look" says why.
 - A plan takes it that the loader can write its files, even where the drive has a folder, or a file
@@ -53,7 +68,8 @@
   space around it. One of over 4,096 bytes is reported as unreadable, which changes nothing else.
 - The survey agrees with a label only on a drive that has the whole lineup. The label then has to be
   the lineup's `version`, or name a pack that's reported as *landed* while every pack of a later
-  date is reported as *not landed*. Any other label there is called WRONG.
+  date is reported as *not landed*. Any other label there is called WRONG. While a withdrawn part is
+  aboard, a label that the survey would agree with gets "WRONG: withdrawn titles are still aboard".
 - The manifests' formats are those in README.md.
 - Manifests are refused for an unknown field, a path with an empty, `.` or `..` component, a path
   that's used as both a file and a folder, or naming `VERSION` or a path below it, in upper or lower
