@@ -16,6 +16,7 @@ pub fn Catalog.new(take lineup: Lineup, take packs: List<Pack>) -> Catalog {
   }
 
   claim if succeeds { result.keeps_paths_apart() }
+  claim if succeeds and result.lineup.titles_agree() { result.can_withdraw() }
 
   var names = Set<Text>()
   for pack in packs {
@@ -30,17 +31,57 @@ pub fn Catalog.new(take lineup: Lineup, take packs: List<Pack>) -> Catalog {
     fail BadCatalog { message: overlap.message() }
   }
 
+  check_withdrawn(catalog)
   catalog
+}
+
+spec fn is_all_in_lineup(lineup: Lineup, parts: Files) -> Bool {
+  every path, content in parts { has_part(lineup.titles, path, content) }
+}
+
+// No withdrawn title is in the lineup, by its name or by all the parts of one of its editions.
+pub spec fn Catalog.can_withdraw(self) -> Bool {
+  every title, listed in @lineup.withdrawn {
+    not @lineup.titles.has(title)
+      and not is_all_in_lineup(@lineup, listed)
+      and every pack in @packs {
+        if pack.titles.get(title) is some(parts) { not is_all_in_lineup(@lineup, parts) }
+      }
+  }
+}
+
+fn check_withdrawn(catalog: Catalog) {
+  claim if catalog.lineup.titles_agree() { succeeds == catalog.can_withdraw() }
+
+  wanted = catalog.lineup.files()
+  for title, listed in catalog.lineup.withdrawn {
+    if catalog.lineup.titles.has(title) {
+      fail BadCatalog { message: "{json.quote(title)} is both withdrawn and in the lineup" }
+    }
+
+    if has_all(wanted, listed)
+        or catalog.packs.any(
+          pack => pack.titles.get(title) is some(parts) and has_all(wanted, parts)
+        ) {
+      fail BadCatalog {
+        message: "{json.quote(title)} is withdrawn, but the lineup has every part of one of its editions",
+      }
+    }
+  }
+}
+
+fn has_all(files: Files, parts: Files) -> Bool {
+  parts.all((path, content) => files.get(path) == content)
 }
 
 // Whether any manifest has this path.
 pub spec fn Catalog.names(self, path: Str) -> Bool {
-  names_part(@lineup.titles, path) or any pack in @packs { pack.names(path) }
+  @lineup.names(path) or any pack in @packs { pack.names(path) }
 }
 
 // Whether any manifest has this path with this content.
 pub spec fn Catalog.lists(self, path: Str, content: Content) -> Bool {
-  has_part(@lineup.titles, path, content) or any pack in @packs { pack.lists(path, content) }
+  @lineup.lists(path, content) or any pack in @packs { pack.lists(path, content) }
 }
 
 // Whether `outer` is `inner` or one of its folders, on a drive that ignores the case of A to Z.
@@ -85,16 +126,15 @@ pub fn Catalog.sizes_by_path(self) -> Sizes {
 
   var sizes = Map<Text, List<Size>>()
   add_titles(edit sizes, @lineup.titles)
+  add_titles(edit sizes, @lineup.withdrawn)
   for at, pack in @packs {
     invariant every path: Text {
-      sizes.has(path)
-        == (names_part(@lineup.titles, path) or any i in 0..at { @packs[i].names(path) })
+      sizes.has(path) == (@lineup.names(path) or any i in 0..at { @packs[i].names(path) })
     }
 
     invariant every path: Text {
       every content: Content {
-        if has_part(@lineup.titles, path, content)
-            or any i in 0..at { @packs[i].lists(path, content) } {
+        if @lineup.lists(path, content) or any i in 0..at { @packs[i].lists(path, content) } {
           has_size(sizes, path, content.size)
         }
       }
@@ -245,6 +285,7 @@ pub fn load(folder: Path) -> Catalog {
   }
 
   claim if succeeds { result.lineup.titles_agree() and result.keeps_paths_apart() }
+  claim if succeeds { result.can_withdraw() }
   claim if succeeds {
     every path: Text {
       if result.names(path) { not manifests.involves_label(path) }

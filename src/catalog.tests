@@ -64,3 +64,34 @@ test "lists every path with its sizes" {
   expect sizes.size == 4 and sizes["film/video"] == [1] and sizes["old"] == [4]
   expect sizes["a"] == [1, 2] and sizes["b"].is_empty()
 }
+
+fn withdrawing(title: Str, parts: Str) -> Lineup {
+  lineup([("Film", "film/video=1"), ("Song", "song=1")], withdrawn: [(title, parts)])
+}
+
+test "lists a withdrawn title's paths too, and keeps them apart from the others" {
+  sizes = Catalog(withdrawing("Old", "old=1234 song=22"), []).sizes_by_path()
+  expect sizes["old"] == [4] and sizes["song"] == [1, 2]
+  expect Catalog(withdrawing("Old", each("film=1", "Song=1", "song/a=1")), []) fails BadCatalog {
+    ..,
+  }
+}
+
+test "refuses to withdraw a title of the lineup" {
+  expect Catalog(withdrawing("Film", "old=1"), []) fails BadCatalog {
+    message: `"Film" is both withdrawn and in the lineup`,
+  }
+}
+
+test "refuses to withdraw a title that the lineup's files would keep playable" {
+  shared = each("song=1", "film/video=1 song=1")
+  refusal = BadCatalog {
+    message: `"Old" is withdrawn, but the lineup has every part of one of its editions`,
+  }
+
+  expect Catalog(withdrawing("Old", shared), []) fails refusal
+  describing = Pack { ..pack(), titles: samples.titles([("Old", shared)]) }
+  expect Catalog(withdrawing("Old", "old=1"), [pack("other"), describing]) fails refusal
+  expect Catalog(withdrawing("Other", "old=1"), [describing]) succeeds
+  expect Catalog(withdrawing("Old", each("song=2", "song=1 old=1")), []) succeeds
+}

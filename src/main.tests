@@ -675,3 +675,21 @@ test "any bytes in the label take up one line, and change no other" (text: List<
     expect labeled.stdout.lines()[2..] == unlabeled.stdout.lines()[2..]
   })
 }
+
+const harbor = "harbor/video=video harbor/audio=audio"
+
+test "a withdrawn title that the lineup would keep playable is refused" with scenarios {
+  wanted = lineup([("Paper Moons", "intro=intro paper/video=paper")], [("Harbor", harbor)])
+  dec = Pack {
+    ..pack("dec", 3000, adds: "paper/video=paper"),
+    titles: titles([("Harbor", "paper/video=paper")]),
+  }
+
+  with_updates(wanted, [dec], "VERSION=jan intro=intro paper/video=paper", () => {
+    expect run_command("d u") == CommandResult {
+      exit_code: 2,
+      stderr: `seatback: "Harbor" is withdrawn, but the lineup has every part of one of its editions`
+        + "\n",
+    }
+  })
+}

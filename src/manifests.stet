@@ -52,7 +52,19 @@ pub spec fn names_part(titles: Map<Text, Parts>, path: Str) -> Bool {
   any _, parts in titles { parts.has(path) }
 }
 
-pub data Lineup is Json { version: Text, titles: Map<Text, Parts> }
+pub data Lineup is Json {
+  version: Text,
+  titles: Map<Text, Parts>,
+  withdrawn: Map<Text, Parts> = Map(),
+}
+
+pub spec fn Lineup.lists(self, path: Str, content: Content) -> Bool {
+  has_part(@titles, path, content) or has_part(@withdrawn, path, content)
+}
+
+pub spec fn Lineup.names(self, path: Str) -> Bool {
+  names_part(@titles, path) or names_part(@withdrawn, path)
+}
 
 // Titles that share a path need the same content there.
 pub spec fn Lineup.titles_agree(self) -> Bool {
@@ -149,7 +161,7 @@ pub fn parse_lineup(source: [u8]) -> Lineup {
   claim if succeeds { result.titles_agree() }
   claim if succeeds {
     every path: Text {
-      if names_part(result.titles, path) { not involves_label(path) }
+      if result.names(path) { not involves_label(path) }
     }
   }
 
@@ -165,6 +177,7 @@ pub fn parse_lineup(source: [u8]) -> Lineup {
     add_agreeing(edit seen, parts)
   }
 
+  for _, parts in lineup.withdrawn { check_paths(parts) }
   lineup
 }
 

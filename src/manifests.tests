@@ -65,3 +65,19 @@ test "refuses a lineup that any drive would match" {
   expect parse_lineup(`{"version": "jan", "titles": {}}`) fails Invalid.no_titles
   expect parse_lineup(`{"version": "jan", "titles": {"Film": {}}}`) fails json.Error { .. }
 }
+
+test "a withdrawn title's paths follow the same rules, and it needs a part" {
+  film = [("Film", "video=1")]
+  path = each("/a", "../a", "a//b", "a/")
+  expect parse_lineup(json.encode(lineup(film, [("Old", "{path}=1"[..])]))) fails Invalid.bad_path(
+    path
+  )
+  expect parse_lineup(json.encode(lineup(film, [("Old", "Version=1")]))) fails Invalid.names_label
+  no_parts = json.encode(lineup(film)).replace(`"withdrawn":{}`, `"withdrawn":{"Old":{}}`)
+  expect parse_lineup(no_parts) fails json.Error { .. }
+}
+
+test "withdrawn titles needn't agree on a path, with the lineup or with each other" {
+  reused = lineup([("Film", "slot=3")], withdrawn: [("Old", "slot=2"), ("Older", "slot=1")])
+  expect parse_lineup(json.encode(reused)) == reused
+}

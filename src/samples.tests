@@ -26,8 +26,8 @@ pub fn titles(listings: [(Str, Str)]) -> Map<Text, Parts> {
   result
 }
 
-pub fn lineup(listings: [(Str, Str)]) -> Lineup {
-  Lineup { version: "jan", titles: titles(listings) }
+pub fn lineup(listings: [(Str, Str)], withdrawn: [(Str, Str)] = []) -> Lineup {
+  Lineup { version: "jan", titles: titles(listings), withdrawn: titles(withdrawn) }
 }
 
 // `month` is a month of 2026.
