@@ -1,10 +1,12 @@
 // All that's worked out from the manifests and the survey. The label isn't among the inputs.
 import ./catalog { Catalog }
+import ./label { Standing }
 import ./landing { Landing }
 import ./obstacles
 import ./plan { Sequence, is_plan, total_bytes }
 import ./report
 import ./survey { Survey }
+import ./withdrawn
 
 pub table Outcome | exit_code: u8 {
   up_to_date      | 0
@@ -13,7 +15,7 @@ pub table Outcome | exit_code: u8 {
 }
 
 // `text` is the whole report, apart from the label's section.
-pub data Assessment { outcome: Outcome, landings: List<Landing>, text: Text }
+pub data Assessment { outcome: Outcome, landings: List<Landing>, standing: Standing, text: Text }
 
 pub spec fn has_lineup(catalog: Catalog, survey: Survey) -> Bool {
   every _, parts in catalog.lineup.titles {
@@ -51,6 +53,9 @@ pub fn assess(catalog: Catalog, survey: Survey) -> Assessment uses nothing {
   var sections: List<Text> = [report.packs_section(catalog.packs, landings), plan_section]
   if report.trouble_section(survey) is some(section) { sections.push(section) }
   sections.push(report.titles_section(catalog, survey))
+  aboard = withdrawn.parts_aboard(catalog, survey)
+  if not aboard.is_empty() { sections.push(report.aboard_section(aboard)) }
 
-  Assessment { outcome, landings, text: sections.join("\n") }
+  standing = Standing { has_lineup: outcome is :up_to_date, has_withdrawn: not aboard.is_empty() }
+  Assessment { outcome, landings, standing, text: sections.join("\n") }
 }

@@ -33,29 +33,32 @@ spec fn is_right_label(text: Str, catalog: Catalog, landings: [Landing]) -> Bool
   }
 }
 
+// What the survey found, as far as the label is concerned.
+pub data Standing { has_lineup: Bool, has_withdrawn: Bool = false }
+
 // Sets what a label says beside what the survey found. It may name a lineup or a pack.
-pub fn remark(text: Str, catalog: Catalog, landings: [Landing], is_up_to_date: Bool) -> Text {
+pub fn remark(text: Str, catalog: Catalog, landings: [Landing], standing: Standing) -> Text {
   claim if landings.size == catalog.packs.size {
-    (result == "the survey agrees") == (is_up_to_date and is_right_label(text, catalog, landings))
+    (result == "the survey agrees")
+      == (standing.has_lineup
+        and not standing.has_withdrawn
+        and is_right_label(text, catalog, landings))
   }
 
   version = catalog.lineup.version
-  if text == version {
-    return if is_up_to_date {
-      "the survey agrees"
+  if standing.has_lineup {
+    if text != version and not names_last_landed(text, catalog.packs, landings) {
+      return "WRONG: the drive has the whole {version} lineup"
+    }
+
+    return if standing.has_withdrawn {
+      "WRONG: withdrawn titles are still aboard"
     } else {
-      "WRONG: the drive lacks some of that lineup"
+      "the survey agrees"
     }
   }
 
-  if is_up_to_date {
-    return if names_last_landed(text, catalog.packs, landings) {
-      "the survey agrees"
-    } else {
-      "WRONG: the drive has the whole {version} lineup"
-    }
-  }
-
+  if text == version { return "WRONG: the drive lacks some of that lineup" }
   at = catalog.packs.find_where(pack => pack.name == text) else return "this month's is {version}"
   match landings[at].verdict {
     :partial => "WRONG: that pack only partly landed"

@@ -48,9 +48,8 @@ fn run(options: Options) -> Outcome {
   top = io.Folder.open_to_read(options.drive.path())
   _lock = drive.keep_loaders_out(top)
   survey = drive.take_survey(top, updates.sizes_by_path())
-  Assessment { outcome, landings, text } = assess(updates, survey)
-  label_section =
-    report.label_section(label.read_label(top), updates, landings, outcome is :up_to_date)
+  Assessment { outcome, landings, standing, text } = assess(updates, survey)
+  label_section = report.label_section(label.read_label(top), updates, landings, standing)
   io.write_stdout(label_section + "\n" + text)
   outcome
 }

@@ -693,3 +693,32 @@ test "a withdrawn title that the lineup would keep playable is refused" with sce
     }
   })
 }
+
+test "what's aboard is reported even if the lineup is out of reach" with scenarios {
+  wanted = lineup([("Paper Moons", "paper/video=paper")], [("Harbor Lights", harbor)])
+  purge = pack("purge", 10, removes: "harbor/video")
+  with_updates(wanted, [purge], "VERSION=dec harbor/video=video", () => {
+    expect run_command("d u") == CommandResult {
+      exit_code: 3,
+      stdout: """
+        Version label
+          dec (this month's is jan)
+
+        Packs surveyed: 1
+          purge  not landed  0 of 1 removed
+
+        Plan: no sequence of these packs reaches the lineup
+          paper/video  the lineup needs it, the drive has no good copy, and no pack adds one
+
+        Playable today: 0 titles
+
+        Not playable: 1 title
+          Paper Moons  paper/video  missing
+
+        Withdrawn, still aboard: 1 title
+          Harbor Lights  harbor/video
+
+        """,
+    }
+  })
+}

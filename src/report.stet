@@ -3,12 +3,13 @@
 import system { FsError }
 import unicode
 import ./catalog { Catalog }
-import ./label { Label }
+import ./label { Label, Standing }
 import ./landing { Landing, Tally }
 import ./manifests { Content, Pack }
 import ./obstacles { Loss, Unsupplied }
 import ./survey { Finding, Survey }
 import ./titles
+import ./withdrawn { Part }
 
 const not_a_file = "not a regular file, or behind a link"
 
@@ -24,12 +25,12 @@ pub fn label_section(
   found: Label,
   catalog: Catalog,
   landings: [Landing],
-  is_up_to_date: Bool,
+  standing: Standing,
 ) -> Text {
   line = match found {
     :missing => "none"
     :unreadable(reason) => unreadable(reason)
-    :says(text) => "{text} ({label.remark(text, catalog, landings, is_up_to_date)})"
+    :says(text) => "{text} ({label.remark(text, catalog, landings, standing)})"
   }
 
   section("Version label", [[line]])
@@ -124,7 +125,8 @@ pub fn titles_section(catalog: Catalog, survey: Survey) -> Text {
   var rows = List<List<Text>>()
   for name in playable.keys().sorted() { rows.push([name]) }
   for name in titles.playable_outside_lineup(catalog, survey).keys().sorted() {
-    rows.push([name, "(not in this month's lineup)"])
+    is_withdrawn = catalog.lineup.withdrawn.has(name)
+    rows.push([name, if is_withdrawn { "(WITHDRAWN)" } else { "(not in this month's lineup)" }])
   }
 
   var text = section("Playable today: {rows.size.with_noun("title", "titles")}", rows)
@@ -141,4 +143,12 @@ pub fn titles_section(catalog: Catalog, survey: Survey) -> Text {
   }
 
   text + "\n" + section("Not playable: {unplayable.size.with_noun("title", "titles")}", faults)
+}
+
+pub fn aboard_section(aboard: Set<Part>) -> Text {
+  var rows: List<List<Text>> = aboard.map(part => [part.title, part.path])
+  rows.sort()
+  rows.dedup()  // Editions may have different contents at one path.
+  count = Set.of(aboard.map(part => part.title)).size
+  section("Withdrawn, still aboard: {count.with_noun("title", "titles")}", rows)
 }

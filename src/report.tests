@@ -1,4 +1,4 @@
-import ./samples { lineup, pack, survey_of }
+import ./samples { content, lineup, pack, survey_of }
 
 test "a total too large for 64 bits is still exact" {
   huge = List.filled(200, pack(bytes: 50_000_000_000_000_000))
@@ -25,7 +25,8 @@ test "a part that can't be read isn't called missing" {
 
 test "nor is a label that can't be read" {
   catalog = Catalog(lineup([("Film", "video=1")]), [])
-  expect label_section(:unreadable(:denied), catalog, [], false).contains("  can't be read: ")
+  expect label_section(:unreadable(:denied), catalog, [], Standing { has_lineup: false })
+    .contains("  can't be read: ")
 }
 
 test "the paths that need a look are in byte order" {
@@ -37,4 +38,17 @@ test "the paths that need a look are in byte order" {
 
 test "packs that block each other are given as the reason when no file is" {
   expect no_plan_section([], []).contains("wait for each other or undo each other")
+}
+
+test "what's aboard has one row for each title and path, in byte order" {
+  listed = [
+    ("b", "a/b", "1"),
+    ("b", "a-b", "1"),
+    ("B c", "a", "1"),
+    ("B", "z", "1"),
+    ("b", "a/b", "2"),
+  ]
+  parts = listed.map(((title, path, text)) => Part { title, path, content: content(text) })
+  expect aboard_section(Set.of(parts))
+    == "Withdrawn, still aboard: 3 titles\n  B    z\n  B c  a\n  b    a-b\n  b    a/b\n"
 }

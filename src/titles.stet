@@ -1,6 +1,6 @@
 // Which titles can be played from the drive as it is.
 import ./catalog { Catalog }
-import ./manifests { Files }
+import ./manifests { Files, Parts }
 import ./survey { Survey }
 
 spec fn all_match(survey: Survey, parts: Files) -> Bool {
@@ -21,28 +21,41 @@ pub fn playable_in_lineup(catalog: Catalog, survey: Survey) -> Set<Text> {
   }
 
   var names = Set<Text>()
-  for name, parts in catalog.lineup.titles {
-    if is_playable(survey, parts) { names.add(name) }
-  }
-
+  add_playable(edit names, catalog.lineup.titles, survey)
   names
 }
 
-// The playable titles that only packs describe, such as last month's.
+// Whether the title is withdrawn, and every part of one of its editions matches.
+pub spec fn plays_though_withdrawn(catalog: Catalog, survey: Survey, name: Str) -> Bool {
+  catalog.lineup.withdrawn.get(name) is some(listed)
+    and (all_match(survey, listed) or any pack in catalog.packs {
+      pack.titles.get(name) is some(parts) and all_match(survey, parts)
+    })
+}
+
+// The playable titles that are withdrawn or that only packs describe, such as last month's.
 pub fn playable_outside_lineup(catalog: Catalog, survey: Survey) -> Set<Text> {
   claim every name: Text {
     result.has(name)
-      == (not catalog.lineup.titles.has(name) and any pack in catalog.packs {
-        pack.titles.get(name) is some(parts) and all_match(survey, parts)
-      })
+      == (not catalog.lineup.titles.has(name)
+        and (plays_though_withdrawn(catalog, survey, name) or any pack in catalog.packs {
+          pack.titles.get(name) is some(parts) and all_match(survey, parts)
+        }))
   }
 
   var names = Set<Text>()
-  for pack in catalog.packs {
-    for name, parts in pack.titles {
-      if not catalog.lineup.titles.has(name) and is_playable(survey, parts) { names.add(name) }
-    }
+  add_playable(edit names, catalog.lineup.withdrawn, survey)
+  for pack in catalog.packs { add_playable(edit names, pack.titles, survey) }
+  names.filter(name => not catalog.lineup.titles.has(name))
+}
+
+fn add_playable(edit names: Set<Text>, titles: Map<Text, Parts>, survey: Survey) {
+  claim every name: Text {
+    names.has(name)
+      == ((old names).has(name) or (titles.get(name) is some(parts) and all_match(survey, parts)))
   }
 
-  names
+  for name, parts in titles {
+    if is_playable(survey, parts) { names.add(name) }
+  }
 }

@@ -18,3 +18,11 @@ test "an older title is playable, but not an older edition of one in the lineup"
   expect playable_outside_lineup(sample(), survey).keys() == ["Old"]
   expect playable_in_lineup(sample(), survey).is_empty()
 }
+
+test "a withdrawn title is playable by a whole edition, and not by halves of two" {
+  earlier = Pack { ..pack(), titles: titles([("Old", "sd=1 mono=1")]) }
+  catalog = Catalog(lineup([("Film", "video=1")], [("Old", "hd=1 stereo=1")]), [earlier])
+  whole = survey_of(each("hd=1 stereo=1", "sd=1 mono=1"))
+  expect playable_outside_lineup(catalog, whole).keys() == ["Old"]
+  expect playable_outside_lineup(catalog, survey_of("hd=1 mono=1 sd=2")).is_empty()
+}

@@ -1,0 +1,66 @@
+// The parts of the withdrawn titles, and which of them are aboard.
+import ./catalog { Catalog }
+import ./manifests { Content, Files, Lineup, has_part, names_part }
+import ./survey { Finding, Survey }
+
+pub data Part { title: Text, path: Text, content: Content }
+
+// Whether an edition of a withdrawn title has this part.
+pub spec fn is_withdrawn(catalog: Catalog, part: Part) -> Bool {
+  catalog.lineup.withdrawn.get(part.title) is some(listed)
+    and (listed.get(part.path) == part.content or any pack in catalog.packs {
+      pack.titles.get(part.title) is some(parts) and parts.get(part.path) == part.content
+    })
+}
+
+// Whether a withdrawn part is aboard, given what's at its path.
+pub spec fn is_aboard(lineup: Lineup, part: Part, found: Finding) -> Bool {
+  if names_part(lineup.titles, part.path) {
+    found == :hashed(part.content) and not has_part(lineup.titles, part.path, part.content)
+  } else {
+    found != :missing
+  }
+}
+
+pub fn all_parts(catalog: Catalog) -> Set<Part> {
+  claim every part: Part { result.has(part) == is_withdrawn(catalog, part) }
+
+  var found = Set<Part>()
+  for title, listed in catalog.lineup.withdrawn {
+    add_edition(edit found, title, listed)
+    for pack in catalog.packs {
+      if pack.titles.get(title) is some(parts) { add_edition(edit found, title, parts) }
+    }
+  }
+
+  found
+}
+
+fn add_edition(edit found: Set<Part>, title: Str, parts: Files) {
+  claim every part: Part {
+    found.has(part)
+      == ((old found).has(part) or (part.title == title and parts.get(part.path) == part.content))
+  }
+
+  for path, content in parts { found.add(Part { title, path, content }) }
+}
+
+// The withdrawn parts that are aboard today.
+pub fn parts_aboard(catalog: Catalog, survey: Survey) -> Set<Part> {
+  claim if catalog.lineup.titles_agree() {
+    every part: Part {
+      result.has(part)
+        == (is_withdrawn(catalog, part)
+          and is_aboard(catalog.lineup, part, survey.finding(part.path)))
+    }
+  }
+
+  wanted = catalog.lineup.files()
+  all_parts(catalog).filter(part => {
+    if wanted.get(part.path) is some(content) {
+      survey.holds(part.path, part.content) and part.content != content
+    } else {
+      survey.finding(part.path) is not :missing
+    }
+  })
+}
