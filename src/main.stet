@@ -2,7 +2,7 @@
 import cli
 import io
 import system
-import ./assessment { Assessment, Outcome, assess, due_exit_code }
+import ./assessment { Assessment, Outcome, assess, is_due }
 import ./catalog
 import ./drive
 import ./label
@@ -37,7 +37,7 @@ fn run(options: Options) -> Outcome {
   // nor in the exit code, nor in what's printed below its own section.
   claim if succeeds {
     any assess(loaded, found) returned assessed {
-      result.exit_code == due_exit_code(loaded, found)
+      is_due(result.exit_code, loaded, found)
         and any report.label_section(_, _, _, _) returned section {
           io.printed() == section + "\n" + assessed.text
         }

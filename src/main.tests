@@ -722,3 +722,75 @@ test "what's aboard is reported even if the lineup is out of reach" with scenari
     }
   })
 }
+
+test "what no pack removes is left to delete by hand" with scenarios {
+  wanted = lineup([("Paper Moons", "paper/video=paper")], withdrawn: [
+    ("Harbor Lights", harbor),
+    ("Attic", "attic/video=attic"),
+  ])
+
+  nov = Pack {
+    ..pack("nov", 2000, adds: "harbor/sd=sd jazz/album=jazz"),
+    titles: titles([("Harbor Lights", "harbor/sd=sd"), ("Late Jazz", "jazz/album=jazz")]),
+  }
+
+  removes = "attic/video harbor/audio harbor/video"
+  jan = pack("jan", 3000, adds: "paper/video=paper", removes: removes, month: 3)
+  listing = "VERSION=jan paper/video=paper harbor/sd=sd jazz/album=jazz attic/video/stray=x"
+  with_updates(wanted, [nov, jan], listing, () => {
+    expect run_command("d u") == CommandResult {
+      exit_code: 4,
+      stdout: """
+        Version label
+          jan (WRONG: withdrawn titles are still aboard)
+
+        Packs surveyed: 2
+          nov  landed         2 of 2 in place
+          jan  partly landed  1 of 1 in place, 2 of 3 removed
+
+        Plan: nothing to load, since the drive has the whole lineup
+
+        Then delete by hand: 2 paths
+          attic/video
+          harbor/sd
+
+        Needs a look: 1 path
+          attic/video  not a regular file, or behind a link
+
+        Playable today: 3 titles
+          Paper Moons
+          Harbor Lights  (WITHDRAWN)
+          Late Jazz      (not in this month's lineup)
+
+        Withdrawn, still aboard: 2 titles
+          Attic          attic/video
+          Harbor Lights  harbor/sd
+
+        """,
+    }
+  })
+}
+
+test "a withdrawn path is to be deleted unless it's missing, whatever is at it or above it"
+    with scenarios {
+  set_time_limit(120s)
+  (thing, place) = (each(Thing.all), each("a", "a/b"))
+  wanted = lineup([("Film", "film=one")], withdrawn: [("Old", "a/b=one"), ("Older", "a/b=two")])
+  with_updates(wanted, [pack()], "film=one", () => {
+    put(thing, place)
+    result = run_command("d u")
+    is_missing = if place == "a/b" {
+      thing is :nothing
+    } else {
+      thing is not :locked_folder | :link_to_file | :link_to_folder | :broken_link
+    }
+
+    if is_missing {
+      expect result.exit_code == 0 and not result.stdout.contains("aboard")
+    } else {
+      expect result.exit_code == 4
+        and result.stdout.contains("Then delete by hand: 1 path\n  a/b\n\n")
+      expect result.stdout.ends_with("still aboard: 2 titles\n  Old    a/b\n  Older  a/b\n")
+    }
+  })
+}

@@ -80,6 +80,7 @@ pub spec fn Lineup.titles_agree(self) -> Bool {
 // The parts of all the titles. `parse_lineup` has checked that they agree on any that they share.
 pub fn Lineup.files(self) -> Files {
   claim every path, content in result { has_part(@titles, path, content) }
+  claim every path: Text { result.has(path) == names_part(@titles, path) }
   claim if @titles_agree() {
     every _, parts in @titles {
       every path, content in parts { result.get(path) == content }

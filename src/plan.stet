@@ -7,13 +7,18 @@ import ./manifests { Content, Files, Lineup, Pack, has_part }
 import ./puzzle { Move, Puzzle }
 import ./search
 import ./solutions { Attempt, bytes_of, costs_no_more, holds_all, solves, state_after }
-import ./survey { Survey }
+import ./survey { Finding, Survey }
 
-// Whether the drive has this file once the steps have been applied to it.
+// What's at this path once the steps have been applied to the drive.
+pub spec fn finding_after(survey: Survey, steps: [Pack], path: Str) -> Finding {
+  last = steps.last() else return survey.findings.get(path) else :missing
+  if last.adds.get(path) is some(added) { return :hashed(added) }
+  if last.removes.has(path) { return :missing }
+  finding_after(survey, steps[..steps.size - 1], path)
+}
+
 spec fn is_present(survey: Survey, steps: [Pack], path: Str, content: Content) -> Bool {
-  last = steps.last() else return survey.findings.get(path) == :hashed(content)
-  if last.adds.get(path) is some(added) { return added == content }
-  not last.removes.has(path) and is_present(survey, steps[..steps.size - 1], path, content)
+  finding_after(survey, steps, path) == :hashed(content)
 }
 
 spec fn are_present(survey: Survey, steps: [Pack], files: Files) -> Bool {
@@ -99,19 +104,20 @@ fn works(survey: Survey, steps: [Pack], lineup: Lineup) -> Bool {
 fn will_hold_all(survey: Survey, steps: [Pack], files: Files) -> Bool {
   claim result == are_present(survey, steps, files)
 
-  files.all((path, content) => will_hold(survey, steps, path, content))
+  files.all(
+    (path, content) => will_find(survey, steps, path) is :hashed(found) and found == content
+  )
 }
 
-fn will_hold(survey: Survey, steps: [Pack], path: Str, content: Content) -> Bool {
-  claim result == is_present(survey, steps, path, content)
+pub fn will_find(survey: Survey, steps: [Pack], path: Str) -> Finding {
+  claim result == finding_after(survey, steps, path)
 
   for at, pack in reverse steps {
-    invariant is_present(survey, steps, path, content)
-      == is_present(survey, steps[..at], path, content)
+    invariant finding_after(survey, steps, path) == finding_after(survey, steps[..at], path)
 
-    if pack.adds.has(path) { return pack.supplies(path, content) }
-    if pack.removes.has(path) { return false }
+    if pack.adds.get(path) is some(added) { return :hashed(added) }
+    if pack.removes.has(path) { return :missing }
   }
 
-  survey.holds(path, content)
+  survey.finding(path)
 }

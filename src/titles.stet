@@ -13,6 +13,16 @@ fn is_playable(survey: Survey, parts: Files) -> Bool {
   parts.all((path, content) => survey.holds(path, content))
 }
 
+pub spec fn has_lineup(catalog: Catalog, survey: Survey) -> Bool {
+  every _, parts in catalog.lineup.titles { all_match(survey, parts) }
+}
+
+pub fn has_whole_lineup(catalog: Catalog, survey: Survey) -> Bool {
+  claim result == has_lineup(catalog, survey)
+
+  catalog.lineup.titles.all((_, parts) => is_playable(survey, parts))
+}
+
 // The playable titles of this month's lineup.
 pub fn playable_in_lineup(catalog: Catalog, survey: Survey) -> Set<Text> {
   claim every name: Text {

@@ -22,7 +22,16 @@ pub spec fn is_aboard(lineup: Lineup, part: Part, found: Finding) -> Bool {
   }
 }
 
-pub fn all_parts(catalog: Catalog) -> Set<Part> {
+// Whether nothing is aboard.
+pub spec fn is_clear(catalog: Catalog, survey: Survey) -> Bool {
+  every part: Part {
+    if is_withdrawn(catalog, part) {
+      not is_aboard(catalog.lineup, part, survey.finding(part.path))
+    }
+  }
+}
+
+fn all_parts(catalog: Catalog) -> Set<Part> {
   claim every part: Part { result.has(part) == is_withdrawn(catalog, part) }
 
   var found = Set<Part>()
@@ -63,4 +72,22 @@ pub fn parts_aboard(catalog: Catalog, survey: Survey) -> Set<Part> {
       survey.finding(part.path) is not :missing
     }
   })
+}
+
+// The withdrawn parts' paths that the lineup doesn't use. On a drive that has the whole lineup,
+// nothing is aboard just if these are all missing.
+pub fn paths_to_clear(catalog: Catalog) -> List<Text> {
+  claim every path: Text {
+    result.has(path)
+      == (not names_part(catalog.lineup.titles, path)
+        and any part: Part { part.path == path and is_withdrawn(catalog, part) })
+  }
+
+  wanted = catalog.lineup.files()
+  var paths = Set<Text>()
+  for part in all_parts(catalog) {
+    if not wanted.has(part.path) { paths.add(part.path) }
+  }
+
+  paths.into_list()
 }
