@@ -2,7 +2,7 @@ import ./manifests { Pack }
 import ./samples { files, pack, survey_of }
 
 fn estimate_for(wanted: Str, packs: [Pack]) -> i128? {
-  puzzle = Puzzle(files(wanted), packs, survey_of(""))
+  puzzle = Puzzle(files(wanted), [], packs, survey_of(""))
   least_bytes(puzzle, puzzle.start)
 }
 

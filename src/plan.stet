@@ -25,6 +25,10 @@ spec fn are_present(survey: Survey, steps: [Pack], files: Files) -> Bool {
   every path, content in files { is_present(survey, steps, path, content) }
 }
 
+pub spec fn are_gone(survey: Survey, steps: [Pack], paths: [Text]) -> Bool {
+  every path in paths { finding_after(survey, steps, path) == :missing }
+}
+
 spec fn meets_requirements(survey: Survey, steps: [Pack]) -> Bool {
   every at, pack in steps { are_present(survey, steps[..at], pack.requires) }
 }
@@ -45,13 +49,16 @@ pub spec fn total_bytes(steps: [Pack]) -> Int { steps.sum(step => step.bytes) }
 // Any packs in any order, as many times as you like.
 pub spec data Sequence { steps: List<Pack> }
 
-// Returns the packs to apply, in order, or none if no sequence reaches the lineup.
-pub fn cheapest(catalog: Catalog, survey: Survey) -> List<Pack>? {
-  claim if result is some(steps) { is_plan(catalog, survey, steps) }
+// Returns the packs to apply, in order, or none if no sequence ends with the whole lineup and with
+// nothing at the paths in `gone`.
+pub fn cheapest(catalog: Catalog, survey: Survey, gone: [Text] = []) -> List<Pack>? {
+  claim if result is some(steps) {
+    is_plan(catalog, survey, steps) and are_gone(survey, steps, gone)
+  }
 
   // If any sequence works, there's a plan. It has no more bytes, and if as many, no more packs.
   claim every other: Sequence {
-    if is_plan(catalog, survey, other.steps) {
+    if is_plan(catalog, survey, other.steps) and are_gone(survey, other.steps, gone) {
       result is some(steps)
         and costs_no_more(
           total_bytes(steps),
@@ -63,10 +70,10 @@ pub fn cheapest(catalog: Catalog, survey: Survey) -> List<Pack>? {
   }
 
   wanted = catalog.lineup.files()
-  puzzle = Puzzle(wanted, catalog.packs, survey)
+  puzzle = Puzzle(wanted, gone, catalog.packs, survey)
   solution = search.solve(puzzle)
   prove every other: Sequence {
-    if is_plan(catalog, survey, other.steps) {
+    if is_plan(catalog, survey, other.steps) and are_gone(survey, other.steps, gone) {
       solution is some(found)
         and costs_no_more(
           bytes_of(puzzle, found),
@@ -76,29 +83,39 @@ pub fn cheapest(catalog: Catalog, survey: Survey) -> List<Pack>? {
         )
     }
   } by {
-    has_solution_as_cheap(puzzle, wanted, catalog, survey, other.steps)
+    has_solution_as_cheap(puzzle, wanted, gone, catalog, survey, other.steps)
   }
 
   moves = try solution
   steps = moves.map(at => catalog.packs[puzzle.moves[at].pack])
   proof {
-    solution_gives_steps(puzzle, wanted, catalog.packs, survey, puzzle.start, moves, steps, 0)
+    solution_gives_steps(puzzle, wanted, gone, catalog.packs, survey, puzzle.start, moves, steps, 0)
   }
 
   // So the check below can't fail, on any lineup that `parse_lineup` accepts.
-  prove if catalog.lineup.titles_agree() { is_plan(catalog, survey, steps) }
-  if not works(survey, steps, catalog.lineup) { panic("the search found a plan that doesn't work") }
+  prove if catalog.lineup.titles_agree() {
+    is_plan(catalog, survey, steps) and are_gone(survey, steps, gone)
+  }
+
+  if not works(survey, steps, catalog.lineup, gone) {
+    panic("the search found a plan that doesn't work")
+  }
+
   steps
 }
 
-fn works(survey: Survey, steps: [Pack], lineup: Lineup) -> Bool {
-  claim result == (meets_requirements(survey, steps) and reaches(survey, steps, lineup))
+fn works(survey: Survey, steps: [Pack], lineup: Lineup, gone: [Text] = []) -> Bool {
+  claim result
+    == (meets_requirements(survey, steps)
+      and reaches(survey, steps, lineup)
+      and are_gone(survey, steps, gone))
 
   for at, pack in steps {
     if not will_hold_all(survey, steps[..at], pack.requires) { return false }
   }
 
   lineup.titles.all((_, parts) => will_hold_all(survey, steps, parts))
+    and gone.all(path => will_find(survey, steps, path) is :missing)
 }
 
 fn will_hold_all(survey: Survey, steps: [Pack], files: Files) -> Bool {

@@ -1,8 +1,8 @@
 import ./samples { lineup, pack, survey_of }
 
-fn plan_for(drive: Str, wanted: Str, packs: [Pack]) -> Text {
+fn plan_for(drive: Str, wanted: Str, packs: [Pack], gone: [Text] = []) -> Text {
   catalog = Catalog(lineup([("All", wanted)]), copy packs)
-  steps = cheapest(catalog, survey_of(drive)) else return "no way"
+  steps = cheapest(catalog, survey_of(drive), gone) else return "no way"
   steps.map(step => step.name).join(" ")
 }
 
@@ -49,6 +49,17 @@ test "there's no plan if packs wait for each other or undo each other" {
   expect plan_for("", "a=1 b=1", each(circle, rivals)) == "no way"
 }
 
+test "a pack may be there just for its removals, after those that need or bring the file" {
+  packs = [
+    pack("purge", removes: "old"),
+    pack("base", adds: "old=1", month: 2),
+    pack("patch", requires: "old=1", adds: "new=1", month: 3),
+  ]
+  expect plan_for("new=1 old=stump", "new=1", packs, gone: ["old"]) == "purge"
+  expect plan_for("", "new=1", packs, gone: ["old"]) == "base patch purge"
+  expect plan_for("", "new=1", packs[1..], gone: ["old"]) == "no way"
+}
+
 test "sixty independent packs aren't tried in every order" {
   var packs = List.filled_by(60, n => pack("{n}", 100 + n, adds: "film{n}=1 menu={n}"))
   films = List.filled_by(60, n => "film{n}=1").join(" ")
@@ -83,6 +94,7 @@ test "the check refuses a wrong order and an unfinished plan" {
   wanted = lineup([("Film", "b=1")])
   expect works(survey_of(""), [a, b], wanted)
   expect not works(survey_of(""), [b, a], wanted) and not works(survey_of(""), [a], wanted)
+  expect not works(survey_of(""), [a, b], wanted, gone: ["a"])
 }
 
 // A channel's monthly packs, up to the year's end. Each requires last month's film, brings a film

@@ -1,11 +1,12 @@
 // Boils the manifests down to what the search needs. A *fact* says that a path has a certain
-// content, and is known by its number. Only facts that can matter to the lineup are kept, and those
-// that always hold together share a number, so a pack of ten thousand files usually has just a few.
+// content, or that it's missing, and is known by its number. Only facts that can matter to the goal
+// are kept, and those that always hold together share a number, so a pack of ten thousand files
+// usually has just a few.
 part proofs/puzzle
 
-import ./manifests { Content, Files, Pack }
+import ./manifests { Files, Pack }
 import ./solutions { holds, holds_all, is_within, solves, state_after }
-import ./survey { Survey }
+import ./survey { Finding, Survey }
 
 // Applying the pack at position `pack` of the catalog.
 pub data Move {
@@ -108,66 +109,88 @@ pub fn Puzzle.grow(self, take state: State, is_allowed: fn(Int) -> Bool) -> Stat
   state
 }
 
-spec fn has_effect_of(move: Move, fact: Int, pack: Pack, path: Str, content: Content) -> Bool {
-  move.gives.has(fact) == (pack.adds.get(path) == content)
-    and move.spoils.has(fact)
-      == (pack.adds.get(path) != content and (pack.adds.has(path) or pack.removes.has(path)))
+// Whether loading the pack leaves this at the path, whatever was there.
+spec fn brings_about(pack: Pack, path: Str, finding: Finding) -> Bool {
+  if pack.adds.get(path) is some(added) { return finding == :hashed(added) }
+  pack.removes.has(path) and finding == :missing
 }
 
-// The fact comes and goes just as this file does, and each pack that adds the file is a move.
+spec fn undoes(pack: Pack, path: Str, finding: Finding) -> Bool {
+  (pack.adds.has(path) or pack.removes.has(path)) and not brings_about(pack, path, finding)
+}
+
+spec fn has_effect_of(move: Move, fact: Int, pack: Pack, path: Str, finding: Finding) -> Bool {
+  move.gives.has(fact) == brings_about(pack, path, finding)
+    and move.spoils.has(fact) == undoes(pack, path, finding)
+}
+
+// The fact comes and goes just as this finding does, and each pack that brings it about is a move.
 pub spec fn Puzzle.stands_for(
   self,
   fact: Int,
   path: Str,
-  content: Content,
+  finding: Finding,
   packs: [Pack],
   survey: Survey,
 ) -> Bool {
   0 <= fact < @start.size
-    and @start[fact] == (survey.findings.get(path) == :hashed(content))
+    and @start[fact] == (survey.finding(path) == finding)
     and (every move in @moves {
-      0 <= move.pack < packs.size and has_effect_of(move, fact, packs[move.pack], path, content)
+      0 <= move.pack < packs.size and has_effect_of(move, fact, packs[move.pack], path, finding)
     })
     and every at, pack in packs {
-      if pack.adds.get(path) == content {
+      if brings_about(pack, path, finding) {
         any move in @moves { move.pack == at }
       }
     }
 }
 
-// Each of the facts stands for one of the files, and each of the files has a fact.
+// Each of the facts stands for one of the files or for one of the paths being gone, and each of
+// those has a fact.
 pub spec fn Puzzle.mirrors(
   self,
   facts: [Int],
   files: Files,
+  gone: [Text],
   packs: [Pack],
   survey: Survey,
 ) -> Bool {
   (every fact in facts {
-    any path, content in files { @stands_for(fact, path, content, packs, survey) }
+    (any path, content in files { @stands_for(fact, path, :hashed(content), packs, survey) })
+      or any path in gone { @stands_for(fact, path, :missing, packs, survey) }
   })
-    and every path, content in files {
-      any fact in facts { @stands_for(fact, path, content, packs, survey) }
+    and (every path, content in files {
+      any fact in facts { @stands_for(fact, path, :hashed(content), packs, survey) }
+    })
+    and every path in gone {
+      any fact in facts { @stands_for(fact, path, :missing, packs, survey) }
     }
 }
 
-pub spec fn Puzzle.models(self, wanted: Files, packs: [Pack], survey: Survey) -> Bool {
-  @mirrors(@goal, wanted, packs, survey) and every move in @moves {
+pub spec fn Puzzle.models(
+  self,
+  wanted: Files,
+  gone: [Text],
+  packs: [Pack],
+  survey: Survey,
+) -> Bool {
+  @mirrors(@goal, wanted, gone, packs, survey) and every move in @moves {
     0 <= move.pack < packs.size
       and move.bytes == packs[move.pack].bytes
-      and @mirrors(move.needs, packs[move.pack].requires, packs, survey)
+      and @mirrors(move.needs, packs[move.pack].requires, [], packs, survey)
   }
 }
 
 // All that decides whether a fact holds: whether it does today, and which moves change that.
 data Behavior { holds_today: Bool, given_by: List<Int>, spoiled_by: List<Int> }
 
-pub fn Puzzle.new(wanted: Files, packs: [Pack], survey: Survey) -> Puzzle {
-  claim result.models(wanted, packs, survey)
+// The goal is a drive that has the wanted files, and nothing at the paths in `gone`.
+pub fn Puzzle.new(wanted: Files, gone: [Text], packs: [Pack], survey: Survey) -> Puzzle {
+  claim result.models(wanted, gone, packs, survey)
 
-  useful = useful_packs(wanted, packs)
+  useful = useful_packs(wanted, gone, packs)
   var facts = Set<Behavior>(), moves = List<Move>()
-  goal = number_facts(edit facts, wanted, packs, useful, survey)
+  goal = number_facts(edit facts, wanted, gone, packs, useful, survey)
   for done, pack in useful {
     invariant moves.size == done and every at, move in moves {
       move.pack == useful[at]
@@ -177,12 +200,12 @@ pub fn Puzzle.new(wanted: Files, packs: [Pack], survey: Survey) -> Puzzle {
     }
 
     invariant every at, move in moves {
-      are_numbered(move.needs, packs[useful[at]].requires, facts.keys(), packs, useful, survey)
+      are_numbered(move.needs, packs[useful[at]].requires, [], facts.keys(), packs, useful, survey)
     }
 
     spec earlier = facts.keys()
-    needs = number_facts(edit facts, packs[pack].requires, packs, useful, survey)
-    proof numbers_last(goal, wanted, earlier, facts.keys(), packs, useful, survey)
+    needs = number_facts(edit facts, packs[pack].requires, [], packs, useful, survey)
+    proof numbers_last(goal, wanted, gone, earlier, facts.keys(), packs, useful, survey)
 
     moves.push(Move { pack, bytes: packs[pack].bytes, needs })
   }
@@ -191,11 +214,20 @@ pub fn Puzzle.new(wanted: Files, packs: [Pack], survey: Survey) -> Puzzle {
   add_effects(edit moves, behaviors)
   users = users_of(behaviors, moves)
   puzzle = Puzzle { start: behaviors.map(fact => fact.holds_today), goal, moves, users }
-  proof numbers_mirror(puzzle, puzzle.goal, wanted, behaviors, packs, useful, survey)
+  proof numbers_mirror(puzzle, puzzle.goal, wanted, gone, behaviors, packs, useful, survey)
   prove every at, move in puzzle.moves {
-    puzzle.mirrors(move.needs, packs[useful[at]].requires, packs, survey)
+    puzzle.mirrors(move.needs, packs[useful[at]].requires, [], packs, survey)
   } by {
-    numbers_mirror(puzzle, move.needs, packs[useful[at]].requires, behaviors, packs, useful, survey)
+    numbers_mirror(
+      puzzle,
+      move.needs,
+      packs[useful[at]].requires,
+      [],
+      behaviors,
+      packs,
+      useful,
+      survey,
+    )
   }
 
   puzzle
@@ -235,17 +267,18 @@ fn users_of(facts: [Behavior], moves: [Move]) -> List<Users> {
   users
 }
 
-// The packs that add a file which is wanted, or which another such pack requires.
-fn useful_packs(wanted: Files, packs: [Pack]) -> List<Int> {
-  claim has_suppliers(result, wanted, packs)
+// The packs that add a wanted file, remove a path that has to go, or add a file which another such
+// pack requires.
+fn useful_packs(wanted: Files, gone: [Text], packs: [Pack]) -> List<Int> {
+  claim has_suppliers(result, wanted, packs), has_removers(result, gone, packs)
   claim every at in result {
     0 <= at < packs.size and has_suppliers(result, packs[at].requires, packs)
   }
 
-  var useful = Set<Int>(), pending = List<Int>()
+  var pending = removers(gone, packs), useful = Set.of(pending)
   add_suppliers(edit useful, edit pending, wanted, packs)
   while pending.pop() is some(at) {
-    invariant has_suppliers(useful.keys(), wanted, packs)
+    invariant has_suppliers(useful.keys(), wanted, packs), has_removers(useful.keys(), gone, packs)
     invariant every each in useful {
       0 <= each < packs.size
         and (pending.has(each) or has_suppliers(useful.keys(), packs[each].requires, packs))
@@ -255,6 +288,17 @@ fn useful_packs(wanted: Files, packs: [Pack]) -> List<Int> {
   }
 
   useful.keys().sorted()
+}
+
+fn removers(gone: [Text], packs: [Pack]) -> List<Int> {
+  claim has_removers(result, gone, packs), every at in result { 0 <= at < packs.size }
+
+  var found = List<Int>()
+  for at, pack in packs {
+    if gone.any(path => pack.removes.has(path)) { found.push(at) }
+  }
+
+  found
 }
 
 // Adds the packs that supply any of these files to `useful`, and the new ones to `pending` too.
@@ -274,60 +318,96 @@ fn add_suppliers(edit useful: Set<Int>, edit pending: List<Int>, files: Files, p
   }
 }
 
-// Returns the numbers of the facts for these files, and adds any new ones to `facts`.
+// Returns the numbers of the facts that these files are there and these paths are gone, and adds
+// any new ones to `facts`.
 fn number_facts(
   edit facts: Set<Behavior>,
   files: Files,
+  gone: [Text],
   packs: [Pack],
   useful: [Int],
   survey: Survey,
 ) -> List<Int> {
   claim (old facts).keys().is_prefix_of(facts.keys())
-  claim are_numbered(result, files, facts.keys(), packs, useful, survey)
+  claim are_numbered(result, files, gone, facts.keys(), packs, useful, survey)
 
   var numbers = Set<Int>()
   for path, content in files {
     invariant (old facts).keys().is_prefix_of(facts.keys())
     invariant every number in numbers {
-      any each, its_content in files {
-        is_number_of(number, each, its_content, facts.keys(), packs, useful, survey)
-      }
+      is_number_of_any(number, files, gone, facts.keys(), packs, useful, survey)
     }
 
     invariant every each, its_content in files {
       _rest.has(each) or any number in numbers {
-        is_number_of(number, each, its_content, facts.keys(), packs, useful, survey)
+        is_number_of(number, each, :hashed(its_content), facts.keys(), packs, useful, survey)
       }
     }
 
-    behavior = behavior_of(path, content, packs, useful, survey)
-    facts.add(behavior)
-    number = facts.position(behavior) else panic("it has just been added")
-    prove is_number_of(number, path, content, facts.keys(), packs, useful, survey)
-    numbers.add(number)
+    numbers.add(number_fact(edit facts, path, :hashed(content), packs, useful, survey))
+  }
+
+  for done, path in gone {
+    invariant (old facts).keys().is_prefix_of(facts.keys())
+    invariant every number in numbers {
+      is_number_of_any(number, files, gone, facts.keys(), packs, useful, survey)
+    }
+
+    invariant every each, its_content in files {
+      any number in numbers {
+        is_number_of(number, each, :hashed(its_content), facts.keys(), packs, useful, survey)
+      }
+    }
+
+    invariant every i in 0..done {
+      any number in numbers {
+        is_number_of(number, gone[i], :missing, facts.keys(), packs, useful, survey)
+      }
+    }
+
+    numbers.add(number_fact(edit facts, path, :missing, packs, useful, survey))
   }
 
   numbers.into_list()
 }
 
+fn number_fact(
+  edit facts: Set<Behavior>,
+  path: Str,
+  finding: Finding,
+  packs: [Pack],
+  useful: [Int],
+  survey: Survey,
+) -> Int {
+  claim (old facts).keys().is_prefix_of(facts.keys())
+  claim is_number_of(result, path, finding, facts.keys(), packs, useful, survey)
+
+  behavior = behavior_of(path, finding, packs, useful, survey)
+  facts.add(behavior)
+  facts.position(behavior) else panic("it has just been added")
+}
+
 fn behavior_of(
   path: Str,
-  content: Content,
+  finding: Finding,
   packs: [Pack],
   useful: [Int],
   survey: Survey,
 ) -> Behavior {
-  claim describes(result, path, content, packs, useful, survey)
+  claim describes(result, path, finding, packs, useful, survey)
 
-  var behavior = Behavior { holds_today: survey.holds(path, content), given_by: [], spoiled_by: [] }
+  holds_today = survey.finding(path) == finding
+  var behavior = Behavior { holds_today, given_by: [], spoiled_by: [] }
   for at, position in useful {
-    pack = packs[position]
-    if pack.supplies(path, content) {
-      behavior.given_by.push(at)
-    } else if pack.adds.has(path) or pack.removes.has(path) {
-      behavior.spoiled_by.push(at)
-    }
+    left = left_by(packs[position], path) else continue
+    if left == finding { behavior.given_by.push(at) } else { behavior.spoiled_by.push(at) }
   }
 
   behavior
+}
+
+// What the pack leaves at this path, or none if it doesn't touch it.
+fn left_by(pack: Pack, path: Str) -> Finding? {
+  if pack.adds.get(path) is some(added) { return :hashed(added) }
+  if pack.removes.has(path) { :missing } else { none }
 }

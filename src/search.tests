@@ -17,8 +17,8 @@ fn has_all(drive: Editions, files: Editions) -> Bool {
   true
 }
 
-// The fewest bytes, and then the fewest packs, that reach the lineup.
-fn model_cost(start: Editions, wanted: Editions, packs: [ModelPack]) -> (Int, Int)? {
+// The fewest bytes, and then the fewest packs, that reach the lineup and empty the paths in `gone`.
+fn model_cost(start: Editions, wanted: Editions, gone: [Int], packs: [ModelPack]) -> (Int, Int)? {
   var costs = Map<Editions, (Int, Int)>(), has_improved = true
   costs[start] = (0, 0)
   while has_improved {
@@ -44,7 +44,10 @@ fn model_cost(start: Editions, wanted: Editions, packs: [ModelPack]) -> (Int, In
     }
   }
 
-  costs.filter((drive, _) => has_all(drive, wanted)).values().min()
+  costs
+    .filter((drive, _) => has_all(drive, wanted) and gone.all(path => drive[path] == 0))
+    .values()
+    .min()
 }
 
 fn draw(edit rng: random.Rng, paths: Size, percent: Int) -> Editions {
@@ -77,8 +80,9 @@ fn listing(files: Editions) -> Text {
   text
 }
 
-// Returns the number of packs in the plan, if there is one.
-fn compare_with_model(seed: Int) -> Int? {
+// Returns the number of packs in the plan, if there is one. If `clears` is set, most of the paths
+// that aren't wanted have to end up missing.
+fn compare_with_model(seed: Int, clears: Bool) -> Int? {
   var rng = random.new(seed)
   paths = 3 + rng.below(5)
   start = draw(edit rng, paths, 30)
@@ -98,20 +102,26 @@ fn compare_with_model(seed: Int) -> Int? {
     )
   })
 
+  var gone = List<Int>()
+  for path, edition in wanted {
+    if clears and edition == 0 and rng.below(4) > 0 { gone.push(path) }
+  }
+
   catalog = Catalog(samples.lineup([("All", listing(wanted)[..])]), packs)
-  steps = plan.cheapest(catalog, samples.survey_of(listing(start)))
+  steps = plan.cheapest(catalog, samples.survey_of(listing(start)), gone.map(path => "{path}"))
   expect steps.map(all => (all.sum(step => step.bytes), Int(all.size)))
-    == model_cost(start, wanted, models)
+    == model_cost(start, wanted, gone, models)
   steps.map(all => Int(all.size))
 }
 
 test "costs what the model's plan does, or has none when the model has none" (seed: Int) {
-  _ = compare_with_model(seed)
+  for clears in [false, true] { _ = compare_with_model(seed, clears) }
 }
 
 test "agrees with the model on many worlds, with long plans and with none" {
   set_time_limit(120s)
-  sizes = List.filled_by(3000, seed => compare_with_model(seed))
+  clears = each(false, true)
+  sizes = List.filled_by(3000, seed => compare_with_model(seed, clears))
   expect sizes.count(size => size is none) >= 300
   expect sizes.count(size => size is some(packs) and packs >= 4) >= 100
 }

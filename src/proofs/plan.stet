@@ -1,7 +1,11 @@
 // Why a sequence of packs that works is a solution of the puzzle, and the other way round.
 part of plan
 
-// Each fact holds just if its files are present after the steps.
+spec fn is_found(survey: Survey, steps: [Pack], path: Str, finding: Finding) -> Bool {
+  finding_after(survey, steps, path) == finding
+}
+
+// Each fact holds just if what it stands for is so after the steps.
 spec fn tracks(
   puzzle: Puzzle,
   packs: [Pack],
@@ -11,16 +15,17 @@ spec fn tracks(
 ) -> Bool {
   state.size == puzzle.start.size and every fact in 0..state.size {
     every path: Text {
-      every content: Content {
-        if puzzle.stands_for(fact, path, content, packs, survey) {
-          state[fact] == is_present(survey, steps, path, content)
+      every finding: Finding {
+        if puzzle.stands_for(fact, path, finding, packs, survey) {
+          state[fact] == is_found(survey, steps, path, finding)
         }
       }
     }
   }
 }
 
-// Each fact holds if its files are present. It may hold anyway, if a useless pack has removed them.
+// Each fact holds if what it stands for is so. It may hold anyway, if a useless pack has undone
+// that.
 spec fn keeps_up(
   puzzle: Puzzle,
   packs: [Pack],
@@ -30,9 +35,9 @@ spec fn keeps_up(
 ) -> Bool {
   state.size == puzzle.start.size and every fact in 0..state.size {
     every path: Text {
-      every content: Content {
-        if puzzle.stands_for(fact, path, content, packs, survey)
-            and is_present(survey, steps, path, content) {
+      every finding: Finding {
+        if puzzle.stands_for(fact, path, finding, packs, survey)
+            and is_found(survey, steps, path, finding) {
           state[fact]
         }
       }
@@ -48,11 +53,12 @@ proof fn facts_give_files(
   steps: [Pack],
   facts: [Int],
   files: Files,
+  gone: [Text],
 ) {
   require tracks(puzzle, packs, survey, state, steps),
-    puzzle.mirrors(facts, files, packs, survey),
+    puzzle.mirrors(facts, files, gone, packs, survey),
     holds_all(state, facts)
-  claim are_present(survey, steps, files)
+  claim are_present(survey, steps, files), are_gone(survey, steps, gone)
 }
 
 proof fn files_give_facts(
@@ -63,10 +69,12 @@ proof fn files_give_facts(
   steps: [Pack],
   facts: [Int],
   files: Files,
+  gone: [Text],
 ) {
   require keeps_up(puzzle, packs, survey, state, steps),
-    puzzle.mirrors(facts, files, packs, survey),
-    are_present(survey, steps, files)
+    puzzle.mirrors(facts, files, gone, packs, survey),
+    are_present(survey, steps, files),
+    are_gone(survey, steps, gone)
   claim holds_all(state, facts)
 }
 
@@ -101,11 +109,11 @@ proof fn move_follows_step(
 
   prove every fact in 0..state.size {
     every path: Text {
-      every content: Content {
-        if puzzle.stands_for(fact, path, content, packs, survey) {
-          is_present(survey, steps[..at + 1], path, content)
+      every finding: Finding {
+        if puzzle.stands_for(fact, path, finding, packs, survey) {
+          is_found(survey, steps[..at + 1], path, finding)
             == (puzzle.moves[move].gives.has(fact)
-              or (is_present(survey, steps[..at], path, content)
+              or (is_found(survey, steps[..at], path, finding)
                 and not puzzle.moves[move].spoils.has(fact)))
         }
       }
@@ -129,10 +137,10 @@ proof fn useless_step_is_skipped(
 
   prove every fact in 0..state.size {
     every path: Text {
-      every content: Content {
-        if puzzle.stands_for(fact, path, content, packs, survey)
-            and is_present(survey, steps[..at + 1], path, content) {
-          is_present(survey, steps[..at], path, content)
+      every finding: Finding {
+        if puzzle.stands_for(fact, path, finding, packs, survey)
+            and is_found(survey, steps[..at + 1], path, finding) {
+          is_found(survey, steps[..at], path, finding)
         }
       }
     }
@@ -155,33 +163,37 @@ spec fn moves_for(puzzle: Puzzle, packs: [Pack], steps: [Pack]) -> [Int] {
 proof fn moves_cost_no_more(
   puzzle: Puzzle,
   wanted: Files,
+  gone: [Text],
   packs: [Pack],
   survey: Survey,
   steps: [Pack],
 ) {
   spec moves = moves_for(puzzle, packs, steps)
 
-  require puzzle.models(wanted, packs, survey)
+  require puzzle.models(wanted, gone, packs, survey)
   decreases steps.size
 
   claim moves.size <= steps.size, bytes_of(puzzle, moves) <= total_bytes(steps)
 
   if steps.size > 0 {
-    moves_cost_no_more(puzzle, wanted, packs, survey, steps[1..])
+    moves_cost_no_more(puzzle, wanted, gone, packs, survey, steps[1..])
   }
 }
 
 proof fn steps_give_solution(
   puzzle: Puzzle,
   wanted: Files,
+  gone: [Text],
   packs: [Pack],
   survey: Survey,
   state: [Bool],
   steps: [Pack],
   at: Int,
 ) {
-  require puzzle.models(wanted, packs, survey), every step in steps { packs.has(step) }
-  require meets_requirements(survey, steps), are_present(survey, steps, wanted)
+  require puzzle.models(wanted, gone, packs, survey), every step in steps { packs.has(step) }
+  require meets_requirements(survey, steps),
+    are_present(survey, steps, wanted),
+    are_gone(survey, steps, gone)
   require 0 <= at <= steps.size, keeps_up(puzzle, packs, survey, state, steps[..at])
   decreases steps.size - at
   claim solves(puzzle, state, moves_for(puzzle, packs, steps[at..]))
@@ -198,12 +210,22 @@ proof fn steps_give_solution(
       steps[..at],
       move.needs,
       packs[move.pack].requires,
+      [],
     )
     move_follows_step(puzzle, packs, survey, state, steps, at, found)
-    steps_give_solution(puzzle, wanted, packs, survey, state_after(move, state), steps, at + 1)
+    steps_give_solution(
+      puzzle,
+      wanted,
+      gone,
+      packs,
+      survey,
+      state_after(move, state),
+      steps,
+      at + 1,
+    )
   } else {
     useless_step_is_skipped(puzzle, packs, survey, state, steps, at)
-    steps_give_solution(puzzle, wanted, packs, survey, state, steps, at + 1)
+    steps_give_solution(puzzle, wanted, gone, packs, survey, state, steps, at + 1)
   }
 }
 
@@ -217,6 +239,7 @@ spec fn are_steps_of(puzzle: Puzzle, packs: [Pack], moves: [Int], steps: [Pack])
 proof fn solution_gives_steps(
   puzzle: Puzzle,
   wanted: Files,
+  gone: [Text],
   packs: [Pack],
   survey: Survey,
   state: [Bool],
@@ -224,22 +247,32 @@ proof fn solution_gives_steps(
   steps: [Pack],
   at: Int,
 ) {
-  require puzzle.models(wanted, packs, survey), are_steps_of(puzzle, packs, moves, steps)
+  require puzzle.models(wanted, gone, packs, survey), are_steps_of(puzzle, packs, moves, steps)
   require 0 <= at <= steps.size,
     tracks(puzzle, packs, survey, state, steps[..at]),
     solves(puzzle, state, moves[at..])
   decreases steps.size - at
   claim every i in at..steps.size { are_present(survey, steps[..i], steps[i].requires) }
-  claim are_present(survey, steps, wanted)
+  claim are_present(survey, steps, wanted), are_gone(survey, steps, gone)
 
   if at == steps.size { return }
 
   move = puzzle.moves[moves[at]]
-  facts_give_files(puzzle, packs, survey, state, steps[..at], move.needs, packs[move.pack].requires)
+  facts_give_files(
+    puzzle,
+    packs,
+    survey,
+    state,
+    steps[..at],
+    move.needs,
+    packs[move.pack].requires,
+    [],
+  )
   move_follows_step(puzzle, packs, survey, state, steps, at, moves[at])
   solution_gives_steps(
     puzzle,
     wanted,
+    gone,
     packs,
     survey,
     state_after(move, state),
@@ -252,11 +285,13 @@ proof fn solution_gives_steps(
 proof fn has_solution_as_cheap(
   puzzle: Puzzle,
   wanted: Files,
+  gone: [Text],
   catalog: Catalog,
   survey: Survey,
   steps: [Pack],
 ) {
-  require puzzle.models(wanted, catalog.packs, survey), is_plan(catalog, survey, steps)
+  require puzzle.models(wanted, gone, catalog.packs, survey), is_plan(catalog, survey, steps)
+  require are_gone(survey, steps, gone)
   require every path, content in wanted { has_part(catalog.lineup.titles, path, content) }
   claim any attempt: Attempt {
     solves(puzzle, puzzle.start, attempt.moves)
@@ -264,6 +299,6 @@ proof fn has_solution_as_cheap(
       and bytes_of(puzzle, attempt.moves) <= total_bytes(steps)
   }
 
-  steps_give_solution(puzzle, wanted, catalog.packs, survey, puzzle.start, steps, 0)
-  moves_cost_no_more(puzzle, wanted, catalog.packs, survey, steps)
+  steps_give_solution(puzzle, wanted, gone, catalog.packs, survey, puzzle.start, steps, 0)
+  moves_cost_no_more(puzzle, wanted, gone, catalog.packs, survey, steps)
 }

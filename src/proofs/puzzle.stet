@@ -26,39 +26,61 @@ spec fn has_suppliers(useful: [Int], files: Files, packs: [Pack]) -> Bool {
   }
 }
 
+spec fn has_removers(useful: [Int], gone: [Text], packs: [Pack]) -> Bool {
+  every at, pack in packs {
+    if any path in gone { pack.removes.has(path) } { useful.has(at) }
+  }
+}
+
 spec fn describes(
   behavior: Behavior,
   path: Str,
-  content: Content,
+  finding: Finding,
   packs: [Pack],
   useful: [Int],
   survey: Survey,
 ) -> Bool {
   opaque
-  behavior.holds_today == (survey.findings.get(path) == :hashed(content))
-    and every at, position in useful {
-      packs.get(position) is some(pack)
-        and behavior.given_by.has(at) == (pack.adds.get(path) == content)
-        and behavior.spoiled_by.has(at)
-          == (pack.adds.get(path) != content and (pack.adds.has(path) or pack.removes.has(path)))
-    }
+  behavior.holds_today == (survey.finding(path) == finding) and every at, position in useful {
+    packs.get(position) is some(pack)
+      and behavior.given_by.has(at) == brings_about(pack, path, finding)
+      and behavior.spoiled_by.has(at) == undoes(pack, path, finding)
+  }
 }
 
 spec fn is_number_of(
   number: Int,
   path: Str,
-  content: Content,
+  finding: Finding,
   facts: [Behavior],
   packs: [Pack],
   useful: [Int],
   survey: Survey,
 ) -> Bool {
-  0 <= number < facts.size and describes(facts[number], path, content, packs, useful, survey)
+  0 <= number < facts.size and describes(facts[number], path, finding, packs, useful, survey)
+}
+
+spec fn is_number_of_any(
+  number: Int,
+  files: Files,
+  gone: [Text],
+  facts: [Behavior],
+  packs: [Pack],
+  useful: [Int],
+  survey: Survey,
+) -> Bool {
+  (any path, content in files {
+    is_number_of(number, path, :hashed(content), facts, packs, useful, survey)
+  })
+    or any path in gone {
+      is_number_of(number, path, :missing, facts, packs, useful, survey)
+    }
 }
 
 spec fn are_numbered(
   numbers: [Int],
   files: Files,
+  gone: [Text],
   facts: [Behavior],
   packs: [Pack],
   useful: [Int],
@@ -66,13 +88,16 @@ spec fn are_numbered(
 ) -> Bool {
   opaque
   (every number in numbers {
-    any path, content in files {
-      is_number_of(number, path, content, facts, packs, useful, survey)
-    }
+    is_number_of_any(number, files, gone, facts, packs, useful, survey)
   })
-    and every path, content in files {
+    and (every path, content in files {
       any number in numbers {
-        is_number_of(number, path, content, facts, packs, useful, survey)
+        is_number_of(number, path, :hashed(content), facts, packs, useful, survey)
+      }
+    })
+    and every path in gone {
+      any number in numbers {
+        is_number_of(number, path, :missing, facts, packs, useful, survey)
       }
     }
 }
@@ -80,14 +105,16 @@ spec fn are_numbered(
 proof fn numbers_last(
   numbers: [Int],
   files: Files,
+  gone: [Text],
   earlier: [Behavior],
   facts: [Behavior],
   packs: [Pack],
   useful: [Int],
   survey: Survey,
 ) {
-  require are_numbered(numbers, files, earlier, packs, useful, survey), earlier.is_prefix_of(facts)
-  claim are_numbered(numbers, files, facts, packs, useful, survey)
+  require are_numbered(numbers, files, gone, earlier, packs, useful, survey),
+    earlier.is_prefix_of(facts)
+  claim are_numbered(numbers, files, gone, facts, packs, useful, survey)
 }
 
 spec fn is_built_from(puzzle: Puzzle, facts: [Behavior], packs: [Pack], useful: [Int]) -> Bool {
@@ -102,19 +129,29 @@ proof fn numbers_mirror(
   puzzle: Puzzle,
   numbers: [Int],
   files: Files,
+  gone: [Text],
   facts: [Behavior],
   packs: [Pack],
   useful: [Int],
   survey: Survey,
 ) {
   require is_built_from(puzzle, facts, packs, useful), has_suppliers(useful, files, packs)
-  require are_numbered(numbers, files, facts, packs, useful, survey)
-  claim puzzle.mirrors(numbers, files, packs, survey)
+  require has_removers(useful, gone, packs)
+  require are_numbered(numbers, files, gone, facts, packs, useful, survey)
+  claim puzzle.mirrors(numbers, files, gone, packs, survey)
 
   prove every path, content in files {
     every number in numbers {
-      if is_number_of(number, path, content, facts, packs, useful, survey) {
-        puzzle.stands_for(number, path, content, packs, survey)
+      if is_number_of(number, path, :hashed(content), facts, packs, useful, survey) {
+        puzzle.stands_for(number, path, :hashed(content), packs, survey)
+      }
+    }
+  }
+
+  prove every path in gone {
+    every number in numbers {
+      if is_number_of(number, path, :missing, facts, packs, useful, survey) {
+        puzzle.stands_for(number, path, :missing, packs, survey)
       }
     }
   }
