@@ -24,10 +24,19 @@ pub spec fn is_within_reach(catalog: Catalog, survey: Survey) -> Bool {
   any sequence: Sequence { is_plan(catalog, survey, sequence.steps) }
 }
 
-// Whether this is the exit code that README.md gives. Between 1 and 4, that depends on the plan.
-pub spec fn is_due(code: Int, catalog: Catalog, survey: Survey) -> Bool {
+spec fn can_do_it_all(catalog: Catalog, survey: Survey) -> Bool {
+  any sequence: Sequence { does_it_all(catalog, survey, sequence.steps) }
+}
+
+// Whether this is the exit code that README.md gives. With --by-hand, whether it's 1 or 4 depends
+// on which sequence is the cheapest.
+pub spec fn is_due(code: Int, catalog: Catalog, survey: Survey, by_hand: Bool) -> Bool {
   if has_lineup(catalog, survey) and is_clear(catalog, survey) { return code == 0 }
   if not is_within_reach(catalog, survey) { return code == 3 }
+  if not by_hand {
+    return code == if can_do_it_all(catalog, survey) { 1 } else { 4 }
+  }
+
   any sequence: Sequence {
     is_plan(catalog, survey, sequence.steps)
       and code == if does_it_all(catalog, survey, sequence.steps) { 1 } else { 4 }
@@ -40,17 +49,17 @@ fn outcome_of(chosen: Remedy?) -> Outcome {
   if found.steps.is_empty() { :up_to_date } else { :needs_packs }
 }
 
-pub fn assess(catalog: Catalog, survey: Survey) -> Assessment uses nothing {
+pub fn assess(catalog: Catalog, survey: Survey, by_hand: Bool) -> Assessment uses nothing {
   // A path that wasn't surveyed would count as missing, and so as removed.
   proved require catalog.is_covered_by(survey)
-  claim is_due(result.outcome.exit_code, catalog, survey)
+  claim is_due(result.outcome.exit_code, catalog, survey, by_hand)
   claim result.standing.has_lineup == has_lineup(catalog, survey)
   claim if catalog.lineup.titles_agree() {
     result.standing.has_withdrawn != is_clear(catalog, survey)
   }
 
   landings = landing.judge(catalog.packs, survey)
-  chosen = remedy.choose(catalog, survey)
+  chosen = remedy.choose(catalog, survey, by_hand)
   prove is_plan(catalog, survey, Sequence { steps: [] }.steps) == has_lineup(catalog, survey)
 
   var sections: List<Text> = [report.packs_section(catalog.packs, landings)]

@@ -1,4 +1,4 @@
-// seatback DRIVE UPDATES
+// seatback [--by-hand] DRIVE UPDATES
 import cli
 import io
 import system
@@ -13,6 +13,7 @@ import ./report
 data Options {
   drive: cli.File,    // the aircraft's media folder
   updates: cli.File,  // the folder that has lineup.json and packs/*.json
+  by_hand: Bool,      // plan for the lineup alone, and list the withdrawn files to delete
 }
 
 Options is cli.Cli { drive as "DRIVE", updates as "UPDATES" }
@@ -29,15 +30,15 @@ fn run(options: Options) -> Outcome {
   }
 
   // So the label has no say in what's assessed,
-  claim before assess(assessed_updates, assessed_survey) {
+  claim before assess(assessed_updates, assessed_survey, _) {
     (last catalog.load returned loaded and identical(loaded, assessed_updates))
       and (last drive.take_survey returned found and identical(found, assessed_survey))
   }
 
   // nor in the exit code, nor in what's printed below its own section.
   claim if succeeds {
-    any assess(loaded, found) returned assessed {
-      is_due(result.exit_code, loaded, found)
+    any assess(loaded, found, _) returned assessed {
+      is_due(result.exit_code, loaded, found, options.by_hand)
         and any report.label_section(_, _, _, _) returned section {
           io.printed() == section + "\n" + assessed.text
         }
@@ -48,7 +49,7 @@ fn run(options: Options) -> Outcome {
   top = io.Folder.open_to_read(options.drive.path())
   _lock = drive.keep_loaders_out(top)
   survey = drive.take_survey(top, updates.sizes_by_path())
-  Assessment { outcome, landings, standing, text } = assess(updates, survey)
+  Assessment { outcome, landings, standing, text } = assess(updates, survey, options.by_hand)
   label_section = report.label_section(label.read_label(top), updates, landings, standing)
   io.write_stdout(label_section + "\n" + text)
   outcome

@@ -1,7 +1,8 @@
 // What the technician is told to do: which packs to load, and which paths to delete afterwards.
 import ./catalog { Catalog }
 import ./manifests { Pack, names_part }
-import ./plan { finding_after, is_plan }
+import ./plan { Sequence, finding_after, is_plan, total_bytes }
+import ./solutions { costs_no_more }
 import ./survey { Survey }
 import ./withdrawn { Part, is_aboard, is_withdrawn }
 
@@ -23,8 +24,13 @@ pub spec fn does_it_all(catalog: Catalog, survey: Survey, steps: [Pack]) -> Bool
     and every path: Text { not leaves_aboard(catalog, survey, steps, path) }
 }
 
+spec fn is_no_dearer(steps: [Pack], other: [Pack]) -> Bool {
+  costs_no_more(total_bytes(steps), steps.size, total_bytes(other), other.size)
+}
+
 // Returns none if no sequence reaches the lineup.
-pub fn choose(catalog: Catalog, survey: Survey) -> Remedy? {
+pub fn choose(catalog: Catalog, survey: Survey, by_hand: Bool) -> Remedy? {
+  // The packs reach the lineup, and what's to be deleted is just what they leave aboard.
   claim if result is some(remedy) {
     is_plan(catalog, survey, remedy.steps) and every path: Text {
       remedy.to_delete.has(path) == leaves_aboard(catalog, survey, remedy.steps, path)
@@ -36,8 +42,33 @@ pub fn choose(catalog: Catalog, survey: Survey) -> Remedy? {
     every path in remedy.to_delete { not names_part(catalog.lineup.titles, path) }
   }
 
+  // If any sequence does it all, so does the plan, and it's no dearer.
+  claim every other: Sequence {
+    if not by_hand and does_it_all(catalog, survey, other.steps) {
+      result is some(remedy)
+        and remedy.to_delete.is_empty()
+        and is_no_dearer(remedy.steps, other.steps)
+    }
+  }
+
+  // Otherwise it's the cheapest for the lineup alone.
+  claim every other: Sequence {
+    if is_plan(catalog, survey, other.steps) {
+      result is some(remedy)
+        and (is_no_dearer(remedy.steps, other.steps)
+          or (not by_hand and remedy.to_delete.is_empty()))
+    }
+  }
+
+  // No sequence that does it all is cheaper than this one, so it will do if it leaves nothing.
   steps = try plan.cheapest(catalog, survey)
-  left = withdrawn.paths_to_clear(catalog)
-    .filter(path => plan.will_find(survey, steps, path) is not :missing)
+  to_clear = withdrawn.paths_to_clear(catalog)
+  left = to_clear.filter(path => plan.will_find(survey, steps, path) is not :missing)
+  if not by_hand
+      and not left.is_empty()
+      and plan.cheapest(catalog, survey, to_clear) is some(clearing) {
+    return Remedy { steps: clearing, to_delete: [] }
+  }
+
   Remedy { steps, to_delete: left.sorted() }
 }
