@@ -54,30 +54,11 @@ fn possible_moves(puzzle: Puzzle, state: State, is_allowed: [Bool]) -> List<Bool
 }
 
 // Keeps the allowed moves that don't lose a goal fact for good.
-//
-// It works back from the end of a solution. The last move spoils no goal fact. What such a move
-// gives can be made good at the end, so an earlier move may spoil that, and so on. The facts that
-// are left can't be replaced, and no move of a solution spoils one.
 fn harmless_moves(puzzle: Puzzle, state: ProofOnly<State>, is_allowed: [Bool]) -> List<Bool> {
   proved require is_allowed.size == puzzle.moves.size, keeps_to(puzzle, state, is_allowed)
   claim result.size == puzzle.moves.size, keeps_to(puzzle, state, result)
 
-  var is_irreplaceable = List.filled(puzzle.start.size, false)
-  for fact in puzzle.goal { is_irreplaceable[fact] = true }
-
-  var has_shrunk = true
-  while has_shrunk {
-    has_shrunk = false
-    for at, move in puzzle.moves {
-      invariant has_shrunk or cannot_replace(puzzle, is_allowed, is_irreplaceable, at)
-
-      if not is_allowed[at] or loses_any(move, is_irreplaceable) { continue }
-      if not move.gives.any(fact => is_irreplaceable[fact]) { continue }
-      for fact in move.gives { is_irreplaceable[fact] = false }
-      has_shrunk = true
-    }
-  }
-
+  is_irreplaceable = irreplaceable_facts(puzzle, is_allowed)
   prove every attempt: Attempt {
     if solves(puzzle, state, attempt.moves) {
       every at in attempt.moves {
@@ -90,13 +71,99 @@ fn harmless_moves(puzzle: Puzzle, state: ProofOnly<State>, is_allowed: [Bool]) -
 
   List.filled_by(
     is_allowed.size,
-    at => is_allowed[at] and not loses_any(puzzle.moves[at], is_irreplaceable),
+    at => is_allowed[at] and lost_fact(puzzle.moves[at], is_irreplaceable) is none,
   )
 }
 
-// Whether the move leaves one of the marked facts false.
-fn loses_any(move: Move, is_marked: [Bool]) -> Bool {
-  claim result == loses(move, is_marked)
+// Marks the goal facts that no move may spoil, in a solution that keeps to the allowed moves.
+//
+// It works back from the end of a solution. The last move spoils no goal fact. What such a move
+// gives can be made good at the end, so an earlier move may spoil that, and so on. The facts that
+// are left can't be replaced.
+fn irreplaceable_facts(puzzle: Puzzle, is_allowed: [Bool]) -> List<Bool> {
+  proved require is_allowed.size == puzzle.moves.size
+  claim are_goals(puzzle, result), cannot_replace(puzzle, is_allowed, result, 0)
 
-  move.spoils.any(fact => is_marked[fact] and not move.gives.has(fact))
+  var is_irreplaceable = List.filled(puzzle.start.size, false)
+  for fact in puzzle.goal { is_irreplaceable[fact] = true }
+
+  var has_shrunk = true
+  while has_shrunk {
+    has_shrunk = false
+
+    // Newer packs tend to clean up after older ones, so this order takes fewer rounds.
+    for at, move in reverse puzzle.moves {
+      invariant has_shrunk or cannot_replace(puzzle, is_allowed, is_irreplaceable, at)
+
+      if not is_allowed[at] or lost_fact(move, is_irreplaceable) is not none { continue }
+      if not move.gives.any(fact => is_irreplaceable[fact]) { continue }
+      for fact in move.gives { is_irreplaceable[fact] = false }
+      has_shrunk = true
+    }
+  }
+
+  is_irreplaceable
+}
+
+// One of the marked facts that the move leaves false.
+fn lost_fact(move: Move, is_marked: [Bool]) -> Int? {
+  claim (result is not none) == loses(move, is_marked)
+
+  move.spoils.first_where(fact => is_marked[fact] and not move.gives.has(fact))
+}
+
+// Why some moves aren't enough for a solution. They can't give the goal facts in `unmet`. For each
+// of them that's ruled out, `blockers` has a fact that it waits for in vain or would lose for good.
+pub data Impasse { unmet: List<Int>, blockers: List<Int?> }
+
+// Rules out allowed moves in both ways, until those that are left can't meet the goal. Returns none
+// if it runs out of moves to rule out first.
+pub fn find_impasse(puzzle: Puzzle, state: State, is_allowed: [Bool]) -> Impasse? {
+  proved require is_allowed.size == puzzle.moves.size
+  claim every attempt: Attempt {
+    if solves(puzzle, state, attempt.moves) and holds_all(is_allowed, attempt.moves) {
+      result is none
+    }
+  }
+
+  var is_left = copy is_allowed, blockers: List<Int?> = List.filled(is_allowed.size, none)
+  loop {
+    invariant is_left.size == puzzle.moves.size, narrows(puzzle, state, is_allowed, is_left)
+
+    obtainable = puzzle.grow(copy state, at => is_left[at])
+    spec before_waits = is_left
+    _ = rule_out(edit is_left, edit blockers, at => puzzle.moves[at].awaited(obtainable))
+    proof waiting_moves_go(puzzle, state, obtainable, is_allowed, before_waits, is_left)
+    if not puzzle.is_goal(obtainable) {
+      return Impasse { unmet: puzzle.goal.filter(fact => not obtainable[fact]), blockers }
+    }
+
+    is_irreplaceable = irreplaceable_facts(puzzle, is_left)
+    spec before_losses = is_left
+    if not rule_out(
+      edit is_left,
+      edit blockers,
+      at => lost_fact(puzzle.moves[at], is_irreplaceable),
+    ) {
+      return none
+    }
+
+    proof losing_moves_go(puzzle, state, is_irreplaceable, is_allowed, before_losses, is_left)
+  }
+}
+
+// Unmarks each move that has a blocker, and notes that fact. Returns whether there was such a move.
+fn rule_out(
+  edit is_left: List<Bool>,
+  edit blockers: List<Int?>,
+  blocker_of: fn(Int) -> Int?,
+) -> Bool {
+  var has_any = false
+  for at in 0..is_left.size {
+    if is_left[at] and blocker_of(at) is some(fact) {
+      (is_left[at], blockers[at], has_any) = (false, fact, true)
+    }
+  }
+
+  has_any
 }

@@ -59,10 +59,10 @@ spec fn loses(move: Move, is_marked: [Bool]) -> Bool {
   any fact in move.spoils { holds(is_marked, fact) and not move.gives.has(fact) }
 }
 
-// Of the first `count` moves, each allowed one that gives a marked fact loses another.
-spec fn cannot_replace(puzzle: Puzzle, is_allowed: [Bool], is_marked: [Bool], count: Int) -> Bool {
+// Of the moves from position `first` on, each allowed one that gives a marked fact loses another.
+spec fn cannot_replace(puzzle: Puzzle, is_allowed: [Bool], is_marked: [Bool], first: Int) -> Bool {
   every at, move in puzzle.moves {
-    if at < count and holds(is_allowed, at) and any fact in move.gives { holds(is_marked, fact) } {
+    if at >= first and holds(is_allowed, at) and any fact in move.gives { holds(is_marked, fact) } {
       loses(move, is_marked)
     }
   }
@@ -76,8 +76,7 @@ proof fn nothing_is_lost(
   is_marked: [Bool],
   moves: [Int],
 ) {
-  require are_goals(puzzle, is_marked),
-    cannot_replace(puzzle, is_allowed, is_marked, puzzle.moves.size)
+  require are_goals(puzzle, is_marked), cannot_replace(puzzle, is_allowed, is_marked, 0)
   require solves(puzzle, state, moves), holds_all(is_allowed, moves)
   decreases moves.size
   claim every fact in 0..is_marked.size {
@@ -96,5 +95,60 @@ proof fn nothing_is_lost(
       is_marked,
       moves[1..],
     )
+  }
+}
+
+// Every solution that keeps to the allowed moves keeps to those that are left.
+spec fn narrows(puzzle: Puzzle, state: [Bool], is_allowed: [Bool], is_left: [Bool]) -> Bool {
+  every attempt: Attempt {
+    if solves(puzzle, state, attempt.moves) and holds_all(is_allowed, attempt.moves) {
+      holds_all(is_left, attempt.moves)
+    }
+  }
+}
+
+proof fn waiting_moves_go(
+  puzzle: Puzzle,
+  state: [Bool],
+  closed: [Bool],
+  is_allowed: [Bool],
+  earlier: [Bool],
+  is_left: [Bool],
+) {
+  require narrows(puzzle, state, is_allowed, earlier)
+  require is_within(state, closed), is_closed(puzzle, closed, earlier)
+  require every at, move in puzzle.moves {
+    if holds(earlier, at) and holds_all(closed, move.needs) { holds(is_left, at) }
+  }
+
+  claim every attempt: Attempt {
+    if solves(puzzle, state, attempt.moves) and holds_all(is_allowed, attempt.moves) {
+      holds_all(is_left, attempt.moves) and holds_all(closed, puzzle.goal)
+    }
+  } by {
+    stays_within(puzzle, state, closed, earlier, attempt.moves)
+  }
+}
+
+proof fn losing_moves_go(
+  puzzle: Puzzle,
+  state: [Bool],
+  is_marked: [Bool],
+  is_allowed: [Bool],
+  earlier: [Bool],
+  is_left: [Bool],
+) {
+  require narrows(puzzle, state, is_allowed, earlier)
+  require are_goals(puzzle, is_marked), cannot_replace(puzzle, earlier, is_marked, 0)
+  require every at, move in puzzle.moves {
+    if holds(earlier, at) and not loses(move, is_marked) { holds(is_left, at) }
+  }
+
+  claim every attempt: Attempt {
+    if solves(puzzle, state, attempt.moves) and holds_all(is_allowed, attempt.moves) {
+      holds_all(is_left, attempt.moves)
+    }
+  } by {
+    nothing_is_lost(puzzle, state, earlier, is_marked, attempt.moves)
   }
 }
