@@ -6,25 +6,42 @@
 // until the moves that are paid for reach the goal.
 part proofs/estimate
 
+import ./clearing
 import ./puzzle { Puzzle, State }
 import ./solutions {
-  Attempt, bytes_of, holds, holds_all, is_within, move_bytes, solves, solves_with_more, state_after,
+  Attempt, Cost, bytes_of, costs_no_more, holds, holds_all, is_within, move_bytes, solves,
+  solves_with_more, state_after,
 }
 import ./usable { keeps_to, usable_moves }
 
-// No solution from this state has fewer bytes. A bound of none says that there's no solution.
-pub spec fn is_lower_bound(puzzle: Puzzle, state: [Bool], bound: i128?) -> Bool {
+// No solution from this state costs less. A bound of none says that there's no solution.
+pub spec fn is_lower_bound(puzzle: Puzzle, state: [Bool], bound: Cost?) -> Bool {
   opaque
   every attempt: Attempt {
     if solves(puzzle, state, attempt.moves) {
-      bound is some(bytes) and 0 <= bytes <= bytes_of(puzzle, attempt.moves)
+      bound is some((bytes, count))
+        and costs_no_more(0, 0, bytes, count)
+        and costs_no_more(bytes, count, bytes_of(puzzle, attempt.moves), attempt.moves.size)
     }
   }
 }
 
 // Returns none if the goal can't be reached from this state.
-pub fn least_bytes(puzzle: Puzzle, state: State) -> i128? {
+pub fn least_cost(puzzle: Puzzle, state: State) -> Cost? {
   claim is_lower_bound(puzzle, state, result)
+
+  // The estimate decides between plans that tie. So using the sharper one everywhere would change
+  // reports that have nothing to do with withdrawn titles.
+  if puzzle.clears_paths { return clearing.least_cost(puzzle, state) }
+  (try least_bytes(puzzle, state), 0)
+}
+
+fn least_bytes(puzzle: Puzzle, state: State) -> i128? {
+  claim every attempt: Attempt {
+    if solves(puzzle, state, attempt.moves) {
+      result is some(bytes) and 0 <= bytes <= bytes_of(puzzle, attempt.moves)
+    }
+  }
 
   is_usable = try usable_moves(puzzle, state)
   var unpaid = puzzle.moves.map(move => Int(move.bytes)), total: i128 = 0

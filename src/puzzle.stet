@@ -23,12 +23,13 @@ pub type State = List<Bool>
 // The positions of the moves that have to do with one fact.
 pub data Users { givers: List<Int>, spoilers: List<Int>, needers: List<Int> = [] }
 
-// `users` is by fact.
+// `users` is by fact. `clears_paths` is whether the goal has paths that have to be missing.
 pub type Puzzle {
   pub readonly start: State,
   pub readonly goal: List<Int>,
   pub readonly moves: List<Move>,
   pub readonly users: List<Users>,
+  pub readonly clears_paths: Bool,
 }
   claim lists_all_users(@users, @moves)
 
@@ -213,7 +214,8 @@ pub fn Puzzle.new(wanted: Files, gone: [Text], packs: [Pack], survey: Survey) ->
   behaviors = facts.keys()
   add_effects(edit moves, behaviors)
   users = users_of(behaviors, moves)
-  puzzle = Puzzle { start: behaviors.map(fact => fact.holds_today), goal, moves, users }
+  start = behaviors.map(fact => fact.holds_today)
+  puzzle = Puzzle { start, goal, moves, users, clears_paths: not gone.is_empty() }
   proof numbers_mirror(puzzle, puzzle.goal, wanted, gone, behaviors, packs, useful, survey)
   prove every at, move in puzzle.moves {
     puzzle.mirrors(move.needs, packs[useful[at]].requires, [], packs, survey)

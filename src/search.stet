@@ -4,27 +4,29 @@ part proofs/search
 import ./estimate { is_lower_bound }
 import ./pruning { Pruner, can_lead, is_enough }
 import ./puzzle { Puzzle, State }
-import ./solutions { Attempt, bytes_of, costs_no_more, holds_all, move_bytes, solves, state_after }
-
-// Bytes, and then the number of moves, which keeps a needless pack of no bytes out of a plan.
-type Cost = (i128, Int)
+import ./solutions {
+  Attempt, Cost, bytes_of, costs_no_more, holds_all, move_bytes, solves, state_after,
+}
 
 // The cheapest known way to a state. `last` has the state before it, and the move from there.
-// `bytes_left` is a lower bound on the rest of the way, or none for a dead end.
-data Route { cost: Cost, last: (Int, Int)?, bytes_left: i128? }
+// `left` is a lower bound on the rest of the way, or none for a dead end.
+data Route { cost: Cost, last: (Int, Int)?, left: Cost? }
 
 // The least that a plan which begins this way could cost.
-fn Route.bound(self) -> Cost? { (@cost.0 + (try @bytes_left), @cost.1) }
+fn Route.bound(self) -> Cost? {
+  (bytes, count) = try @left
+  (@cost.0 + bytes, @cost.1 + count)
+}
+
+// A bound, the moves that it expects are left, and a state. So of states with the same bound, the
+// one that's nearest to the goal goes first.
+type Entry = (Cost, Int, Int)
 
 // A state is known by its position in `states`, which is also that of its route. `queue` has the
 // states whose moves are still to be tried, each with the bound that it had when it was added.
-data Search {
-  states: Set<State> = Set(),
-  routes: List<Route> = [],
-  queue: Heap<(Cost, Int)> = Heap(),
-}
+data Search { states: Set<State> = Set(), routes: List<Route> = [], queue: Heap<Entry> = Heap() }
 
-fn goes_first(one: (Cost, Int), other: (Cost, Int)) -> Bool { one < other }
+fn goes_first(one: Entry, other: Entry) -> Bool { one < other }
 
 // Returns the positions of the cheapest moves that reach the goal, or none if no moves do.
 pub fn solve(puzzle: Puzzle) -> List<Int>? {
@@ -50,7 +52,7 @@ pub fn solve(puzzle: Puzzle) -> List<Int>? {
 
     from = try search.take_next(proof_only(puzzle))
     if puzzle.is_goal(search.states.key_at(from)) {
-      proof goal_has_nothing_left(puzzle, search.state(from), search.routes[from].bytes_left)
+      proof goal_has_nothing_left(puzzle, search.state(from), search.routes[from].left)
       return toward_release_order(search.moves_to(from, proof_only(puzzle)), puzzle)
     }
 
@@ -66,10 +68,10 @@ fn Search.take_next(edit self, puzzle: ProofOnly<Puzzle>) -> Int? {
   claim every attempt: Attempt {
     if solves(puzzle, puzzle.start, attempt.moves) {
       result is some(from)
-        and @routes[from].bytes_left is some(left)
+        and @routes[from].left is some(left)
         and costs_no_more(
-          @routes[from].cost.0 + left,
-          @routes[from].cost.1,
+          @routes[from].cost.0 + left.0,
+          @routes[from].cost.1 + left.1,
           bytes_of(puzzle, attempt.moves),
           attempt.moves.size,
         )
@@ -88,12 +90,12 @@ fn Search.take_next(edit self, puzzle: ProofOnly<Puzzle>) -> Int? {
       queue_undercuts(puzzle, self, puzzle.start, 0, 0, attempt.moves)
     }
 
-    (bound, from) = try @queue.pop(goes_first)
+    (bound, moves_left, from) = try @queue.pop(goes_first)
     prove every entry in earlier.queue.items() {
       costs_no_more(bound.0, bound.1, entry.0.0, entry.0.1)
     }
 
-    proof popping_unsettles_one(puzzle, earlier, self, (bound, from))
+    proof popping_unsettles_one(puzzle, earlier, self, (bound, moves_left, from))
 
     // Otherwise a cheaper route has been found since.
     if @routes[from].bound() == bound { return from }
@@ -129,7 +131,7 @@ fn Search.offer(edit self, puzzle: Puzzle, take state: State, cost: Cost, last: 
 
   to = @states.position(state) else @states.size
   if @states.add(state) {
-    @routes.push(Route { cost, last, bytes_left: estimate.least_bytes(puzzle, state) })
+    @routes.push(Route { cost, last, left: estimate.least_cost(puzzle, state) })
   } else if cost < @routes[to].cost {
     // The estimate can drop by more than a move costs, so this may reopen a finished state.
     @routes[to] = Route { ..@routes[to], cost, last }
@@ -137,7 +139,7 @@ fn Search.offer(edit self, puzzle: Puzzle, take state: State, cost: Cost, last: 
     return
   }
 
-  if @routes[to].bound() is some(least) { @queue.push((least, to), goes_first) }
+  if @routes[to].bound() is some(least) { @queue.push((least, least.1 - cost.1, to), goes_first) }
   prove @state(to) == state
 }
 

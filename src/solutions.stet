@@ -46,6 +46,9 @@ pub spec fn bytes_of(puzzle: Puzzle, moves: [Int]) -> Int {
   moves.sum(at => move_bytes(puzzle, at))
 }
 
+// Bytes, and then the number of moves, which keeps a needless pack of no bytes out of a plan.
+pub type Cost = (i128, Int)
+
 // Bytes count first, and then the number of moves.
 pub spec fn costs_no_more(bytes: Int, count: Int, other_bytes: Int, other_count: Int) -> Bool {
   bytes < other_bytes or (bytes == other_bytes and count <= other_count)

@@ -33,7 +33,7 @@ spec fn Search.is_sound(self, puzzle: Puzzle) -> Bool {
     and is_heap(@queue.items(), goes_first)
     and every at, route in @routes {
       @leads_to(puzzle, @state(at), route.cost, route.last)
-        and is_lower_bound(puzzle, @state(at), route.bytes_left)
+        and is_lower_bound(puzzle, @state(at), route.left)
     }
 }
 
@@ -62,15 +62,15 @@ spec fn Search.has_expanded(self, puzzle: Puzzle, state: [Bool], cost: Cost) -> 
   }
 }
 
-spec fn is_entry_for(entry: (Cost, Int), at: Int, route: Route) -> Bool {
-  route.bytes_left is some(left)
-    and entry.1 == at
-    and entry.0.0 == route.cost.0 + left
-    and entry.0.1 == route.cost.1
+spec fn is_entry_for(entry: Entry, at: Int, route: Route) -> Bool {
+  route.left is some(left)
+    and entry.2 == at
+    and entry.0.0 == route.cost.0 + left.0
+    and entry.0.1 == route.cost.1 + left.1
 }
 
 spec fn Search.is_queued_or_dead(self, at: Int, route: Route) -> Bool {
-  route.bytes_left is none or any entry in @queue.items() { is_entry_for(entry, at, route) }
+  route.left is none or any entry in @queue.items() { is_entry_for(entry, at, route) }
 }
 
 spec fn Search.is_settled_except(self, puzzle: Puzzle, taken: Int?) -> Bool {
@@ -106,17 +106,12 @@ proof fn improving_keeps_settled(puzzle: Puzzle, earlier: Search, search: Search
   claim search.is_settled_except(puzzle, taken)
 }
 
-proof fn popping_unsettles_one(
-  puzzle: Puzzle,
-  earlier: Search,
-  search: Search,
-  entry: (Cost, Int),
-) {
+proof fn popping_unsettles_one(puzzle: Puzzle, earlier: Search, search: Search, entry: Entry) {
   require identical(search.states, earlier.states), identical(search.routes, earlier.routes)
   require is_permutation(search.queue.items() + [entry], earlier.queue.items())
   require earlier.is_settled_except(puzzle, none)
-  claim search.is_settled_except(puzzle, entry.1)
-  claim (search.routes.get(entry.1) is some(route) and is_entry_for(entry, entry.1, route))
+  claim search.is_settled_except(puzzle, entry.2)
+  claim (search.routes.get(entry.2) is some(route) and is_entry_for(entry, entry.2, route))
     or search.is_settled_except(puzzle, none)
 
   prove every at, route in earlier.routes {
@@ -126,9 +121,9 @@ proof fn popping_unsettles_one(
   }
 }
 
-proof fn goal_has_nothing_left(puzzle: Puzzle, state: [Bool], bound: i128?) {
+proof fn goal_has_nothing_left(puzzle: Puzzle, state: [Bool], bound: Cost?) {
   require is_lower_bound(puzzle, state, bound), holds_all(state, puzzle.goal)
-  claim bound == 0
+  claim bound is some((0, 0))
 }
 
 proof fn queue_undercuts(
