@@ -952,3 +952,91 @@ test "a part that's shared with the lineup isn't aboard" with scenarios {
     }
   })
 }
+
+// The rows that "Withdrawn, still aboard" should have for these editions, going by the files.
+fn rows_aboard(editions_by_title: [(Text, Files)], wanted: Files) -> List<List<Text>> {
+  var rows = List<List<Text>>()
+  for (title, parts) in editions_by_title {
+    for path, part in parts {
+      text = read_file("d/{path}") else continue
+      if not wanted.has(path) or (content(text) == part and content(text) != wanted[path]) {
+        rows.push_unique([title, path])
+      }
+    }
+  }
+
+  rows.sorted()
+}
+
+// Runs the program on a random drive with withdrawn titles, does as it says, and returns its exit
+// code.
+fn check_withdrawal(seed: Int, by_hand: Bool) -> Int {
+  var rng = random.new(seed), packs = List<Pack>()
+  for at in 0..5 { packs.push(draw_pack(edit rng, "p{at}")) }
+
+  // Each edition has a part that the lineup lacks, so none is refused.
+  listings =
+    ["film/c=one", "a=two", "film/d=three"].map(own => draw_listing(edit rng, editions, 25) + own)
+  wanted = lineup([("Film", "a=one b=one")], [("Old", listings[0][..]), ("Older", listings[1][..])])
+  packs[0].titles = titles([("Old", listings[2][..])])
+  withdrawn: List<(Text, Files)> = [
+    ("Old", wanted.withdrawn["Old"]),
+    ("Older", wanted.withdrawn["Older"]),
+    ("Old", packs[0].titles["Old"]),
+  ]
+  for each_pack in packs {
+    write_file("u/packs/{each_pack.name}.json", json.encode(each_pack))
+  }
+
+  // Half of the drives have nothing outside the lineup, so that each exit code comes up.
+  is_tidy = rng.below(2) == 0
+  for path in paths {
+    write_file("d/{path}", ["", "two", "three", "one", "one", "one"][rng.below(6)])
+    if rng.below(6) == 0 or (is_tidy and not wanted.files().has(path)) { remove_file("d/{path}") }
+  }
+
+  write_file("d/VERSION", "jan")
+  write_file("u/lineup.json", json.encode(Lineup { ..wanted, withdrawn: Map() }))
+  unlisted = run_command("d u")
+  expect run_command("--by-hand d u") == unlisted
+
+  write_file("u/lineup.json", json.encode(wanted))
+  CommandResult { exit_code, stdout, .. } =
+    run_command(if by_hand { "--by-hand d u" } else { "d u" })
+  aboard = rows_aboard(withdrawn, wanted.files())
+  expect rows_under("Withdrawn", stdout) == aboard
+  expect (exit_code == 0) == (is_on_drive(wanted.files()) and aboard.is_empty())
+  expect stdout.contains("the survey agrees") == (exit_code == 0)
+  expect (exit_code == 3) == (unlisted.exit_code == 3)
+  expect rows_under("Packs", stdout) == rows_under("Packs", unlisted.stdout)
+  if by_hand or exit_code != 1 {
+    expect rows_under("Plan", stdout) == rows_under("Plan", unlisted.stdout)
+  }
+
+  for title in ["Old", "Older"] {
+    expect rows_under("Playable", stdout).has([title, "(WITHDRAWN)"])
+      == withdrawn.any(((name, parts)) => name == title and is_on_drive(parts))
+  }
+
+  to_delete = rows_under("Then delete", stdout).map(row => row[0])
+  expect (exit_code == 4) == not to_delete.is_empty()
+  if exit_code == 3 { return exit_code }
+
+  if not stdout.contains("nothing to load") { follow_plan(stdout, packs) }
+  expect to_delete
+    == Set.of(rows_aboard(withdrawn, wanted.files()).map(row => row[1])).keys().sorted()
+  for path in to_delete { remove_file("d/{path}") }
+  expect is_on_drive(wanted.files()) and not withdrawn.any(((_, parts)) => is_on_drive(parts))
+  expect run_command("d u").exit_code == 0
+  exit_code
+}
+
+test "doing as the report says leaves the whole lineup, and nothing that's withdrawn"
+    with scenarios {
+  set_time_limit(120s)
+  by_hand = each(false, true)
+  with_empty_drive(() => {
+    codes = List.filled_by(120, seed => check_withdrawal(seed, by_hand))
+    for code in [0, 1, 3, 4] { expect codes.count(found => found == code) >= 5 }
+  })
+}
