@@ -43,10 +43,21 @@ pub spec fn is_due(code: Int, catalog: Catalog, survey: Survey, by_hand: Bool) -
   }
 }
 
-fn outcome_of(chosen: Remedy?) -> Outcome {
-  found = chosen else return :out_of_reach
-  if not found.to_delete.is_empty() { return :needs_deleting }
-  if found.steps.is_empty() { :up_to_date } else { :needs_packs }
+fn decide(catalog: Catalog, survey: Survey, by_hand: Bool) -> (Outcome, Remedy?) {
+  claim is_due(result.0.exit_code, catalog, survey, by_hand)
+
+  chosen = remedy.choose(catalog, survey, by_hand)
+  spec nothing = Sequence { steps: [] }
+  prove is_plan(catalog, survey, nothing.steps) == has_lineup(catalog, survey)
+  prove does_it_all(catalog, survey, nothing.steps)
+    == (has_lineup(catalog, survey) and is_clear(catalog, survey))
+  found = chosen else return (:out_of_reach, none)
+  spec sequence = Sequence { steps: found.steps }
+  prove is_plan(catalog, survey, sequence.steps)
+  prove does_it_all(catalog, survey, sequence.steps) == found.to_delete.is_empty()
+  prove if has_lineup(catalog, survey) and is_clear(catalog, survey) { found.steps.is_empty() }
+  if not found.to_delete.is_empty() { return (:needs_deleting, found) }
+  (if found.steps.is_empty() { :up_to_date } else { :needs_packs }, found)
 }
 
 pub fn assess(catalog: Catalog, survey: Survey, by_hand: Bool) -> Assessment uses nothing {
@@ -59,8 +70,7 @@ pub fn assess(catalog: Catalog, survey: Survey, by_hand: Bool) -> Assessment use
   }
 
   landings = landing.judge(catalog.packs, survey)
-  chosen = remedy.choose(catalog, survey, by_hand)
-  prove is_plan(catalog, survey, Sequence { steps: [] }.steps) == has_lineup(catalog, survey)
+  (outcome, chosen) = decide(catalog, survey, by_hand)
 
   var sections: List<Text> = [report.packs_section(catalog.packs, landings)]
   if chosen is some(Remedy { steps, to_delete }) {
@@ -81,5 +91,5 @@ pub fn assess(catalog: Catalog, survey: Survey, by_hand: Bool) -> Assessment use
     has_withdrawn: not aboard.is_empty(),
   }
 
-  Assessment { outcome: outcome_of(chosen), landings, standing, text: sections.join("\n") }
+  Assessment { outcome, landings, standing, text: sections.join("\n") }
 }

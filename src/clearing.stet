@@ -8,8 +8,8 @@ part proofs/clearing
 
 import ./estimate { is_lower_bound }
 import ./puzzle { Puzzle, State }
-import ./solutions { Attempt, Cost, bytes_of, costs_no_more, solves }
-import ./usable { Impasse, find_impasse, usable_moves }
+import ./solutions { Attempt, Cost, bytes_of, costs_no_more, holds_all, solves }
+import ./usable { Impasse, find_impasse, keeps_to, usable_moves }
 
 const paid: Cost = (0, 0)
 
@@ -19,17 +19,24 @@ pub fn least_cost(puzzle: Puzzle, state: State) -> Cost? {
 
   is_usable = try usable_moves(puzzle, state)
   var unpaid: List<Cost> = puzzle.moves.map(move => (i128(move.bytes), 1)), total: Cost = (0, 0)
+  proof nothing_is_counted(puzzle, state, unpaid)
   loop {
     invariant unpaid.size == puzzle.moves.size, is_counted_once(puzzle, state, unpaid, total)
     invariant is_price(total), every price in unpaid { is_price(price) }
 
     is_paid = List.filled_by(unpaid.size, at => is_usable[at] and unpaid[at] == paid)
-    impasse = find_impasse(puzzle, state, is_paid) else return total
+    impasse = find_impasse(puzzle, state, is_paid) else {
+      proof total_is_lower_bound(puzzle, state, unpaid, total)
+      return total
+    }
+
     cut = smallest_cut(puzzle, impasse, is_usable, is_paid)
     check_cut(puzzle, state, is_usable, cut)
     price = try cut.map(at => unpaid[at]).min()  // With an empty cut, there's no solution.
+    spec (earlier, counted) = (unpaid, total)
     unpaid = after_paying(unpaid, cut, price)
     total = (total.0 + price.0, total.1 + price.1)
+    proof cut_is_counted_once(puzzle, state, cut, earlier, unpaid, counted, total, price)
   }
 }
 
@@ -81,9 +88,17 @@ fn cut_before(
 
 // The proof rests on this check, and not on how the cut was found.
 fn check_cut(puzzle: Puzzle, state: State, is_usable: [Bool], cut: [Int]) {
-  proved require usable.keeps_to(puzzle, state, is_usable)
+  proved require is_usable.size == puzzle.moves.size, keeps_to(puzzle, state, is_usable)
   claim is_cut(puzzle, state, cut)
 
   is_outside = List.filled_by(puzzle.moves.size, at => is_usable[at] and not cut.has(at))
   if find_impasse(puzzle, state, is_outside) is none { panic("a solution might avoid the cut") }
+  prove every attempt: Attempt {
+    if solves(puzzle, state, attempt.moves) {
+      any at in attempt.moves { cut.has(at) }
+    }
+  } by {
+    prove holds_all(is_usable, attempt.moves)
+    prove not holds_all(is_outside, attempt.moves)
+  }
 }

@@ -4,7 +4,8 @@ import ./manifests { Pack, names_part }
 import ./plan { Sequence, finding_after, is_plan, total_bytes }
 import ./solutions { costs_no_more }
 import ./survey { Survey }
-import ./withdrawn { Part, is_aboard, is_withdrawn }
+import ./titles { all_match, has_lineup, plays_though_withdrawn }
+import ./withdrawn { Part, is_aboard, is_clear, is_withdrawn }
 
 // `to_delete` is in byte order.
 pub data Remedy { steps: List<Pack>, to_delete: List<Text> }
@@ -28,6 +29,43 @@ spec fn is_no_dearer(steps: [Pack], other: [Pack]) -> Bool {
   costs_no_more(total_bytes(steps), steps.size, total_bytes(other), other.size)
 }
 
+// Whether `after` is what a survey would find once the remedy has been followed.
+spec fn is_result_of(after: Survey, survey: Survey, remedy: Remedy) -> Bool {
+  every path: Text {
+    after.finding(path)
+      == if remedy.to_delete.has(path) {
+        :missing
+      } else {
+        finding_after(survey, remedy.steps, path)
+      }
+  }
+}
+
+spec fn is_put_right(catalog: Catalog, survey: Survey) -> Bool {
+  has_lineup(catalog, survey)
+    and is_clear(catalog, survey)
+    and every title: Text { not plays_though_withdrawn(catalog, survey, title) }
+}
+
+// An edition that matched would have a part that the lineup lacks, and that part would be aboard.
+proof fn nothing_withdrawn_plays(catalog: Catalog, survey: Survey) {
+  require catalog.can_withdraw(), is_clear(catalog, survey)
+  claim every title: Text { not plays_though_withdrawn(catalog, survey, title) }
+
+  prove every title, listed in catalog.lineup.withdrawn {
+    not all_match(survey, listed) and every pack in catalog.packs {
+      if pack.titles.get(title) is some(parts) { not all_match(survey, parts) }
+    }
+  } by {
+    prove every path, content in listed { is_withdrawn(catalog, Part { title, path, content }) }
+    prove every pack in catalog.packs {
+      if pack.titles.get(title) is some(parts) {
+        every path, content in parts { is_withdrawn(catalog, Part { title, path, content }) }
+      }
+    }
+  }
+}
+
 // Returns none if no sequence reaches the lineup.
 pub fn choose(catalog: Catalog, survey: Survey, by_hand: Bool) -> Remedy? {
   // The packs reach the lineup, and what's to be deleted is just what they leave aboard.
@@ -40,6 +78,17 @@ pub fn choose(catalog: Catalog, survey: Survey, by_hand: Bool) -> Remedy? {
   // Nobody is told to delete a path that the lineup uses.
   claim if result is some(remedy) {
     every path in remedy.to_delete { not names_part(catalog.lineup.titles, path) }
+  }
+
+  // Whoever does as they're told ends with the whole lineup, nothing aboard and no withdrawn title
+  // playable.
+  claim every after: Survey {
+    if catalog.can_withdraw() and result is some(remedy) and is_result_of(after, survey, remedy) {
+      is_put_right(catalog, after)
+    }
+  } by {
+    prove is_clear(catalog, after)
+    nothing_withdrawn_plays(catalog, after)
   }
 
   // If any sequence does it all, so does the plan, and it's no dearer.

@@ -3,7 +3,7 @@ import ./catalog { Catalog }
 import ./manifests { Files, Parts }
 import ./survey { Survey }
 
-spec fn all_match(survey: Survey, parts: Files) -> Bool {
+pub spec fn all_match(survey: Survey, parts: Files) -> Bool {
   every path, content in parts { survey.findings.get(path) == :hashed(content) }
 }
 
@@ -55,14 +55,26 @@ pub fn playable_outside_lineup(catalog: Catalog, survey: Survey) -> Set<Text> {
 
   var names = Set<Text>()
   add_playable(edit names, catalog.lineup.withdrawn, survey)
-  for pack in catalog.packs { add_playable(edit names, pack.titles, survey) }
+  for done, pack in catalog.packs {
+    invariant every name: Text {
+      names.has(name)
+        == (plays(catalog.lineup.withdrawn, name, survey)
+          or any i in 0..done { plays(catalog.packs[i].titles, name, survey) })
+    }
+
+    add_playable(edit names, pack.titles, survey)
+  }
+
   names.filter(name => not catalog.lineup.titles.has(name))
+}
+
+spec fn plays(titles: Map<Text, Parts>, name: Str, survey: Survey) -> Bool {
+  titles.get(name) is some(parts) and all_match(survey, parts)
 }
 
 fn add_playable(edit names: Set<Text>, titles: Map<Text, Parts>, survey: Survey) {
   claim every name: Text {
-    names.has(name)
-      == ((old names).has(name) or (titles.get(name) is some(parts) and all_match(survey, parts)))
+    names.has(name) == ((old names).has(name) or plays(titles, name, survey))
   }
 
   for name, parts in titles {

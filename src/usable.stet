@@ -20,7 +20,9 @@ pub fn usable_moves(puzzle: Puzzle, state: State) -> List<Bool>? {
     if solves(puzzle, state, attempt.moves) { result is not none }
   }
 
-  claim if result is some(is_usable) { keeps_to(puzzle, state, is_usable) }
+  claim if result is some(is_usable) {
+    is_usable.size == puzzle.moves.size and keeps_to(puzzle, state, is_usable)
+  }
 
   proof every_move_is_allowed(puzzle, state, List.filled(puzzle.moves.size, true))
   is_possible = try possible_moves(puzzle, state, List.filled(puzzle.moves.size, true))

@@ -1,6 +1,6 @@
 // The parts of the withdrawn titles, and which of them are aboard.
 import ./catalog { Catalog }
-import ./manifests { Content, Files, Lineup, has_part, names_part }
+import ./manifests { Content, Files, Lineup, Pack, has_part, names_part }
 import ./survey { Finding, Survey }
 
 pub data Part { title: Text, path: Text, content: Content }
@@ -8,9 +8,12 @@ pub data Part { title: Text, path: Text, content: Content }
 // Whether an edition of a withdrawn title has this part.
 pub spec fn is_withdrawn(catalog: Catalog, part: Part) -> Bool {
   catalog.lineup.withdrawn.get(part.title) is some(listed)
-    and (listed.get(part.path) == part.content or any pack in catalog.packs {
-      pack.titles.get(part.title) is some(parts) and parts.get(part.path) == part.content
-    })
+    and (listed.get(part.path) == part.content
+      or any pack in catalog.packs { describes(pack, part) })
+}
+
+spec fn describes(pack: Pack, part: Part) -> Bool {
+  pack.titles.get(part.title) is some(parts) and parts.get(part.path) == part.content
 }
 
 // Whether a withdrawn part is aboard, given what's at its path.
@@ -36,13 +39,33 @@ fn all_parts(catalog: Catalog) -> Set<Part> {
 
   var found = Set<Part>()
   for title, listed in catalog.lineup.withdrawn {
-    add_edition(edit found, title, listed)
-    for pack in catalog.packs {
-      if pack.titles.get(title) is some(parts) { add_edition(edit found, title, parts) }
+    invariant every part: Part {
+      found.has(part) == (is_withdrawn(catalog, part) and not _rest.has(part.title))
     }
+
+    add_edition(edit found, title, listed)
+    add_packs_editions(edit found, title, catalog.packs)
   }
 
   found
+}
+
+fn add_packs_editions(edit found: Set<Part>, title: Str, packs: [Pack]) {
+  claim every part: Part {
+    found.has(part)
+      == ((old found).has(part)
+        or (part.title == title and any pack in packs { describes(pack, part) }))
+  }
+
+  for done, pack in packs {
+    invariant every part: Part {
+      found.has(part)
+        == ((old found).has(part)
+          or (part.title == title and any i in 0..done { describes(packs[i], part) }))
+    }
+
+    if pack.titles.get(title) is some(parts) { add_edition(edit found, title, parts) }
+  }
 }
 
 fn add_edition(edit found: Set<Part>, title: Str, parts: Files) {
@@ -85,7 +108,12 @@ pub fn paths_to_clear(catalog: Catalog) -> List<Text> {
 
   wanted = catalog.lineup.files()
   var paths = Set<Text>()
-  for part in all_parts(catalog) {
+  parts = all_parts(catalog).into_list()
+  for done, part in parts {
+    invariant every path: Text {
+      paths.has(path) == (not wanted.has(path) and any i in 0..done { parts[i].path == path })
+    }
+
     if not wanted.has(part.path) { paths.add(part.path) }
   }
 
