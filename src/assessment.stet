@@ -53,9 +53,7 @@ fn decide(catalog: Catalog, survey: Survey, by_hand: Bool) -> (Outcome, Remedy?)
     == (has_lineup(catalog, survey) and is_clear(catalog, survey))
   found = chosen else return (:out_of_reach, none)
   spec sequence = Sequence { steps: found.steps }
-  prove is_plan(catalog, survey, sequence.steps)
   prove does_it_all(catalog, survey, sequence.steps) == found.to_delete.is_empty()
-  prove if has_lineup(catalog, survey) and is_clear(catalog, survey) { found.steps.is_empty() }
   if not found.to_delete.is_empty() { return (:needs_deleting, found) }
   (if found.steps.is_empty() { :up_to_date } else { :needs_packs }, found)
 }

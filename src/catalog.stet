@@ -297,6 +297,11 @@ pub fn load(folder: Path) -> Catalog {
   var packs = List<Pack>()
   for done, name in names {
     invariant packs.size == names[..done].count(each => is_manifest_name(each))
+    invariant every pack in packs {
+      every path: Text {
+        if pack.names(path) { not manifests.involves_label(path) }
+      }
+    }
 
     if is_manifest_name(name) {
       packs.push(read_manifest("{folder}/packs/{name}", manifests.parse_pack))

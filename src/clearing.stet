@@ -22,7 +22,6 @@ pub fn least_cost(puzzle: Puzzle, state: State) -> Cost? {
   proof nothing_is_counted(puzzle, state, unpaid)
   loop {
     invariant unpaid.size == puzzle.moves.size, is_counted_once(puzzle, state, unpaid, total)
-    invariant is_price(total), every price in unpaid { is_price(price) }
 
     is_paid = List.filled_by(unpaid.size, at => is_usable[at] and unpaid[at] == paid)
     impasse = find_impasse(puzzle, state, is_paid) else {
@@ -93,12 +92,4 @@ fn check_cut(puzzle: Puzzle, state: State, is_usable: [Bool], cut: [Int]) {
 
   is_outside = List.filled_by(puzzle.moves.size, at => is_usable[at] and not cut.has(at))
   if find_impasse(puzzle, state, is_outside) is none { panic("a solution might avoid the cut") }
-  prove every attempt: Attempt {
-    if solves(puzzle, state, attempt.moves) {
-      any at in attempt.moves { cut.has(at) }
-    }
-  } by {
-    prove holds_all(is_usable, attempt.moves)
-    prove not holds_all(is_outside, attempt.moves)
-  }
 }

@@ -46,7 +46,6 @@ fn least_bytes(puzzle: Puzzle, state: State) -> i128? {
   is_usable = try usable_moves(puzzle, state)
   var unpaid = puzzle.moves.map(move => Int(move.bytes)), total: i128 = 0
   var reached = puzzle.grow(state, at => unpaid[at] == 0)
-  proof nothing_is_counted(puzzle, state, unpaid)
   for goal_fact in puzzle.goal {
     invariant is_within(state, reached) and total >= 0 and every price in unpaid { price >= 0 }
 

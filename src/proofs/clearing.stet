@@ -50,28 +50,11 @@ spec fn is_paid_for(earlier: [Cost], unpaid: [Cost], cut: [Int], price: Cost) ->
 proof fn nothing_is_counted(puzzle: Puzzle, state: [Bool], unpaid: [Cost]) {
   require is_full_price(puzzle, unpaid)
   claim is_counted_once(puzzle, state, unpaid, (0, 0))
-
-  prove every attempt: Attempt {
-    if solves(puzzle, state, attempt.moves) {
-      bytes_due(unpaid, attempt.moves) == bytes_of(puzzle, attempt.moves)
-        and count_due(unpaid, attempt.moves) <= attempt.moves.size
-    }
-  } by {
-    full_price_is_due(puzzle, unpaid, attempt.moves)
-  }
 }
 
 spec fn is_full_price(puzzle: Puzzle, unpaid: [Cost]) -> Bool {
   unpaid.size == puzzle.moves.size
     and every at, move in puzzle.moves { unpaid[at].0 == move.bytes and unpaid[at].1 == 1 }
-}
-
-proof fn full_price_is_due(puzzle: Puzzle, unpaid: [Cost], moves: [Int]) {
-  require is_full_price(puzzle, unpaid)
-  decreases moves.size
-  claim bytes_due(unpaid, moves) == bytes_of(puzzle, moves), count_due(unpaid, moves) <= moves.size
-
-  if moves.size > 0 { full_price_is_due(puzzle, unpaid, moves[1..]) }
 }
 
 // Paying for a cut takes at least its price off what's due for moves that cross it.

@@ -93,12 +93,6 @@ proof fn cut_is_counted_once(
   }
 }
 
-proof fn nothing_is_counted(puzzle: Puzzle, state: [Bool], unpaid: [Int]) {
-  require unpaid.size == puzzle.moves.size,
-    every at, move in puzzle.moves { unpaid[at] == move.bytes }
-  claim is_counted_once(puzzle, state, unpaid, 0)
-}
-
 spec fn has_no_repeat(moves: [Int]) -> Bool {
   every j in 0..moves.size {
     every i in 0..j { moves[i] != moves[j] }

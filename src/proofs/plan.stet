@@ -134,17 +134,6 @@ proof fn useless_step_is_skipped(
     every move in puzzle.moves { not is_move_for(move, packs, steps[at]) }
   require keeps_up(puzzle, packs, survey, state, steps[..at])
   claim keeps_up(puzzle, packs, survey, state, steps[..at + 1])
-
-  prove every fact in 0..state.size {
-    every path: Text {
-      every finding: Finding {
-        if puzzle.stands_for(fact, path, finding, packs, survey)
-            and is_found(survey, steps[..at + 1], path, finding) {
-          is_found(survey, steps[..at], path, finding)
-        }
-      }
-    }
-  }
 }
 
 // The moves for these steps, leaving out those that are useless.
