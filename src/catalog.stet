@@ -63,9 +63,8 @@ fn check_withdrawn(catalog: Catalog) {
         or catalog.packs.any(
           pack => pack.titles.get(title) is some(parts) and has_all(wanted, parts)
         ) {
-      fail BadCatalog {
-        message: "{json.quote(title)} is withdrawn, but the lineup has every part of one of its editions",
-      }
+      reason = "the lineup has every part of one of its editions"
+      fail BadCatalog { message: "{json.quote(title)} is withdrawn, but {reason}" }
     }
   }
 }

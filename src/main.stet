@@ -30,9 +30,10 @@ fn run(options: Options) -> Outcome {
   }
 
   // So the label has no say in what's assessed,
-  claim before assess(assessed_updates, assessed_survey, _) {
+  claim before assess(assessed_updates, assessed_survey, by_hand) {
     (last catalog.load returned loaded and identical(loaded, assessed_updates))
       and (last drive.take_survey returned found and identical(found, assessed_survey))
+      and by_hand == options.by_hand
   }
 
   // nor in the exit code, nor in what's printed below its own section.

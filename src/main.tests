@@ -688,8 +688,8 @@ test "a withdrawn title that the lineup would keep playable is refused" with sce
   with_updates(wanted, [dec], "VERSION=jan intro=intro paper/video=paper", () => {
     expect run_command("d u") == CommandResult {
       exit_code: 2,
-      stderr: `seatback: "Harbor" is withdrawn, but the lineup has every part of one of its editions`
-        + "\n",
+      stderr: `seatback: "Harbor" is withdrawn, `
+        + "but the lineup has every part of one of its editions\n",
     }
   })
 }

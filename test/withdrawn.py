@@ -1,6 +1,6 @@
 #!/usr/bin/env python3
-# Runs the built program on two years of monthly packs and quarterly refreshes, with 30,000 files and
-# every retired title withdrawn. The drive got 20 of the months, but none of their removals ran.
+# Runs the built program on two years of monthly packs and quarterly refreshes, with 30,000 files
+# and every retired title withdrawn. The drive got 20 of the months, but none of their removals ran.
 import hashlib
 import json
 import os
