@@ -2,8 +2,8 @@
 
 Surveys an aircraft's media folder against the manifests of some update packs. It says which packs
 really landed, which sequence of packs reaches this month's lineup in the fewest bytes, and which
-titles are playable today. It goes by the files' SHA-256 hashes, whatever the drive's label says,
-and it only reads.
+titles are playable today. It also says how to get withdrawn titles off the drive. It goes by the
+files' SHA-256 hashes, whatever the drive's label says, and it only reads.
 
 ## Running it
 Build it with `stet build`, which writes tmp/main. It takes the media folder, and a folder of
@@ -36,10 +36,11 @@ Not playable: 2 titles
 
 | Exit code | Meaning |
 |-|-|
-| 0 | The drive has the whole lineup. |
-| 1 | It needs the packs in the plan. |
+| 0 | The drive has the whole lineup, and nothing withdrawn is aboard. |
+| 1 | It needs the packs in the plan, and they do it all. |
 | 2 | There's no report: an argument or a manifest is bad, or the drive is locked or changing. |
 | 3 | No sequence of these packs reaches the lineup. The report names any needed file that neither the drive nor a pack has. |
+| 4 | There are paths to delete by hand, after loading any packs in the plan. |
 
 If no such file is to blame for exit code 3, the report says that the packs wait for each other or
 undo each other. It then has a line for each pack and each part of the lineup that the pack would
@@ -67,6 +68,31 @@ that its own packs remove. With several monthly chains and a film to restore, 80
 10 seconds, and 140 were stopped after 100. Packs that require and remove each other's files at
 random can take seconds from about 30.
 
+## Withdrawn titles
+lineup.json may list titles that have to leave the drive. Such a title's *editions* are its entry in
+`withdrawn` and its entry in any pack's `titles`, and its *parts* are those of all its editions. A
+part is *aboard* unless its path is missing, so a stump, a link or a folder counts. But where the
+lineup uses the path, the part is aboard only if the file matches it and doesn't match the lineup.
+
+The plan is the cheapest that ends with the whole lineup and nothing aboard. It may use a pack just
+for its removals, even one that landed. If no sequence does both, the plan is for the lineup alone.
+With `--by-hand` it always is, which can save reloading gigabytes to delete one film:
+
+    tmp/main --by-hand DRIVE UPDATES
+
+- The paths that such a plan leaves aboard come straight after it, in byte order, under a heading
+  such as `Then delete by hand: 2 paths`. If one also needs a look because it's behind a link,
+  remove the link. Deleting through it would delete a file somewhere else.
+- A withdrawn title is playable if every part of one of its editions matches. It's then listed with
+  `(WITHDRAWN)`.
+- While any part is aboard, a last section such as `Withdrawn, still aboard: 1 title` has a row for
+  each title and path, and the survey doesn't agree with any label.
+
+Two years of monthly packs and quarterly refreshes, with every retired title withdrawn, usually take
+under a tenth of a second, or just over a second with 30,000 files. Of 12,000 such catalogs drawn at
+random, 12 took over a second, and three of those were stopped after 10. In most of the 12, a
+refresh cost ten times what its films did, and also removed the films of later months.
+
 ## Manifests
 The folder has `lineup.json`, and a `packs/*.json` for each pack. demo/updates has examples. Below,
 FILES is an object such as `{"film/video": {"size": 27, "sha256": "…"}}`, with paths from the top of
@@ -76,6 +102,7 @@ the drive and hashes as `sha256sum` prints them.
 |-|-|-|
 | lineup | `version` | This month's name, as the drive's `VERSION` file would have it |
 | | `titles` | The FILES of each title, by its name |
+| | `withdrawn` | Like `titles`, for those that have to leave the drive (optional) |
 | pack | `name` | A name that no other pack has |
 | | `released` | A date, as in `2027-01-01` |
 | | `bytes` | The size of the pack |
@@ -83,6 +110,9 @@ the drive and hashes as `sha256sum` prints them.
 | | `adds` | FILES that it writes, replacing what's there (optional) |
 | | `removes` | A list of the paths that it deletes (optional) |
 | | `titles` | Like the lineup's, so that older titles can be listed as playable (optional) |
+
+The manifests are refused if a withdrawn title is also in the lineup, or if the lineup has every
+part of one of its editions with the same contents.
 
 FAT and exFAT drives ignore case. So on every drive, the manifests are refused if two differently
 spelled paths anywhere in them are the same when case is ignored, or if one is then a folder of the
@@ -92,19 +122,26 @@ count: `É` and `é` are taken for two files, though such a drive may take them 
 ## What's proved, and what isn't
 The proofs start from the manifests as they were read, and from what the survey found at each path.
 They're about runs that finish. They take it that loading a pack does just what its manifest says,
-and that paths which differ in more than the case of A to Z are different files.
+that deleting a path leaves it missing, and that paths which differ in more than the case of A to Z
+are different files. A link in place of a folder can make the last two untrue.
 
 **Proved:**
 - **The plan works.** Its packs come from the manifests, each has its required files at its step,
   and it ends with the whole lineup. That's also checked on every run, by a check that's proved
   never to fail.
-- **The plan is the cheapest.** No sequence of these packs that works has fewer bytes, or as many
-  bytes in fewer packs, however long it is and whatever it repeats. There's no plan only if no
-  sequence works.
+- **Withdrawn titles leave.** After the plan is followed and the listed paths are deleted, the drive
+  has the whole lineup, nothing is aboard, and no withdrawn title is playable. The paths to delete
+  are exactly those that the packs leave aboard, and the lineup uses none of them.
+- **The plan is the cheapest.** Without `--by-hand`, if any sequence of these packs ends with the
+  lineup and nothing aboard, so does the plan, and none does so in fewer bytes, or as many bytes in
+  fewer packs, however long it is and whatever it repeats. Otherwise the plan is the cheapest, in
+  the same sense, for the lineup alone. There's no plan only if no sequence reaches the lineup. In
+  a search for both, one step of the estimate isn't proved right, but is checked on every call.
 - **Paths don't overlap.** In manifests that are accepted, no path is another path or one of its
   folders, even when the case of A to Z is ignored.
 - **Titles.** A title is counted as playable exactly when every part of it matches its manifest in
-  size and hash. For a title in the lineup, that's the lineup's manifest.
+  size and hash. For a title in the lineup, that's the lineup's manifest, and for a withdrawn one,
+  any of its editions. The parts that are counted as aboard are exactly those described above.
 - **Packs.** Each gets exactly the verdict that NOTES.md describes, so a later pack that's judged
   not landed excuses nothing. A pack is never judged landed or superseded if the drive lacks a file
   that it adds and no later pack touches. Nor is it if the drive still has an old file that it
@@ -112,12 +149,14 @@ and that paths which differ in more than the case of A to Z are different files.
   it. One whose changes are all in effect is judged landed.
 - **Nothing is left out.** Every path of every manifest is surveyed, including those that are only
   removed. A file is passed over for its size only if no manifest gives that size for it.
-- **The exit code.** After a report, it's 0 exactly when the drive has the whole lineup, 1 when some
-  packs would get it there, and 3 when none would. A run that fails exits with 2.
+- **The exit code.** After a report, it's 0 exactly when the drive has the whole lineup and nothing
+  is aboard, and 3 when no packs would reach the lineup. Otherwise it's 1 if some packs would do it
+  all, and 4 if none would. With `--by-hand` it's then 1 or 4, but that the choice between them goes
+  by the printed plan is only tested. A run that fails exits with 2.
 - **The label.** No manifest that's accepted names it, so it isn't surveyed. The exit code, and all
-  that's printed below the label's own section, are worked out from the manifests and the survey
-  alone. The remark on it is "the survey agrees" exactly when NOTES.md says, given the verdicts and
-  whether the drive is up to date.
+  that's printed below the label's own section, are worked out from the manifests, the survey
+  and `--by-hand` alone. The remark on it is "the survey agrees" exactly when NOTES.md says, given
+  the verdicts, whether the drive has the whole lineup, and whether anything is aboard.
 
 **Enforced by the compiler and the runtime:** the program can only read, and only in its two
 folders.
@@ -129,13 +168,15 @@ folders.
   with the files, and the printed plan is followed, also on a drive that ignores case. The counts
   beside each verdict, the files that are said to be lacking or lost, the other remarks on the
   label, and that the label stays on one line are only tested too.
+- That the list of withdrawn titles changes no verdict, and no plan that's for the lineup alone.
+  Also the order of the rows in its two sections.
 - Which paths need a look. Files, pipes, folders and links are each tried at a path and above it.
 - That the search ends, and without a panic. It's run on thousands of random catalogs, and compared
-  there with an exhaustive search, and on monthly chains that remove a wanted file. Nothing limits
-  its time or memory.
+  there with an exhaustive search, on monthly chains that remove a wanted file, and on two years of
+  packs with withdrawn films. Nothing limits its time or memory.
 - That older packs go first in a plan where they can.
 - Real sizes. test/large.py runs 24 packs with 30,000 files, and slow/huge_film.sh adds a file of
-  4 GiB.
+  4 GiB. test/withdrawn.py runs as many files with refreshes and withdrawn titles.
 
-The main claims are on `cheapest`, `judge`, `assess`, `run`, `Catalog.new`, `remark` and the
-functions in src/titles.stet. src/proofs/ has their lemmas.
+The main claims are on `choose`, `cheapest`, `judge`, `assess`, `run`, `Catalog.new`, `remark` and
+the functions in src/titles.stet and src/withdrawn.stet. src/proofs/ has most of their lemmas.
