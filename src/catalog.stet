@@ -39,14 +39,16 @@ spec fn is_all_in_lineup(lineup: Lineup, parts: Files) -> Bool {
   every path, content in parts { has_part(lineup.titles, path, content) }
 }
 
+spec fn has_edition_in_lineup(catalog: Catalog, title: Str, listed: Files) -> Bool {
+  is_all_in_lineup(catalog.lineup, listed) or any pack in catalog.packs {
+    pack.titles.get(title) is some(parts) and is_all_in_lineup(catalog.lineup, parts)
+  }
+}
+
 // No withdrawn title is in the lineup, by its name or by all the parts of one of its editions.
 pub spec fn Catalog.can_withdraw(self) -> Bool {
   every title, listed in @lineup.withdrawn {
-    not @lineup.titles.has(title)
-      and not is_all_in_lineup(@lineup, listed)
-      and every pack in @packs {
-        if pack.titles.get(title) is some(parts) { not is_all_in_lineup(@lineup, parts) }
-      }
+    not @lineup.titles.has(title) and not has_edition_in_lineup(self, title, listed)
   }
 }
 
@@ -59,10 +61,13 @@ fn check_withdrawn(catalog: Catalog) {
       fail BadCatalog { message: "{json.quote(title)} is both withdrawn and in the lineup" }
     }
 
-    if has_all(wanted, listed)
-        or catalog.packs.any(
-          pack => pack.titles.get(title) is some(parts) and has_all(wanted, parts)
-        ) {
+    stays_playable = has_all(wanted, listed)
+      or catalog.packs.any(pack => pack.titles.get(title) is some(parts) and has_all(wanted, parts))
+    prove if catalog.lineup.titles_agree() {
+      stays_playable == has_edition_in_lineup(catalog, title, listed)
+    }
+
+    if stays_playable {
       reason = "the lineup has every part of one of its editions"
       fail BadCatalog { message: "{json.quote(title)} is withdrawn, but {reason}" }
     }
