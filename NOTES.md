@@ -1,10 +1,11 @@
 # Notes
 
 ## Open questions about the spec
-- **Should a withdrawn path that's behind a link be listed for deleting?** Here it is, since it
-  isn't missing, and it's also under "Needs a look". But it stays aboard until the link itself goes,
-  and deleting through the link deletes whatever that leads to, which could be a file of the lineup.
-  Rules 8 and 9 take it that the link is seen to first.
+- **What should `--delete-first` do with a path that a pack of the plan requires or adds?** Deleted
+  first, it would leave that pack without a required file (rule 1), or be aboard again at the end
+  (rule 8), and the plan may not change (rule 12). So here such a path stays under "Then delete by
+  hand", and only the others go first. It's listed just once, even if a copy that's aboard today
+  could be deleted both before and after. A turnaround that's cut short can leave it aboard.
 
 ## Rules that must always hold
 1. A pack is proposed only when its required files will be present at that step.
@@ -17,17 +18,24 @@
 5. A pack that only half landed is never reported as landed.
 6. The version label never overrides what the survey found.
 7. A survey never changes the drive.
-8. After I follow a plan and delete what it lists, the drive has the whole lineup, nothing is
-   aboard, and no withdrawn title is playable.
+8. After I follow a plan and delete what it lists, in the report's order, the drive has the whole
+   lineup, nothing is aboard, and no withdrawn title is playable.
 9. I'm never told to delete a path that the lineup uses.
 10. Without `--by-hand`, I'm sent to delete only if no sequence of packs does it all.
 11. With no withdrawn titles, every report and exit code is as it was before there was such a list.
+12. `--delete-first` never changes the plan's packs, their order or the exit code.
 
 ## Other rules
 - The lineup is reached once all its titles are playable. Old files needn't be gone unless their
   title is in `withdrawn`. So a title that a pack only removes can stay playable with exit code 0,
   and a plan can even bring it back.
 - A withdrawn part whose path can't be looked at is aboard, unless the lineup uses that path.
+- A withdrawn path that's behind a link is listed for deleting, and the link isn't named in its
+  place. Rules 1, 8 and 9 take it that the link is seen to first, since deleting through it deletes
+  whatever it leads to.
+- With `--delete-first`, the paths to delete that no pack of the plan requires or adds come straight
+  after "Packs surveyed", under "First delete by hand", even if there's nothing to load. A list with
+  no paths isn't printed. The other sections still describe the drive as it was surveyed.
 - Withdrawn titles and their editions may have different contents for one path.
 - A plan takes it that a pack's removal clears the path, even of a folder or a link.
 - The list of withdrawn titles changes no pack's verdict.
