@@ -4,7 +4,7 @@ import ./label { Standing }
 import ./landing { Landing }
 import ./obstacles
 import ./plan { Sequence, is_plan }
-import ./remedy { Remedy, does_it_all }
+import ./remedy { Deletions, Remedy, does_it_all }
 import ./report
 import ./survey { Survey }
 import ./titles { has_lineup }
@@ -58,7 +58,8 @@ fn decide(catalog: Catalog, survey: Survey, by_hand: Bool) -> (Outcome, Remedy?)
   (if found.steps.is_empty() { :up_to_date } else { :needs_packs }, found)
 }
 
-pub fn assess(catalog: Catalog, survey: Survey, by_hand: Bool) -> Assessment uses nothing {
+pub fn assess(catalog: Catalog, survey: Survey, by_hand: Bool, delete_first: Bool) -> Assessment
+    uses nothing {
   // A path that wasn't surveyed would count as missing, and so as removed.
   proved require catalog.is_covered_by(survey)
   claim is_due(result.outcome.exit_code, catalog, survey, by_hand)
@@ -71,9 +72,11 @@ pub fn assess(catalog: Catalog, survey: Survey, by_hand: Bool) -> Assessment use
   (outcome, chosen) = decide(catalog, survey, by_hand)
 
   var sections: List<Text> = [report.packs_section(catalog.packs, landings)]
-  if chosen is some(Remedy { steps, to_delete }) {
-    sections.push(report.plan_section(steps))
-    if not to_delete.is_empty() { sections.push(report.deletions_section(to_delete)) }
+  if chosen is some(found) {
+    Deletions { first, last } = remedy.schedule(found, delete_first)
+    if not first.is_empty() { sections.push(report.deletions_section("First", first)) }
+    sections.push(report.plan_section(found.steps))
+    if not last.is_empty() { sections.push(report.deletions_section("Then", last)) }
   } else {
     unsupplied = obstacles.unsupplied_files(catalog, survey)
     sections.push(report.no_plan_section(unsupplied, obstacles.losses(catalog, survey)))

@@ -1,4 +1,4 @@
-// seatback [--by-hand] DRIVE UPDATES
+// seatback [--by-hand] [--delete-first] DRIVE UPDATES
 import cli
 import io
 import system
@@ -11,9 +11,10 @@ import ./report
 
 // Surveys an aircraft's media folder, and finds the cheapest update packs that bring it up to date.
 data Options {
-  drive: cli.File,    // the aircraft's media folder
-  updates: cli.File,  // the folder that has lineup.json and packs/*.json
-  by_hand: Bool,      // plan for the lineup alone, and list the withdrawn files to delete
+  drive: cli.File,     // the aircraft's media folder
+  updates: cli.File,   // the folder that has lineup.json and packs/*.json
+  by_hand: Bool,       // plan for the lineup alone, and list the withdrawn files to delete
+  delete_first: Bool,  // list the files to delete ahead of the plan, where that's safe
 }
 
 Options is cli.Cli { drive as "DRIVE", updates as "UPDATES" }
@@ -30,15 +31,16 @@ fn run(options: Options) -> Outcome {
   }
 
   // So the label has no say in what's assessed,
-  claim before assess(assessed_updates, assessed_survey, by_hand) {
+  claim before assess(assessed_updates, assessed_survey, by_hand, delete_first) {
     (last catalog.load returned loaded and identical(loaded, assessed_updates))
       and (last drive.take_survey returned found and identical(found, assessed_survey))
       and by_hand == options.by_hand
+      and delete_first == options.delete_first
   }
 
   // nor in the exit code, nor in what's printed below its own section.
   claim if succeeds {
-    any assess(loaded, found, _) returned assessed {
+    any assess(loaded, found, _, _) returned assessed {
       is_due(result.exit_code, loaded, found, options.by_hand)
         and any report.label_section(_, _, _, _) returned section {
           io.printed() == section + "\n" + assessed.text
@@ -50,7 +52,8 @@ fn run(options: Options) -> Outcome {
   top = io.Folder.open_to_read(options.drive.path())
   _lock = drive.keep_loaders_out(top)
   survey = drive.take_survey(top, updates.sizes_by_path())
-  Assessment { outcome, landings, standing, text } = assess(updates, survey, options.by_hand)
+  Assessment { outcome, landings, standing, text } =
+    assess(updates, survey, options.by_hand, options.delete_first)
   label_section = report.label_section(label.read_label(top), updates, landings, standing)
   io.write_stdout(label_section + "\n" + text)
   outcome

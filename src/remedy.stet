@@ -1,4 +1,4 @@
-// What the technician is told to do: which packs to load, and which paths to delete afterwards.
+// What the technician is told to do: which packs to load, which paths to delete, and when.
 import ./catalog { Catalog }
 import ./manifests { Pack, names_part }
 import ./plan { Sequence, finding_after, is_plan, total_bytes }
@@ -120,4 +120,21 @@ pub fn choose(catalog: Catalog, survey: Survey, by_hand: Bool) -> Remedy? {
   }
 
   Remedy { steps, to_delete: left.sorted() }
+}
+
+// The paths to delete before the packs are loaded, and those to delete afterwards.
+pub data Deletions { first: List<Text>, last: List<Text> }
+
+// Deleting a path too early would leave a pack without a file that it requires, or let a pack bring
+// the file back.
+fn must_wait(steps: [Pack], path: Str) -> Bool {
+  steps.any(step => step.requires.has(path) or step.adds.has(path))
+}
+
+pub fn schedule(remedy: Remedy, delete_first: Bool) -> Deletions {
+  if not delete_first { return Deletions { first: [], last: remedy.to_delete } }
+  Deletions {
+    first: remedy.to_delete.filter(path => not must_wait(remedy.steps, path)),
+    last: remedy.to_delete.filter(path => must_wait(remedy.steps, path)),
+  }
 }

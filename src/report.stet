@@ -67,8 +67,9 @@ pub fn plan_section(steps: [Pack]) -> Text {
   section("Plan: {steps.size.with_noun("pack", "packs")}, {byte_count(total)}", rows)
 }
 
-pub fn deletions_section(paths: [Text]) -> Text {
-  section("Then delete by hand: {paths.size.with_noun("path", "paths")}", paths.map(path => [path]))
+pub fn deletions_section(when: Str, paths: [Text]) -> Text {
+  heading = "{when} delete by hand: {paths.size.with_noun("path", "paths")}"
+  section(heading, paths.map(path => [path]))
 }
 
 fn byte_count(bytes: i128) -> Text {
