@@ -968,9 +968,33 @@ fn rows_aboard(editions_by_title: [(Text, Files)], wanted: Files) -> List<List<T
   rows.sorted()
 }
 
-// Runs the program on a random drive with withdrawn titles, does as it says, and returns its exit
-// code.
-fn check_withdrawal(seed: Int, by_hand: Bool) -> Int {
+fn paths_under(heading: Str, printed: Str) -> List<Text> {
+  rows_under(heading, printed).map(row => row[0])
+}
+
+fn other_sections(printed: Str) -> List<Text> {
+  printed.split_text("\n\n").map(text => copy text).filter(text => not text.contains("by hand"))
+}
+
+// Checks that --delete-first has moved paths ahead of the plan, and has changed nothing else.
+fn check_moved(early: CommandResult, plain: CommandResult) {
+  first = paths_under("First delete", early.stdout)
+  if first.is_empty() {
+    expect early == plain
+    return
+  }
+
+  expect early.exit_code == plain.exit_code
+  expect other_sections(early.stdout) == other_sections(plain.stdout)
+  expect early.stdout.split_text("\n\n").list()[2].starts_with("First delete")
+  expect first.is_sorted()
+  expect (first + paths_under("Then delete", early.stdout)).sorted()
+    == paths_under("Then delete", plain.stdout)
+}
+
+// Runs the program on a random drive with withdrawn titles, does as it says, and returns what it
+// said.
+fn check_withdrawal(seed: Int, by_hand: Bool, delete_first: Bool = false) -> CommandResult {
   var rng = random.new(seed), packs = List<Pack>()
   for at in 0..5 { packs.push(draw_pack(edit rng, "p{at}")) }
 
@@ -1001,8 +1025,10 @@ fn check_withdrawal(seed: Int, by_hand: Bool) -> Int {
   expect run_command("--by-hand d u") == unlisted
 
   write_file("u/lineup.json", json.encode(wanted))
-  CommandResult { exit_code, stdout, .. } =
-    run_command(if by_hand { "--by-hand d u" } else { "d u" })
+  command = if by_hand { "--by-hand d u" } else { "d u" }
+  result = run_command(if delete_first { "--delete-first {command}" } else { command })
+  if delete_first { check_moved(result, run_command(command)) }
+  CommandResult { exit_code, stdout, .. } = result
   aboard = rows_aboard(withdrawn, wanted.files())
   expect rows_under("Withdrawn", stdout) == aboard
   expect (exit_code == 0) == (is_on_drive(wanted.files()) and aboard.is_empty())
@@ -1018,17 +1044,19 @@ fn check_withdrawal(seed: Int, by_hand: Bool) -> Int {
       == withdrawn.any(((name, parts)) => name == title and is_on_drive(parts))
   }
 
-  to_delete = rows_under("Then delete", stdout).map(row => row[0])
-  expect (exit_code == 4) == not to_delete.is_empty()
-  if exit_code == 3 { return exit_code }
+  (first, to_delete) = (paths_under("First delete", stdout), paths_under("Then delete", stdout))
+  expect delete_first or first.is_empty()
+  expect (exit_code == 4) == not (first + to_delete).is_empty()
+  if exit_code == 3 { return result }
 
+  for path in first { remove_file("d/{path}") }
   if not stdout.contains("nothing to load") { follow_plan(stdout, packs) }
   expect to_delete
     == Set.of(rows_aboard(withdrawn, wanted.files()).map(row => row[1])).keys().sorted()
   for path in to_delete { remove_file("d/{path}") }
   expect is_on_drive(wanted.files()) and not withdrawn.any(((_, parts)) => is_on_drive(parts))
   expect run_command("d u").exit_code == 0
-  exit_code
+  result
 }
 
 test "doing as the report says leaves the whole lineup, and nothing that's withdrawn"
@@ -1036,8 +1064,23 @@ test "doing as the report says leaves the whole lineup, and nothing that's withd
   set_time_limit(120s)
   by_hand = each(false, true)
   with_empty_drive(() => {
-    codes = List.filled_by(120, seed => check_withdrawal(seed, by_hand))
+    codes = List.filled_by(120, seed => check_withdrawal(seed, by_hand).exit_code)
     for code in [0, 1, 3, 4] { expect codes.count(found => found == code) >= 5 }
+  })
+}
+
+test "so does working down it from top to bottom with --delete-first" with scenarios {
+  set_time_limit(120s)
+  by_hand = each(false, true)
+  with_empty_drive(() => {
+    results = List.filled_by(200, seed => check_withdrawal(seed, by_hand, delete_first: true))
+    lists = results.map(result => {
+      (result.stdout.contains("First delete"), result.stdout.contains("Then delete"))
+    })
+
+    for kind in [(true, false), (false, true), (true, true)] {
+      expect lists.count(found => found == kind) >= 3
+    }
   })
 }
 

@@ -44,13 +44,18 @@ def write_pack(name, month, size, requires, adds, removes):
     write(f"updates/packs/{name}.json", json.dumps(pack))
 
 
-def survey(*options):
+def report(*options):
     run = subprocess.run(
         [os.environ["PROGRAM"], *options, "drive", "updates"], capture_output=True, text=True
     )
     sections = [section.splitlines() for section in run.stdout.split("\n\n")]
     assert len(sections) > 2, run.stderr
-    return run.returncode, [line.split()[1] for line in sections[2][1:]], sections[3], sections[-1]
+    return run.returncode, sections
+
+
+def survey(*options):
+    code, sections = report(*options)
+    return code, [line.split()[1] for line in sections[2][1:]], sections[3], sections[-1]
 
 
 for month in range(MONTHS):
@@ -78,3 +83,8 @@ assert len(aboard) == 1 + RETIRED * ALBUMS * TRACKS
 code, plan, to_delete, _ = survey("--by-hand")
 assert (code, plan) == (4, ["m20", "m21", "m22", "m23"]), (code, plan)
 assert [line.strip() for line in to_delete[1:]] == sorted(files_of(range(LOADED - MONTHS_KEPT)))
+
+# m20 requires only the files of m19, which stay, so the whole list moves ahead of the plan.
+_, (label, packs, steps, then, *rest) = report("--by-hand")
+first = [then[0].replace("Then", "First"), *then[1:]]
+assert report("--by-hand", "--delete-first") == (4, [label, packs, first, steps, *rest])
