@@ -68,6 +68,21 @@ pub fn assess(catalog: Catalog, survey: Survey, by_hand: Bool, delete_first: Boo
     result.standing.has_withdrawn != is_clear(catalog, survey)
   }
 
+  // `delete_first` has no say in the plan or the exit code,
+  claim before decide(for_catalog, for_survey, for_by_hand) {
+    identical(for_catalog, catalog) and identical(for_survey, survey) and for_by_hand == by_hand
+  }
+
+  claim any decide(_, _, _) returned decided { result.outcome == decided.0 }
+  claim before report.plan_section(steps) {
+    last decide returned decided and decided.1 is some(found) and identical(found.steps, steps)
+  }
+
+  // but only in when that plan's paths are deleted.
+  claim before remedy.schedule(scheduled, is_first) {
+    (last decide returned decided and identical(decided.1, scheduled)) and is_first == delete_first
+  }
+
   landings = landing.judge(catalog.packs, survey)
   (outcome, chosen) = decide(catalog, survey, by_hand)
 

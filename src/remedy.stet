@@ -125,6 +125,10 @@ pub fn choose(catalog: Catalog, survey: Survey, by_hand: Bool) -> Remedy? {
 // The paths to delete before the packs are loaded, and those to delete afterwards.
 pub data Deletions { first: List<Text>, last: List<Text> }
 
+spec fn is_left_alone(steps: [Pack], path: Str) -> Bool {
+  every step in steps { not step.requires.has(path) and not step.adds.has(path) }
+}
+
 // Deleting a path too early would leave a pack without a file that it requires, or let a pack bring
 // the file back.
 fn must_wait(steps: [Pack], path: Str) -> Bool {
@@ -132,9 +136,77 @@ fn must_wait(steps: [Pack], path: Str) -> Bool {
 }
 
 pub fn schedule(remedy: Remedy, delete_first: Bool) -> Deletions {
+  // Each path is in just one list, which is the first if that's asked for and the packs allow it.
+  claim every path: Text {
+    result.first.has(path)
+      == (delete_first and remedy.to_delete.has(path) and is_left_alone(remedy.steps, path))
+  }
+
+  claim every path: Text {
+    result.last.has(path) == (remedy.to_delete.has(path) and not result.first.has(path))
+  }
+
+  claim if not delete_first { result.last == remedy.to_delete }
+
   if not delete_first { return Deletions { first: [], last: remedy.to_delete } }
   Deletions {
     first: remedy.to_delete.filter(path => not must_wait(remedy.steps, path)),
     last: remedy.to_delete.filter(path => must_wait(remedy.steps, path)),
   }
+}
+
+// Whether `early` is what a survey would find once these paths have been deleted.
+spec fn is_without(early: Survey, survey: Survey, paths: [Text]) -> Bool {
+  every path: Text {
+    early.finding(path) == if paths.has(path) { :missing } else { survey.finding(path) }
+  }
+}
+
+// Whoever deletes the first list, loads the packs and deletes the last list finds each pack's
+// required files at its step, and ends with the whole lineup and nothing that's withdrawn.
+pub proof fn working_down_puts_it_right(
+  catalog: Catalog,
+  survey: Survey,
+  by_hand: Bool,
+  delete_first: Bool,
+  remedy: Remedy,
+  early: Survey,
+  after: Survey,
+) {
+  spec lists = schedule(remedy, delete_first)
+
+  require choose(catalog, survey, by_hand) is some(chosen) and identical(chosen, remedy)
+  require is_without(early, survey, lists.first)
+
+  claim is_plan(catalog, early, remedy.steps)
+  claim if catalog.can_withdraw()
+      and is_result_of(after, early, Remedy { steps: remedy.steps, to_delete: lists.last }) {
+    is_put_right(catalog, after)
+  }
+
+  prove every at in 0..=remedy.steps.size {
+    every path: Text {
+      finding_after(early, remedy.steps[..at], path)
+        == if lists.first.has(path) {
+          :missing
+        } else {
+          finding_after(survey, remedy.steps[..at], path)
+        }
+    }
+  } by {
+    stays_deleted(survey, early, remedy.steps[..at], lists.first)
+  }
+
+  stays_deleted(survey, early, remedy.steps, lists.first)
+}
+
+proof fn stays_deleted(survey: Survey, early: Survey, steps: [Pack], paths: [Text]) {
+  require is_without(early, survey, paths), every path in paths { is_left_alone(steps, path) }
+  decreases steps.size
+  claim every path: Text {
+    finding_after(early, steps, path)
+      == if paths.has(path) { :missing } else { finding_after(survey, steps, path) }
+  }
+
+  if steps.size > 0 { stays_deleted(survey, early, steps[..steps.size - 1], paths) }
 }
