@@ -193,8 +193,6 @@ pub proof fn working_down_puts_it_right(
           finding_after(survey, remedy.steps[..at], path)
         }
     }
-  } by {
-    stays_deleted(survey, early, remedy.steps[..at], lists.first)
   }
 
   stays_deleted(survey, early, remedy.steps, lists.first)
