@@ -40,7 +40,7 @@ Not playable: 2 titles
 | 1 | It needs the packs in the plan, and they do it all. |
 | 2 | There's no report: an argument or a manifest is bad, or the drive is locked or changing. |
 | 3 | No sequence of these packs reaches the lineup. The report names any needed file that neither the drive nor a pack has. |
-| 4 | There are paths to delete by hand, after loading any packs in the plan. |
+| 4 | There are paths to delete by hand, besides loading any packs in the plan. |
 
 If no such file is to blame for exit code 3, the report says that the packs wait for each other or
 undo each other. It then has a line for each pack and each part of the lineup that the pack would
@@ -93,6 +93,33 @@ under a tenth of a second, or just over a second with 30,000 files. Of 12,000 su
 random, 12 took over a second, and three of those were stopped after 10. In most of the 12, a
 refresh cost ten times what its films did, and also removed the films of later months.
 
+### Deleting first
+Loading takes hours, and deleting takes seconds. With `--delete-first`, the paths to delete come
+straight after "Packs surveyed", even if there's nothing to load. Work down the report from top to
+bottom. The option works with or without `--by-hand`, and never changes the plan or the exit code.
+
+    tmp/main --delete-first DRIVE UPDATES
+
+```text
+First delete by hand: 2 paths
+  attic/video
+  harbor/video
+
+Plan: 2 packs, 7,000 bytes
+  1.  dec  4,000 bytes
+  2.  jan  3,000 bytes
+
+Then delete by hand: 1 path
+  harbor/audio
+```
+
+- A path stays under `Then delete by hand` if a pack of the plan requires or adds it. Deleted first,
+  it would stop that pack from loading, or come back with it. A list with no paths isn't printed.
+- A path that the plan's packs clear isn't listed, so it's aboard until they're loaded. With
+  `--by-hand` too, no pack is loaded just to clear one.
+- The other sections still describe the drive as it was surveyed. "Needs a look" stays below the
+  plan, so check it for links before you delete anything.
+
 ## Manifests
 The folder has `lineup.json`, and a `packs/*.json` for each pack. demo/updates has examples. Below,
 FILES is an object such as `{"film/video": {"size": 27, "sha256": "…"}}`, with paths from the top of
@@ -132,6 +159,11 @@ are different files. A link in place of a folder can make the last two untrue.
 - **Withdrawn titles leave.** After the plan is followed and the listed paths are deleted, the drive
   has the whole lineup, nothing is aboard, and no withdrawn title is playable. The paths to delete
   are exactly those that the packs leave aboard, and the lineup uses none of them.
+- **Deleting first is safe.** With `--delete-first`, a path goes first exactly when it's to be
+  deleted and no pack of the plan requires or adds it, and the others go last. Once the first are
+  deleted, each pack still has its required files at its step, and following the rest ends with the
+  whole lineup, nothing aboard and no withdrawn title playable. The plan and the exit code are
+  worked out without the option.
 - **The plan is the cheapest.** Without `--by-hand`, if any sequence of these packs ends with the
   lineup and nothing aboard, so does the plan, and none does so in fewer bytes, or as many bytes in
   fewer packs, however long it is and whatever it repeats. Otherwise the plan is the cheapest, in
@@ -155,7 +187,7 @@ are different files. A link in place of a folder can make the last two untrue.
   by the printed plan is only tested. A run that fails exits with 2.
 - **The label.** No manifest that's accepted names it, so it isn't surveyed. The exit code, and all
   that's printed below the label's own section, are worked out from the manifests, the survey
-  and `--by-hand` alone. The remark on it is "the survey agrees" exactly when NOTES.md says, given
+  and the options alone. The remark on it is "the survey agrees" exactly when NOTES.md says, given
   the verdicts, whether the drive has the whole lineup, and whether anything is aboard.
 
 **Enforced by the compiler and the runtime:** the program can only read, and only in its two
@@ -169,7 +201,10 @@ folders.
   beside each verdict, the files that are said to be lacking or lost, the other remarks on the
   label, and that the label stays on one line are only tested too.
 - That the list of withdrawn titles changes no verdict, and no plan that's for the lineup alone.
-  Also the order of the rows in its two sections.
+  Also the order of the rows in its sections.
+- That each list of paths to delete is printed in its place and under its own heading, and that
+  `--delete-first` changes no other section. On random drives, the report is compared with the one
+  without it, and followed from top to bottom.
 - Which paths need a look. Files, pipes, folders and links are each tried at a path and above it.
 - That the search ends, and without a panic. It's run on thousands of random catalogs, and compared
   there with an exhaustive search, on monthly chains that remove a wanted file, and on two years of
@@ -178,5 +213,6 @@ folders.
 - Real sizes. test/large.py runs 24 packs with 30,000 files, and slow/huge_film.sh adds a file of
   4 GiB. test/withdrawn.py runs as many files with refreshes and withdrawn titles.
 
-The main claims are on `choose`, `cheapest`, `judge`, `assess`, `run`, `Catalog.new`, `remark` and
-the functions in src/titles.stet and src/withdrawn.stet. src/proofs/ has most of their lemmas.
+The main claims are on `choose`, `schedule`, `working_down_puts_it_right`, `cheapest`, `judge`,
+`assess`, `run`, `Catalog.new`, `remark` and the functions in src/titles.stet and
+src/withdrawn.stet. src/proofs/ has most of their lemmas.
