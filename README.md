@@ -100,18 +100,18 @@ bottom. The option works with or without `--by-hand`, and never changes the plan
 
     tmp/main --delete-first DRIVE UPDATES
 
-```text
-First delete by hand: 2 paths
-  attic/video
-  harbor/video
+That part of the report then looks like this:
 
-Plan: 2 packs, 7,000 bytes
-  1.  dec  4,000 bytes
-  2.  jan  3,000 bytes
+    First delete by hand: 2 paths
+      attic/video
+      harbor/video
 
-Then delete by hand: 1 path
-  harbor/audio
-```
+    Plan: 2 packs, 7,000 bytes
+      1.  dec  4,000 bytes
+      2.  jan  3,000 bytes
+
+    Then delete by hand: 1 path
+      harbor/audio
 
 - A path stays under `Then delete by hand` if a pack of the plan requires or adds it. Deleted first,
   it would stop that pack from loading, or come back with it. A list with no paths isn't printed.
