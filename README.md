@@ -148,9 +148,15 @@ count: `É` and `é` are taken for two files, though such a drive may take them 
 
 ## What's proved, and what isn't
 The proofs start from the manifests as they were read, and from what the survey found at each path.
-They're about runs that finish. They take it that loading a pack does just what its manifest says,
-that deleting a path leaves it missing, and that paths which differ in more than the case of A to Z
-are different files. A link in place of a folder can make the last two untrue.
+They're about what the program decides, in runs that finish. Passing that on to the printed report
+is only tested. One fault is known there: a path is printed without its invisible direction marks,
+and with its control characters replaced, so a path that's listed for deleting may not be the one
+that was meant (see REVIEWS.md).
+
+The proofs assume that loading a pack does just what its manifest says, that deleting a path leaves
+it missing, and that paths which differ in more than the case of A to Z are different files. That
+can be untrue where a link is in place of a folder, or where the drive takes `É` for `é`. Following
+the report can then delete a wanted film.
 
 **Proved:**
 - **The plan works.** Its packs come from the manifests, each has its required files at its step,
@@ -158,27 +164,30 @@ are different files. A link in place of a folder can make the last two untrue.
   never to fail.
 - **Withdrawn titles leave.** After the plan is followed and the listed paths are deleted, the drive
   has the whole lineup, nothing is aboard, and no withdrawn title is playable. The paths to delete
-  are exactly those that the packs leave aboard, and the lineup uses none of them.
-- **Deleting first is safe.** With `--delete-first`, a path goes first exactly when it's to be
-  deleted and no pack of the plan requires or adds it, and the others go last. Once the first are
-  deleted, each pack still has its required files at its step, and following the rest ends with the
-  whole lineup, nothing aboard and no withdrawn title playable. The plan and the exit code are
-  worked out without the option.
-- **The plan is the cheapest.** Without `--by-hand`, if any sequence of these packs ends with the
-  lineup and nothing aboard, so does the plan, and none does so in fewer bytes, or as many bytes in
-  fewer packs, however long it is and whatever it repeats. Otherwise the plan is the cheapest, in
-  the same sense, for the lineup alone. There's no plan only if no sequence reaches the lineup. In
-  a search for both, one step of the estimate isn't proved right, but is checked on every call.
+  are exactly those that the packs leave aboard, and the lineup uses none of them. A copy at a path
+  that no manifest gives for the title isn't noticed.
+- **Deleting first doesn't break the plan.** With `--delete-first`, a path to delete goes first
+  unless a pack of the plan requires or adds it, and then it goes last. Followed in that order, the
+  plan still works, and withdrawn titles still leave. The plan and the exit code are worked out
+  without the option.
+- **The plan is the cheapest.** No sequence of these packs does its job in fewer bytes, or in as
+  many bytes and fewer packs, even by repeating some. The job is the lineup with nothing aboard, or
+  the lineup alone if no sequence does both or you give `--by-hand`. There's no plan only if no
+  sequence reaches the lineup. When the search has withdrawn paths to clear, one of its steps isn't
+  proved, but is checked on every call. If that check failed, there would be no report.
 - **Paths don't overlap.** In manifests that are accepted, no path is another path or one of its
   folders, even when the case of A to Z is ignored.
 - **Titles.** A title is counted as playable exactly when every part of it matches its manifest in
   size and hash. For a title in the lineup, that's the lineup's manifest, and for a withdrawn one,
   any of its editions. The parts that are counted as aboard are exactly those described above.
-- **Packs.** Each gets exactly the verdict that NOTES.md describes, so a later pack that's judged
-  not landed excuses nothing. A pack is never judged landed or superseded if the drive lacks a file
-  that it adds and no later pack touches. Nor is it if the drive still has an old file that it
-  replaces or removes, where its own or an earlier manifest lists that file and no later pack adds
-  it. One whose changes are all in effect is judged landed.
+- **Packs.** Each gets exactly the verdict that NOTES.md describes, and one whose changes are all in
+  effect is judged landed. A pack is never judged landed or superseded if:
+  - the drive lacks a file that it adds, and no later pack touches that path; or
+  - the drive still has an old file that it replaces or removes, which its own or an earlier
+    manifest lists, and which no later pack adds.
+
+  A pack that only half landed can still be judged landed, if later packs that left a trace change
+  the paths that it missed.
 - **Nothing is left out.** Every path of every manifest is surveyed, including those that are only
   removed. A file is passed over for its size only if no manifest gives that size for it.
 - **The exit code.** After a report, it's 0 exactly when the drive has the whole lineup and nothing
@@ -208,7 +217,9 @@ folders.
 - Which paths need a look. Files, pipes, folders and links are each tried at a path and above it.
 - That the search ends, and without a panic. It's run on thousands of random catalogs, and compared
   there with an exhaustive search, on monthly chains that remove a wanted file, and on two years of
-  packs with withdrawn films. Nothing limits its time or memory.
+  packs with withdrawn films. Nothing limits its time or memory: two years of packs can take minutes
+  if an old film stays in the lineup while the others are withdrawn (see REVIEWS.md). `--by-hand`
+  was quick in those cases.
 - That older packs go first in a plan where they can.
 - Real sizes. test/large.py runs 24 packs with 30,000 files, and slow/huge_film.sh adds a file of
   4 GiB. test/withdrawn.py runs as many files with refreshes and withdrawn titles.
