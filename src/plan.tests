@@ -166,3 +166,67 @@ test "a pack that removes a wanted film doesn't make monthly chains slow" (
     expect plan_for(drive, wanted, packs) == "no way"
   }
 }
+
+type MonthOfYear = Int where 1 <= it <= 12
+type Channel = Int where 0 <= it <= 3
+
+// The films of each channel up to this month, and the month's menu.
+fn library(channels: Int, month: Int) -> Text {
+  var listing = "menu={month} "
+  for channel in 0..channels {
+    for film in 1..=month { listing.add("{channel}-{film}=1 ") }
+  }
+
+  listing
+}
+
+// The time limit is part of these tests too.
+test "missed months whose packs share a menu aren't tried in every order" (
+  last_channel: Channel,
+  missed: MonthOfYear,
+  leader: Channel,
+  is_chained: Bool,
+  extra_bytes: List<u8>,
+) {
+  var packs = List<Pack>()
+  for month in 1..=12 {
+    for channel in 0..=last_channel {
+      var requires = if channel == leader { "menu={month - 1} " } else { "" }
+      if is_chained and month > 1 { requires.add("{channel}-{month - 1}=1") }
+      (name, bytes) = ("{channel}-{month}", 1000 + Int(extra_bytes.get(packs.size) else 0))
+      packs.push(pack(name, bytes, requires, "{name}=1 menu={month}", month: month))
+    }
+  }
+
+  channels = last_channel + 1
+  steps = plan_for(library(channels, 12 - missed), library(channels, 12), packs)
+  expect steps.split(' ').map(name => copy name).sorted()
+    == packs.last_items(channels * missed).map(each_pack => each_pack.name).sorted()
+}
+
+type MonthOfThreeYears = Int where 1 <= it <= 36
+
+// The films from one month to another.
+fn films(first: Int, last: Int) -> List<Text> {
+  List.filled_by(max(last - max(first, 1) + 1, 0), at => "film{max(first, 1) + at}")
+}
+
+fn intact(paths: [Text]) -> Text { paths.map(path => "{path}=1 ").join("") }
+
+test "a film is soon seen to be out of reach if the way back to this month's menu removes it" (
+  kept: MonthOfThreeYears,
+  months_shown: EarlyMonth,
+  requires_film: Bool,
+) {
+  packs = List.filled_by(36, before => {
+    month = before + 1
+    film = if requires_film { "film{before}=1" } else { "" }
+    requires = if month > 1 { "{film} menu={before}" } else { "" }
+    removes = films(month - months_shown, month - months_shown).join(" ")
+    pack(month.zero_pad(2), 100, requires, "film{month}=1 menu={month}", removes)
+  })
+
+  drive = intact(films(37 - months_shown, 36)) + "menu=36"
+  expect plan_for(drive, "{drive} film{kept}=1", packs)
+    == if kept > 36 - months_shown { "" } else { "no way" }
+}
