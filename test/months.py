@@ -86,3 +86,36 @@ showing = films(34, 36) | menu(36)
 code, (plan, *_) = survey(packs, showing, showing | films(5, 5))
 assert code == 3, code
 assert plan[1:] == ["  The packs that it takes wait for each other or undo each other."], plan
+
+
+# A film's run is extended, and the other films that have had their three months are withdrawn.
+def extended(months, kept):
+    wanted = films(months - 2, months) | films(kept, kept)
+    return wanted, {path: text for path, text in films(1, months).items() if path not in wanted}
+
+
+for months in [24, 27]:
+    # No removals ever ran. Month 8 and each later refresh would remove film 5.
+    packs = [
+        pack(f"m{m}", m, films(m - 1, m - 1), films(m, m), films(m - 3, m - 3))
+        for m in range(1, months + 1)
+    ] + [
+        pack(f"q{m}", m, {}, films(m - 2, m), films(1, m - 3), size=3000, day=2)
+        for m in range(3, months + 1, 3)
+    ]
+    code, (plan, *_) = survey(packs, films(1, months), *extended(months, kept=5))
+    assert (code, steps(plan)) == (1, ["q6", "m7", *(f"m{m}" for m in range(9, months + 1))]), plan
+
+    # Getting rid of film 9 loses film 8, which can't come back without film 7 or film 9.
+    packs = [
+        pack(f"m{m}", m, menu(m - 1), films(m, m) | menu(m), films(m - 3, m - 3))
+        for m in range(1, months + 1)
+    ] + [
+        pack(f"q{m}", m, {}, films(m - 2, m) | menu(m), size=3000, day=2)
+        for m in range(3, months + 1, 3)
+    ]
+    wanted, withdrawn = extended(months, kept=8)
+    wanted |= menu(months)
+    code, (plan, to_delete, *_) = survey(packs, wanted | films(9, 9), wanted, withdrawn)
+    assert (code, plan) == (4, ["Plan: nothing to load, since the drive has the whole lineup"]), plan
+    assert to_delete == ["Then delete by hand: 1 path", "  c0/f9"], to_delete
