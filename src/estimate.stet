@@ -1,18 +1,18 @@
-// A lower bound on the bytes that it still takes to reach the goal, which steers the search.
+// A lower bound on what it still costs to reach the goal, which steers the search.
 //
-// It leaves out the moves that no solution can make, and supposes that the rest spoil nothing. It
-// finds a *cut*, a set of moves of which every plan needs one, counts the least unpaid price among
-// them, and takes that much off each of their prices, so that no byte is counted twice. It goes on
-// until the moves that are paid for reach the goal.
+// It finds a *cut*, a set of moves of which every solution needs one, counts the least unpaid price
+// among them, and takes that much off each of their prices, so that nothing is counted twice. It
+// goes on until the moves that are paid for might reach the goal.
+//
+// Many packs can go in any order at one price. So that the search can follow a single order to its
+// end, prices count moves as well as bytes.
 part proofs/estimate
 
-import ./clearing
 import ./puzzle { Puzzle, State }
-import ./solutions {
-  Attempt, Cost, bytes_of, costs_no_more, holds, holds_all, is_within, move_bytes, solves,
-  solves_with_more, state_after,
-}
-import ./usable { keeps_to, usable_moves }
+import ./solutions { Attempt, Cost, bytes_of, costs_no_more, holds, holds_all, solves, state_after }
+import ./usable { falls_short, usable_moves }
+
+const paid: Cost = (0, 0)
 
 // No solution from this state costs less. A bound of none says that there's no solution.
 pub spec fn is_lower_bound(puzzle: Puzzle, state: [Bool], bound: Cost?) -> Bool {
@@ -30,98 +30,78 @@ pub spec fn is_lower_bound(puzzle: Puzzle, state: [Bool], bound: Cost?) -> Bool 
 pub fn least_cost(puzzle: Puzzle, state: State) -> Cost? {
   claim is_lower_bound(puzzle, state, result)
 
-  // The estimate decides between plans that tie. So using the sharper one everywhere would change
-  // reports that have nothing to do with withdrawn titles.
-  if puzzle.clears_paths { return clearing.least_cost(puzzle, state) }
-  (try least_bytes(puzzle, state), 0)
+  every_move = List.filled(puzzle.moves.size, true)
+  proof every_move_is_allowed(puzzle, state, every_move)
+  is_usable = try usable_moves(puzzle, state, every_move)
+  var unpaid: List<Cost> = puzzle.moves.map(move => (i128(move.bytes), 1)), total: Cost = (0, 0)
+  proof nothing_is_counted(puzzle, state, unpaid)
+  loop {
+    invariant unpaid.size == puzzle.moves.size, is_counted_once(puzzle, state, unpaid, total)
+
+    cut = next_cut(puzzle, state, is_usable, unpaid) else {
+      proof total_is_lower_bound(puzzle, state, unpaid, total)
+      return total
+    }
+
+    price = try cut.map(at => unpaid[at]).min()  // With an empty cut, there's no solution.
+    spec (earlier, counted) = (unpaid, total)
+    pay(edit unpaid, cut, price)
+    total = (total.0 + price.0, total.1 + price.1)
+    proof cut_is_counted_once(puzzle, state, cut, earlier, unpaid, counted, total, price)
+  }
 }
 
-fn least_bytes(puzzle: Puzzle, state: State) -> i128? {
-  claim every attempt: Attempt {
-    if solves(puzzle, state, attempt.moves) {
-      result is some(bytes) and 0 <= bytes <= bytes_of(puzzle, attempt.moves)
-    }
-  }
-
-  is_usable = try usable_moves(puzzle, state)
-  var unpaid = puzzle.moves.map(move => Int(move.bytes)), total: i128 = 0
-  var reached = puzzle.grow(state, at => unpaid[at] == 0)
-  for goal_fact in puzzle.goal {
-    invariant is_within(state, reached) and total >= 0 and every price in unpaid { price >= 0 }
-
-    while not reached[goal_fact] {
-      // No byte of any solution has been counted twice.
-      invariant is_counted_once(puzzle, state, unpaid, total)
-
-      cut = cut_before(puzzle, goal_fact, reached, unpaid, is_usable)
-      price = cut.map(at => unpaid[at]).min() else panic("an obtainable fact has a cut")
-      spec earlier = unpaid
-      pay(edit unpaid, cut, price)
-      proof cut_is_counted_once(
-        puzzle, state, reached, is_usable, cut, earlier, unpaid, total, price,
-      )
-      total += price
-      reached = puzzle.grow(reached, at => unpaid[at] == 0)
-    }
-  }
-
-  total
-}
-
-fn pay(edit unpaid: List<Int>, cut: [Int], price: Int) {
+fn pay(edit unpaid: List<Cost>, cut: [Int], price: Cost) {
   proved require has_no_repeat(cut)
-  claim is_paid(old unpaid, unpaid, cut, price)
+  claim is_paid_for(old unpaid, unpaid, cut, price)
 
-  for at in cut { unpaid[at] -= price }
+  for at in cut {
+    unpaid[at] = (unpaid[at].0 - price.0, unpaid[at].1 - price.1)
+  }
 }
 
-// Works back from a fact that isn't reached, through the moves that are paid for, to those that
-// aren't. The first move of a plan that gives any fact along the way has to be one of those.
-fn cut_before(
-  puzzle: Puzzle,
-  goal_fact: Int,
-  reached: State,
-  unpaid: [Int],
-  is_usable: [Bool],
-) -> List<Int> {
-  proved require puzzle.goal.has(goal_fact), not holds(reached, goal_fact)
-  claim is_cut(puzzle, reached, is_usable, result)
-  claim has_no_repeat(result), every at in result { 0 <= at < unpaid.size and unpaid[at] > 0 }
+// Returns a cut of moves that aren't paid for, or none if those that are might reach the goal.
+//
+// A small cut uses up the prices of few moves, which leaves more for the other cuts to count. So it
+// has only the moves that can't be left outside it.
+fn next_cut(puzzle: Puzzle, state: State, is_usable: [Bool], unpaid: [Cost]) -> List<Int>? {
+  proved require is_usable.size == puzzle.moves.size, keeps_to(puzzle, state, is_usable)
+  claim if result is some(cut) { is_cut(puzzle, state, cut) and has_no_repeat(cut) }
 
-  var cut = List<Int>(), is_seen = List.filled(puzzle.moves.size, false)
-  var pending = copy puzzle.users[goal_fact].givers
-  spec var zone: List<Int> = [goal_fact]
-  while pending.pop() is some(at) {
-    invariant every fact in zone {
-      every i, move in puzzle.moves {
-        if move.gives.has(fact) and holds(is_usable, i) { is_seen[i] or pending.has(i) }
-      }
-    }
+  var is_outside = List.filled_by(is_usable.size, at => is_usable[at] and unpaid[at] == paid)
+  if usable_moves(puzzle, state, is_outside) is not none { return none }
+  leave_out(puzzle, state, edit is_outside, moves_inside(is_usable, is_outside))
+  moves_inside(is_usable, is_outside)
+}
 
-    invariant every i, move in puzzle.moves {
-      if is_seen[i] {
-        cut.has(i) or any fact in zone { move.needs.has(fact) }
-      }
-    }
-
-    if is_seen[at] or not is_usable[at] { continue }
-    is_seen[at] = true
-    if unpaid[at] > 0 {
-      cut.push(at)
-    } else {
-      awaited = puzzle.moves[at].awaited(reached) else panic("or else its facts would be reached")
-      pending.extend(puzzle.users[awaited].givers)
-      spec zone = zone + [awaited]
-    }
+fn moves_inside(is_usable: [Bool], is_outside: [Bool]) -> List<Int> {
+  claim every at: Int {
+    result.has(at) == (holds(is_usable, at) and not holds(is_outside, at))
   }
 
-  prove every attempt: Attempt {
-    if solves(puzzle, reached, attempt.moves) and holds_all(is_usable, attempt.moves) {
-      any at in attempt.moves { cut.has(at) }
-    }
-  } by {
-    crosses_cut(puzzle, reached, is_usable, cut, zone, attempt.moves)
+  claim has_no_repeat(result)
+
+  var moves = List<Int>()
+  for at in 0..is_usable.size {
+    if is_usable[at] and not is_outside[at] { moves.push(at) }
   }
 
-  cut
+  moves
+}
+
+// Puts as many of these moves outside the cut as it can, while those outside still fall short of
+// the goal. It tries them all at once, and then by halves, since most cuts are small.
+fn leave_out(puzzle: Puzzle, state: State, edit is_outside: List<Bool>, moves: [Int]) {
+  proved require is_outside.size == puzzle.moves.size, falls_short(puzzle, state, is_outside)
+  claim is_outside.size == puzzle.moves.size, falls_short(puzzle, state, is_outside)
+
+  var with_these = copy is_outside
+  for at in moves { with_these[at] = true }
+  if usable_moves(puzzle, state, with_these) is none {
+    is_outside = with_these
+  } else if moves.size > 1 {
+    half = moves.size / 2
+    leave_out(puzzle, state, edit is_outside, moves[half..])
+    leave_out(puzzle, state, edit is_outside, moves[..half])
+  }
 }

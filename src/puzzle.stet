@@ -23,13 +23,12 @@ pub type State = List<Bool>
 // The positions of the moves that have to do with one fact.
 pub data Users { givers: List<Int>, spoilers: List<Int>, needers: List<Int> = [] }
 
-// `users` is by fact. `clears_paths` is whether the goal has paths that have to be missing.
+// `users` is by fact.
 pub type Puzzle {
   pub readonly start: State,
   pub readonly goal: List<Int>,
   pub readonly moves: List<Move>,
   pub readonly users: List<Users>,
-  pub readonly clears_paths: Bool,
 }
   claim lists_all_users(@users, @moves)
 
@@ -215,7 +214,7 @@ pub fn Puzzle.new(wanted: Files, gone: [Text], packs: [Pack], survey: Survey) ->
   add_effects(edit moves, behaviors)
   users = users_of(behaviors, moves)
   start = behaviors.map(fact => fact.holds_today)
-  puzzle = Puzzle { start, goal, moves, users, clears_paths: not gone.is_empty() }
+  puzzle = Puzzle { start, goal, moves, users }
   proof numbers_mirror(puzzle, puzzle.goal, wanted, gone, behaviors, packs, useful, survey)
   prove every at, move in puzzle.moves {
     puzzle.mirrors(move.needs, packs[useful[at]].requires, [], packs, survey)

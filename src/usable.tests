@@ -9,13 +9,8 @@ test "moves aren't enough until they include what their own needs and leavings c
   ]
 
   puzzle = Puzzle(files(""), ["old", "newer", "ad"], packs, survey_of("old=1"))
-  expect find_impasse(puzzle, puzzle.start, [true; 4]) is none
+  expect usable_moves(puzzle, puzzle.start, [true; 4]) == [true, true, true, true]
 
-  // Whichever move is left out, `swap` is blocked by a fact that leads back to it.
-  (base, swap, drop_ad, drop_newer) = (0, 1, 2, 3)
-  (left_out, blamed) = each((base, base), (drop_ad, base), (drop_newer, drop_newer))
-  is_allowed = List.filled_by(4, at => at != left_out)
-  impasse = find_impasse(puzzle, puzzle.start, is_allowed) else panic("each move is needed")
-  expect impasse.unmet.map(fact => puzzle.users[fact].givers) == [[swap]]
-  expect impasse.blockers[swap] is some(fact) and puzzle.users[fact].givers == [blamed]
+  left_out = each(0..4)
+  expect usable_moves(puzzle, puzzle.start, List.filled_by(4, at => at != left_out)) is none
 }

@@ -1,100 +1,162 @@
 // Why the estimate is never too high.
 part of estimate
 
-// Every solution that keeps to the usable moves has one of the cut's.
-spec fn is_cut(puzzle: Puzzle, state: [Bool], is_usable: [Bool], cut: [Int]) -> Bool {
-  opaque
+// Every solution has one of the cut's moves.
+spec fn is_cut(puzzle: Puzzle, state: [Bool], cut: [Int]) -> Bool {
   every attempt: Attempt {
-    if solves(puzzle, state, attempt.moves) and holds_all(is_usable, attempt.moves) {
+    if solves(puzzle, state, attempt.moves) {
       any at in attempt.moves { cut.has(at) }
     }
   }
 }
 
-// The goal needs a fact of the zone, which only a move of the cut can give from outside it.
-spec fn guards(puzzle: Puzzle, is_usable: [Bool], cut: [Int], zone: [Int]) -> Bool {
-  (any fact in puzzle.goal { zone.has(fact) }) and every at, move in puzzle.moves {
-    if holds(is_usable, at) and any fact in zone { move.gives.has(fact) } {
-      cut.has(at) or any fact in zone { move.needs.has(fact) }
-    }
-  }
-}
-
-proof fn crosses_cut(
-  puzzle: Puzzle,
-  state: [Bool],
-  is_usable: [Bool],
-  cut: [Int],
-  zone: [Int],
-  moves: [Int],
-) {
-  require guards(puzzle, is_usable, cut, zone), every fact in zone { not holds(state, fact) }
-  require solves(puzzle, state, moves), holds_all(is_usable, moves)
+proof fn makes_real_moves(puzzle: Puzzle, state: [Bool], moves: [Int]) {
+  require solves(puzzle, state, moves)
   decreases moves.size
-  claim any at in moves { cut.has(at) }
+  claim every at in moves { 0 <= at < puzzle.moves.size }
 
-  if moves.size > 0 and not cut.has(moves[0]) {
-    crosses_cut(
-      puzzle,
-      state_after(puzzle.moves[moves[0]], state),
-      is_usable,
-      cut,
-      zone,
-      moves[1..],
-    )
+  if moves.size > 0 {
+    makes_real_moves(puzzle, state_after(puzzle.moves[moves[0]], state), moves[1..])
   }
 }
 
-spec fn price_of(prices: [Int], at: Int) -> Int {
-  if 0 <= at < prices.size { prices[at] } else { 0 }
-}
-
-// Every solution costs at least what's been counted, and its moves' unpaid prices on top.
-spec fn is_counted_once(puzzle: Puzzle, state: [Bool], unpaid: [Int], total: Int) -> Bool {
-  opaque
+// Every solution from this state makes only moves that are marked.
+spec fn keeps_to(puzzle: Puzzle, state: [Bool], is_usable: [Bool]) -> Bool {
   every attempt: Attempt {
-    if solves(puzzle, state, attempt.moves) {
-      total + attempt.moves.sum(at => price_of(unpaid, at)) <= bytes_of(puzzle, attempt.moves)
-    }
+    if solves(puzzle, state, attempt.moves) { holds_all(is_usable, attempt.moves) }
   }
 }
 
-// `unpaid` is `earlier` with the price taken off each move of the cut.
-spec fn is_paid(earlier: [Int], unpaid: [Int], cut: [Int], price: Int) -> Bool {
-  unpaid.size == earlier.size and every at in 0..earlier.size {
-    unpaid[at] == earlier[at] - if cut.has(at) { price } else { 0 }
-  }
-}
-
-proof fn cut_is_counted_once(
-  puzzle: Puzzle,
-  state: [Bool],
-  reached: [Bool],
-  is_usable: [Bool],
-  cut: [Int],
-  earlier: [Int],
-  unpaid: [Int],
-  total: Int,
-  price: Int,
-) {
-  require is_within(state, reached), keeps_to(puzzle, state, is_usable)
-  require is_cut(puzzle, reached, is_usable, cut), every at in cut { 0 <= at < earlier.size }
-  require is_counted_once(puzzle, state, earlier, total)
-  require is_paid(earlier, unpaid, cut, price), price >= 0
-  claim is_counted_once(puzzle, state, unpaid, total + price)
+proof fn every_move_is_allowed(puzzle: Puzzle, state: [Bool], is_allowed: [Bool]) {
+  require every at in 0..puzzle.moves.size { holds(is_allowed, at) }
+  claim keeps_to(puzzle, state, is_allowed)
 
   prove every attempt: Attempt {
-    if solves(puzzle, state, attempt.moves) {
-      total + price + attempt.moves.sum(at => price_of(unpaid, at))
-        <= bytes_of(puzzle, attempt.moves)
-    }
+    if solves(puzzle, state, attempt.moves) { holds_all(is_allowed, attempt.moves) }
   } by {
-    solves_with_more(puzzle, state, reached, attempt.moves)
+    makes_real_moves(puzzle, state, attempt.moves)
   }
 }
 
 spec fn has_no_repeat(moves: [Int]) -> Bool {
   every j in 0..moves.size {
     every i in 0..j { moves[i] != moves[j] }
+  }
+}
+
+// Its count of moves may be negative, so long as it has some bytes.
+spec fn is_price(price: Cost) -> Bool { costs_no_more(0, 0, price.0, price.1) }
+
+spec fn bytes_at(prices: [Cost], at: Int) -> Int {
+  if 0 <= at < prices.size { prices[at].0 } else { 0 }
+}
+
+spec fn count_at(prices: [Cost], at: Int) -> Int {
+  if 0 <= at < prices.size { prices[at].1 } else { 0 }
+}
+
+spec fn bytes_due(prices: [Cost], moves: [Int]) -> Int { moves.sum(at => bytes_at(prices, at)) }
+spec fn count_due(prices: [Cost], moves: [Int]) -> Int { moves.sum(at => count_at(prices, at)) }
+
+// Every solution costs at least what's been counted, and its moves' unpaid prices on top.
+spec fn is_counted_once(puzzle: Puzzle, state: [Bool], unpaid: [Cost], total: Cost) -> Bool {
+  opaque
+  every attempt: Attempt {
+    if solves(puzzle, state, attempt.moves) {
+      costs_no_more(
+        total.0 + bytes_due(unpaid, attempt.moves),
+        total.1 + count_due(unpaid, attempt.moves),
+        bytes_of(puzzle, attempt.moves),
+        attempt.moves.size,
+      )
+    }
+  }
+}
+
+// `unpaid` is `earlier` with the price taken off each move of the cut.
+spec fn is_paid_for(earlier: [Cost], unpaid: [Cost], cut: [Int], price: Cost) -> Bool {
+  unpaid.size == earlier.size and every at in 0..earlier.size {
+    unpaid[at].0 == earlier[at].0 - (if cut.has(at) { price.0 } else { 0 })
+      and unpaid[at].1 == earlier[at].1 - (if cut.has(at) { price.1 } else { 0 })
+  }
+}
+
+proof fn nothing_is_counted(puzzle: Puzzle, state: [Bool], unpaid: [Cost]) {
+  require is_full_price(puzzle, unpaid)
+  claim is_counted_once(puzzle, state, unpaid, (0, 0))
+}
+
+spec fn is_full_price(puzzle: Puzzle, unpaid: [Cost]) -> Bool {
+  unpaid.size == puzzle.moves.size
+    and every at, move in puzzle.moves { unpaid[at].0 == move.bytes and unpaid[at].1 == 1 }
+}
+
+// Paying for a cut takes at least its price off what's due for moves that cross it.
+proof fn paying_lowers_due(earlier: [Cost], unpaid: [Cost], cut: [Int], price: Cost, moves: [Int]) {
+  spec crosses = any at in moves { cut.has(at) }
+
+  require is_paid_for(earlier, unpaid, cut, price), is_price(price)
+  require every at in cut { 0 <= at < earlier.size }
+  decreases moves.size
+
+  claim costs_no_more(
+    bytes_due(unpaid, moves) + (if crosses { price.0 } else { 0 }),
+    count_due(unpaid, moves) + (if crosses { price.1 } else { 0 }),
+    bytes_due(earlier, moves),
+    count_due(earlier, moves),
+  )
+
+  if moves.size > 0 { paying_lowers_due(earlier, unpaid, cut, price, moves[1..]) }
+}
+
+proof fn cut_is_counted_once(
+  puzzle: Puzzle,
+  state: [Bool],
+  cut: [Int],
+  earlier: [Cost],
+  unpaid: [Cost],
+  counted: Cost,
+  total: Cost,
+  price: Cost,
+) {
+  require is_cut(puzzle, state, cut), every at in cut { 0 <= at < earlier.size }
+  require is_counted_once(puzzle, state, earlier, counted)
+  require is_paid_for(earlier, unpaid, cut, price), is_price(price)
+  require total.0 == counted.0 + price.0, total.1 == counted.1 + price.1
+  claim is_counted_once(puzzle, state, unpaid, total)
+
+  prove every attempt: Attempt {
+    if solves(puzzle, state, attempt.moves) {
+      costs_no_more(
+        total.0 + bytes_due(unpaid, attempt.moves),
+        total.1 + count_due(unpaid, attempt.moves),
+        bytes_of(puzzle, attempt.moves),
+        attempt.moves.size,
+      )
+    }
+  } by {
+    paying_lowers_due(earlier, unpaid, cut, price, attempt.moves)
+  }
+}
+
+proof fn due_is_a_price(unpaid: [Cost], moves: [Int]) {
+  require every price in unpaid { is_price(price) }
+  decreases moves.size
+  claim costs_no_more(0, 0, bytes_due(unpaid, moves), count_due(unpaid, moves))
+
+  if moves.size > 0 { due_is_a_price(unpaid, moves[1..]) }
+}
+
+proof fn total_is_lower_bound(puzzle: Puzzle, state: [Bool], unpaid: [Cost], total: Cost) {
+  require is_counted_once(puzzle, state, unpaid, total)
+  require is_price(total), every price in unpaid { is_price(price) }
+  claim is_lower_bound(puzzle, state, total)
+
+  prove every attempt: Attempt {
+    if solves(puzzle, state, attempt.moves) {
+      costs_no_more(total.0, total.1, bytes_of(puzzle, attempt.moves), attempt.moves.size)
+    }
+  } by {
+    due_is_a_price(unpaid, attempt.moves)
   }
 }

@@ -1,27 +1,6 @@
 // Why no solution makes a move that's ruled out.
 part of usable
 
-proof fn every_move_is_allowed(puzzle: Puzzle, state: [Bool], is_allowed: [Bool]) {
-  require every at in 0..puzzle.moves.size { holds(is_allowed, at) }
-  claim keeps_to(puzzle, state, is_allowed)
-
-  prove every attempt: Attempt {
-    if solves(puzzle, state, attempt.moves) { holds_all(is_allowed, attempt.moves) }
-  } by {
-    makes_real_moves(puzzle, state, attempt.moves)
-  }
-}
-
-proof fn makes_real_moves(puzzle: Puzzle, state: [Bool], moves: [Int]) {
-  require solves(puzzle, state, moves)
-  decreases moves.size
-  claim every at in moves { 0 <= at < puzzle.moves.size }
-
-  if moves.size > 0 {
-    makes_real_moves(puzzle, state_after(puzzle.moves[moves[0]], state), moves[1..])
-  }
-}
-
 // No allowed move could add a fact.
 spec fn is_closed(puzzle: Puzzle, state: [Bool], is_allowed: [Bool]) -> Bool {
   every at, move in puzzle.moves {
@@ -95,15 +74,6 @@ proof fn nothing_is_lost(
       is_marked,
       moves[1..],
     )
-  }
-}
-
-// Every solution that keeps to the allowed moves keeps to those that are left.
-spec fn narrows(puzzle: Puzzle, state: [Bool], is_allowed: [Bool], is_left: [Bool]) -> Bool {
-  every attempt: Attempt {
-    if solves(puzzle, state, attempt.moves) and holds_all(is_allowed, attempt.moves) {
-      holds_all(is_left, attempt.moves)
-    }
   }
 }
 
