@@ -2,7 +2,8 @@
 //
 // It finds a *cut*, a set of moves of which every solution needs one, counts the least unpaid price
 // among them, and takes that much off each of their prices, so that nothing is counted twice. It
-// goes on until the moves that are paid for might reach the goal.
+// goes on until the moves that are paid for might reach the goal. Finding cuts is most of the work,
+// so a state begins with those that are left from the state before it.
 //
 // Many packs can go in any order at one price. So that the search can follow a single order to its
 // end, prices count moves as well as bytes.
@@ -26,28 +27,68 @@ pub spec fn is_lower_bound(puzzle: Puzzle, state: [Bool], bound: Cost?) -> Bool 
   }
 }
 
-// Returns none if the goal can't be reached from this state.
-pub fn least_cost(puzzle: Puzzle, state: State) -> Cost? {
-  claim is_lower_bound(puzzle, state, result)
+// The positions of some moves
+pub type Cut = List<Int>
+
+pub spec fn are_cuts(puzzle: Puzzle, state: [Bool], cuts: [Cut]) -> Bool {
+  opaque
+  every cut in cuts { is_cut(puzzle, state, cut) and has_no_repeat(cut) }
+}
+
+// Returns the cuts that are still to be crossed once this move has been made.
+pub fn cuts_after(
+  puzzle: ProofOnly<Puzzle>,
+  state: ProofOnly<State>,
+  cuts: [Cut],
+  at: Int,
+) -> List<Cut> {
+  proved require are_cuts(puzzle, state, cuts)
+  proved require 0 <= at < puzzle.moves.size, holds_all(state, puzzle.moves[at].needs)
+  claim are_cuts(puzzle, state_after(puzzle.moves[at], state), result)
+
+  prove every cut in cuts {
+    if not cut.has(at) { is_cut(puzzle, state_after(puzzle.moves[at], state), cut) }
+  } by {
+    cut_outlasts_move(puzzle, state, cut, at)
+  }
+
+  cuts.filter(cut => not cut.has(at))
+}
+
+// Returns none if the goal can't be reached from this state. It begins with the cuts that are
+// given, and adds those that it finds.
+pub fn least_cost(puzzle: Puzzle, state: State, edit cuts: List<Cut>) -> Cost? {
+  proved require are_cuts(puzzle, state, cuts)
+  claim is_lower_bound(puzzle, state, result), are_cuts(puzzle, state, cuts)
 
   every_move = List.filled(puzzle.moves.size, true)
   proof every_move_is_allowed(puzzle, state, every_move)
   is_usable = try usable_moves(puzzle, state, every_move)
   var unpaid: List<Cost> = puzzle.moves.map(move => (i128(move.bytes), 1)), total: Cost = (0, 0)
+  var counted = 0
   proof nothing_is_counted(puzzle, state, unpaid)
   loop {
     invariant unpaid.size == puzzle.moves.size, is_counted_once(puzzle, state, unpaid, total)
+    invariant are_cuts(puzzle, state, cuts), 0 <= counted <= cuts.size
 
-    cut = next_cut(puzzle, state, is_usable, unpaid) else {
-      proof total_is_lower_bound(puzzle, state, unpaid, total)
-      return total
+    if counted == cuts.size {
+      found = next_cut(puzzle, state, is_usable, unpaid) else {
+        proof total_is_lower_bound(puzzle, state, unpaid, total)
+        return total
+      }
+
+      cuts.push(found)
     }
 
+    cut = cuts[counted].filter(at => is_usable[at])
     price = try cut.map(at => unpaid[at]).min()  // With an empty cut, there's no solution.
-    spec (earlier, counted) = (unpaid, total)
+    spec (earlier_unpaid, earlier_total) = (unpaid, total)
     pay(edit unpaid, cut, price)
     total = (total.0 + price.0, total.1 + price.1)
-    proof cut_is_counted_once(puzzle, state, cut, earlier, unpaid, counted, total, price)
+    counted += 1
+    proof cut_is_counted_once(
+      puzzle, state, cut, earlier_unpaid, unpaid, earlier_total, total, price,
+    )
   }
 }
 
@@ -64,7 +105,7 @@ fn pay(edit unpaid: List<Cost>, cut: [Int], price: Cost) {
 //
 // A small cut uses up the prices of few moves, which leaves more for the other cuts to count. So it
 // has only the moves that can't be left outside it.
-fn next_cut(puzzle: Puzzle, state: State, is_usable: [Bool], unpaid: [Cost]) -> List<Int>? {
+fn next_cut(puzzle: Puzzle, state: State, is_usable: [Bool], unpaid: [Cost]) -> Cut? {
   proved require is_usable.size == puzzle.moves.size, keeps_to(puzzle, state, is_usable)
   claim if result is some(cut) { is_cut(puzzle, state, cut) and has_no_repeat(cut) }
 

@@ -5,7 +5,8 @@ import ./samples { files, lineup, pack, survey_of }
 
 fn estimate_for(wanted: Str, packs: [Pack]) -> i128? {
   puzzle = Puzzle(files(wanted), [], packs, survey_of(""))
-  least_cost(puzzle, puzzle.start).map(cost => cost.0)
+  var cuts = List<Cut>()
+  least_cost(puzzle, puzzle.start, edit cuts).map(cost => cost.0)
 }
 
 test "counts a whole chain, and a shared pack just once" {
@@ -19,6 +20,15 @@ test "counts a whole chain, and a shared pack just once" {
   expect estimate_for("a=1 b=1", packs[1..]) is none
 }
 
+test "the cuts that a move doesn't cross are kept, and any that it calls for are added" {
+  packs = [pack("a", 1, adds: "a=1", removes: "c"), pack("b", 20, adds: "b=1")]
+  puzzle = Puzzle(files("a=1 b=1 c=1"), [], packs + [pack("c", 300, adds: "c=1")], survey_of("c=1"))
+  var cuts: List<Cut> = [[1]]
+  expect least_cost(puzzle, puzzle.start, edit cuts) == (321, 3)
+  expect cuts[0] == [1] and cuts.sorted() == [[0], [1], [2]]
+  expect cuts_after(proof_only(puzzle), proof_only(puzzle.start), cuts, 0).sorted() == [[1], [2]]
+}
+
 test "sees when the packs would lose a wanted file for good" {
   rivals = [pack("a", 1, adds: "a=1", removes: "b"), pack("b", 1, adds: "b=1", removes: "a")]
   expect estimate_for("a=1 b=1", rivals) is none
@@ -28,7 +38,8 @@ test "sees when the packs would lose a wanted file for good" {
 
 fn estimate_to_clear(packs: [Pack]) -> Cost? {
   puzzle = Puzzle(files("new=1"), ["old", "older", "ad"], packs, survey_of("new=1 older=1"))
-  least_cost(puzzle, puzzle.start)
+  var cuts = List<Cut>()
+  least_cost(puzzle, puzzle.start, edit cuts)
 }
 
 test "counts the packs that clean up after others, and those that they require" {

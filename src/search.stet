@@ -1,7 +1,7 @@
 // An A* search over the states that the drive could be brought to.
 part proofs/search
 
-import ./estimate { is_lower_bound }
+import ./estimate { Cut, are_cuts, is_lower_bound }
 import ./pruning { Pruner, can_lead, is_enough }
 import ./puzzle { Puzzle, State }
 import ./solutions {
@@ -9,8 +9,9 @@ import ./solutions {
 }
 
 // The cheapest known way to a state. `last` has the state before it, and the move from there.
-// `left` is a lower bound on the rest of the way, or none for a dead end.
-data Route { cost: Cost, last: (Int, Int)?, left: Cost? }
+// `left` is a lower bound on the rest of the way, or none for a dead end, and `cuts` are what it
+// was worked out from.
+data Route { cost: Cost, last: (Int, Int)?, left: Cost?, cuts: List<Cut> }
 
 // The least that a plan which begins this way could cost.
 fn Route.bound(self) -> Cost? {
@@ -131,10 +132,17 @@ fn Search.offer(edit self, puzzle: Puzzle, take state: State, cost: Cost, last: 
 
   to = @states.position(state) else @states.size
   if @states.add(state) {
-    @routes.push(Route { cost, last, left: estimate.least_cost(puzzle, state) })
+    var cuts = if last is some((from, at)) {
+      estimate.cuts_after(proof_only(puzzle), proof_only(@state(from)), @routes[from].cuts, at)
+    } else {
+      List<Cut>()
+    }
+
+    left = estimate.least_cost(puzzle, state, edit cuts)
+    @routes.push(Route { cost, last, left, cuts })
   } else if cost < @routes[to].cost {
     // The estimate can drop by more than a move costs, so this may reopen a finished state.
-    @routes[to] = Route { ..@routes[to], cost, last }
+    (@routes[to].cost, @routes[to].last) = (cost, last)
   } else {
     return
   }

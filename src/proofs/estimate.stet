@@ -10,6 +10,24 @@ spec fn is_cut(puzzle: Puzzle, state: [Bool], cut: [Int]) -> Bool {
   }
 }
 
+proof fn cut_outlasts_move(puzzle: Puzzle, state: [Bool], cut: [Int], at: Int) {
+  spec next = state_after(puzzle.moves[at], state)
+
+  require 0 <= at < puzzle.moves.size, holds_all(state, puzzle.moves[at].needs)
+  require is_cut(puzzle, state, cut), not cut.has(at)
+
+  claim is_cut(puzzle, next, cut)
+
+  prove every attempt: Attempt {
+    if solves(puzzle, next, attempt.moves) {
+      any later in attempt.moves { cut.has(later) }
+    }
+  } by {
+    spec whole = Attempt { moves: [at] + attempt.moves }
+    prove solves(puzzle, state, whole.moves)
+  }
+}
+
 proof fn makes_real_moves(puzzle: Puzzle, state: [Bool], moves: [Int]) {
   require solves(puzzle, state, moves)
   decreases moves.size

@@ -34,6 +34,7 @@ spec fn Search.is_sound(self, puzzle: Puzzle) -> Bool {
     and every at, route in @routes {
       @leads_to(puzzle, @state(at), route.cost, route.last)
         and is_lower_bound(puzzle, @state(at), route.left)
+        and are_cuts(puzzle, @state(at), route.cuts)
     }
 }
 
