@@ -21,7 +21,7 @@ pub data Move {
 pub type State = List<Bool>
 
 // The positions of the moves that have to do with one fact.
-pub data Users { givers: List<Int>, spoilers: List<Int>, needers: List<Int> = [] }
+pub data Users { givers: List<Int> = [], spoilers: List<Int> = [], needers: List<Int> = [] }
 
 // `users` is by fact.
 pub type Puzzle {
@@ -38,6 +38,13 @@ pub spec fn lists_all_users(users: [Users], moves: [Move]) -> Bool {
       and (every fact in move.spoils { 0 <= fact < users.size and users[fact].spoilers.has(at) })
       and (every fact in move.needs { 0 <= fact < users.size and users[fact].needers.has(at) })
   }
+}
+
+pub fn Puzzle.with_moves(self, take moves: List<Move>) -> Puzzle {
+  claim result.start == @start, result.goal == @goal, result.moves == old moves
+
+  users = users_of(@start.size, moves)
+  Puzzle { start: @start, goal: @goal, moves, users }
 }
 
 pub fn Move.can_follow(self, state: State) -> Bool {
@@ -212,7 +219,7 @@ pub fn Puzzle.new(wanted: Files, gone: [Text], packs: [Pack], survey: Survey) ->
 
   behaviors = facts.keys()
   add_effects(edit moves, behaviors)
-  users = users_of(behaviors, moves)
+  users = users_of(behaviors.size, moves)
   start = behaviors.map(fact => fact.holds_today)
   puzzle = Puzzle { start, goal, moves, users }
   proof numbers_mirror(puzzle, puzzle.goal, wanted, gone, behaviors, packs, useful, survey)
@@ -256,12 +263,13 @@ fn add_fact(edit moves: List<Move>, fact: Int, behavior: Behavior) {
   for at in behavior.spoiled_by { moves[at].spoils.push(fact) }
 }
 
-fn users_of(facts: [Behavior], moves: [Move]) -> List<Users> {
-  proved require has_effects(moves, facts)
+fn users_of(fact_count: Size, moves: [Move]) -> List<Users> {
   claim lists_all_users(result, moves)
 
-  var users = facts.map(fact => Users { givers: fact.given_by, spoilers: fact.spoiled_by })
+  var users = List.filled(fact_count, Users {})
   for at, move in moves {
+    for fact in move.gives { users[fact].givers.push(at) }
+    for fact in move.spoils { users[fact].spoilers.push(at) }
     for fact in move.needs { users[fact].needers.push(at) }
   }
 

@@ -1,6 +1,7 @@
 // An A* search over the states that the drive could be brought to.
 part proofs/search
 
+import ./aftermath
 import ./estimate { Cut, are_cuts, is_lower_bound }
 import ./pruning { Pruner, can_lead, is_enough }
 import ./puzzle { Puzzle, State }
@@ -29,12 +30,11 @@ data Search { states: Set<State> = Set(), routes: List<Route> = [], queue: Heap<
 
 fn goes_first(one: Entry, other: Entry) -> Bool { one < other }
 
-// Returns the positions of the cheapest moves that reach the goal, or none if no moves do.
-pub fn solve(puzzle: Puzzle) -> List<Int>? {
-  claim if result is some(moves) { solves(puzzle, puzzle.start, moves) }
-  claim every other: Attempt {
+// The moves reach the goal, and no others do for less. If there are none, no moves reach it.
+spec fn is_cheapest(puzzle: Puzzle, found: List<Int>?) -> Bool {
+  (if found is some(moves) { solves(puzzle, puzzle.start, moves) }) and every other: Attempt {
     if solves(puzzle, puzzle.start, other.moves) {
-      result is some(moves)
+      found is some(moves)
         and costs_no_more(
           bytes_of(puzzle, moves),
           moves.size,
@@ -43,6 +43,20 @@ pub fn solve(puzzle: Puzzle) -> List<Int>? {
         )
     }
   }
+}
+
+// Returns the positions of the cheapest moves that reach the goal, or none if no moves do.
+pub fn solve(puzzle: Puzzle) -> List<Int>? {
+  claim is_cheapest(puzzle, result)
+
+  moves = try explore(aftermath.spell_out(puzzle))
+  spec found = Attempt { moves }
+  prove solves(puzzle, puzzle.start, found.moves)
+  toward_release_order(moves, puzzle)
+}
+
+fn explore(puzzle: Puzzle) -> List<Int>? {
+  claim is_cheapest(puzzle, result)
 
   pruner = Pruner(puzzle)
   var search = Search {}
@@ -54,7 +68,7 @@ pub fn solve(puzzle: Puzzle) -> List<Int>? {
     from = try search.take_next(proof_only(puzzle))
     if puzzle.is_goal(search.states.key_at(from)) {
       proof goal_has_nothing_left(puzzle, search.state(from), search.routes[from].left)
-      return toward_release_order(search.moves_to(from, proof_only(puzzle)), puzzle)
+      return search.moves_to(from, proof_only(puzzle))
     }
 
     search.expand(puzzle, pruner, from)
