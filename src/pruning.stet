@@ -86,7 +86,7 @@ fn rivals_of(puzzle: Puzzle, move: Move) -> List<Int> {
 }
 
 // Returns moves that can be made in this state, of which one begins a cheapest plan from it, if
-// there's any plan. The oldest comes first. The state mustn't be a goal.
+// there's any plan. The state mustn't be a goal.
 pub fn Pruner.moves_to_try(self, puzzle: Puzzle, state: State) -> List<Int> {
   proved require @is_for(puzzle)
   claim is_enough(puzzle, state, result), can_all_be_made(puzzle, state, result)
@@ -159,7 +159,6 @@ fn Pruner.ready_moves_of_set(
     }
   }
 
-  ready.sort()
   proof stubborn_set_is_enough(puzzle, state, is_in_set, ready)
   ready
 }

@@ -21,7 +21,7 @@ fn Route.bound(self) -> Cost? {
 }
 
 // A bound, the moves that it expects are left, and a state. So of states with the same bound, the
-// one that's nearest to the goal goes first, and then the one that was found first.
+// one that's nearest to the goal goes first.
 type Entry = (Cost, Int, Int)
 
 // A state is known by its position in `states`, which is also that of its route. `queue` has the
