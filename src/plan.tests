@@ -33,6 +33,16 @@ test "packs that could go in any order go in order of release" {
   expect plan_for("", "c=1 b=1 a=1", packs) == "z y x"
 }
 
+test "so do packs that can't get there by swapping neighbors" {
+  packs = [
+    pack("a", adds: "a=1 menu=1"),
+    pack("b", requires: "menu=1", adds: "b=1 menu=2"),
+    pack("c", adds: "c=1 menu=3"),
+    pack("d", requires: "menu=3", adds: "d=1"),
+  ]
+  expect plan_for("", each("a=1 b=1 c=1 d=1", "d=1 c=1 b=1 a=1"), packs) == "a b c d"
+}
+
 test "a pack is applied twice if it has to be" {
   packs = [pack("base", adds: "a=1"), pack("patch", requires: "a=1", adds: "a=2 b=1")]
   expect plan_for("", "a=1 b=1", packs) == "base patch base"
@@ -200,8 +210,9 @@ test "missed months whose packs share a menu aren't tried in every order" (
 
   channels = last_channel + 1
   steps = plan_for(library(channels, 12 - missed), library(channels, 12), packs)
-  expect steps.split(' ').map(name => copy name).sorted()
-    == packs.last_items(channels * missed).map(each_pack => each_pack.name).sorted()
+  names = packs.last_items(channels * missed).map(each_pack => each_pack.name)
+  expect steps.split(' ').map(name => copy name).sorted() == names.sorted()
+  if leader == 0 { expect steps == names.join(" ") }
 }
 
 type MonthOfThreeYears = Int where 1 <= it <= 36

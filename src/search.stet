@@ -192,12 +192,16 @@ fn Search.moves_to(self, end: Int, puzzle: ProofOnly<Puzzle>) -> List<Int> {
   moves
 }
 
-// Moves each older pack ahead of a newer neighbor, where the plan still works that way. It costs
-// the same, and an old pack is then less likely to bring back what a newer one removed.
+// Puts the packs in order of release if the plan works that way, and otherwise moves each older one
+// ahead of a newer neighbor where it can. It costs the same, and an old pack is then less likely to
+// bring back what a newer one removed.
 fn toward_release_order(take moves: List<Int>, puzzle: Puzzle) -> List<Int> {
   proved require solves(puzzle, puzzle.start, moves)
   claim solves(puzzle, puzzle.start, result)
   claim result.size == (old moves).size, bytes_of(puzzle, result) == bytes_of(puzzle, old moves)
+
+  in_order = moves.sorted_by(at => puzzle.moves[at].pack)
+  if puzzle.is_solved_by(in_order) { return in_order }
 
   var has_moved = true
   while has_moved {

@@ -17,6 +17,28 @@ fn has_all(drive: Editions, files: Editions) -> Bool {
   true
 }
 
+fn loaded(drive: Editions, pack: ModelPack) -> Editions {
+  List.filled_by(drive.size, path => {
+    if pack.adds[path] != 0 {
+      pack.adds[path]
+    } else if pack.removes[path] {
+      0
+    } else {
+      drive[path]
+    }
+  })
+}
+
+fn model_works(start: Editions, wanted: Editions, gone: [Int], steps: [ModelPack]) -> Bool {
+  var drive = start
+  for pack in steps {
+    if not has_all(drive, pack.requires) { return false }
+    drive = loaded(drive, pack)
+  }
+
+  has_all(drive, wanted) and gone.all(path => drive[path] == 0)
+}
+
 // The fewest bytes, and then the fewest packs, that reach the lineup and empty the paths in `gone`.
 fn model_cost(start: Editions, wanted: Editions, gone: [Int], packs: [ModelPack]) -> (Int, Int)? {
   var costs = Map<Editions, (Int, Int)>(), has_improved = true
@@ -26,16 +48,7 @@ fn model_cost(start: Editions, wanted: Editions, gone: [Int], packs: [ModelPack]
     for drive in costs.keys() {
       for pack in packs {
         if not has_all(drive, pack.requires) { continue }
-        after = List.filled_by(drive.size, path => {
-          if pack.adds[path] != 0 {
-            pack.adds[path]
-          } else if pack.removes[path] {
-            0
-          } else {
-            drive[path]
-          }
-        })
-
+        after = loaded(drive, pack)
         cost = (costs[drive].0 + pack.bytes, costs[drive].1 + 1)
         if costs.get(after) is some(known) and known <= cost { continue }
         costs[after] = cost
@@ -111,6 +124,16 @@ fn compare_with_model(seed: Int, clears: Bool) -> Int? {
   steps = plan.cheapest(catalog, samples.survey_of(listing(start)), gone.map(path => "{path}"))
   expect steps.map(all => (all.sum(step => step.bytes), Int(all.size)))
     == model_cost(start, wanted, gone, models)
+
+  // The packs were all released on one day, so the catalog has them in order of name.
+  if steps is some(all) {
+    listed = all.map(step => step.name.to_int() else panic("it's a number"))
+    in_order = listed.sorted_by(at => "{at}")
+    if model_works(start, wanted, gone, in_order.map(at => models[at])) {
+      expect listed == in_order
+    }
+  }
+
   steps.map(all => Int(all.size))
 }
 
