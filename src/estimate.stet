@@ -11,7 +11,7 @@ part proofs/estimate
 
 import ./puzzle { Puzzle, State }
 import ./solutions { Attempt, Cost, bytes_of, costs_no_more, holds, holds_all, solves, state_after }
-import ./usable { falls_short, usable_moves }
+import ./usable { Sifted, falls_short, sift }
 
 const paid: Cost = (0, 0)
 
@@ -63,7 +63,9 @@ pub fn least_cost(puzzle: Puzzle, state: State, edit cuts: List<Cut>) -> Cost? {
 
   every_move = List.filled(puzzle.moves.size, true)
   proof every_move_is_allowed(puzzle, state, every_move)
-  is_usable = try usable_moves(puzzle, state, every_move)
+  Sifted { is_left: is_usable, unmet, .. } = sift(puzzle, state, every_move)
+  if not unmet.is_empty() { return none }
+
   var unpaid: List<Cost> = puzzle.moves.map(move => (i128(move.bytes), 1)), total: Cost = (0, 0)
   var counted = 0
   proof nothing_is_counted(puzzle, state, unpaid)
@@ -110,8 +112,16 @@ fn next_cut(puzzle: Puzzle, state: State, is_usable: [Bool], unpaid: [Cost]) -> 
   claim if result is some(cut) { is_cut(puzzle, state, cut) and has_no_repeat(cut) }
 
   var is_outside = List.filled_by(is_usable.size, at => is_usable[at] and unpaid[at] == paid)
-  if usable_moves(puzzle, state, is_outside) is not none { return none }
-  leave_out(puzzle, state, edit is_outside, moves_inside(is_usable, is_outside))
+  sifted = sift(puzzle, state, is_outside)
+  if sifted.unmet.is_empty() { return none }
+
+  guess = guess_cut(puzzle, sifted, is_usable, is_outside)
+  others = moves_inside(is_usable, is_outside).filter(at => not guess.has(at))
+  leave_out(puzzle, state, edit is_outside, others)
+  if guess.size > 1 {
+    for at in guess { leave_out(puzzle, state, edit is_outside, [at]) }
+  }
+
   moves_inside(is_usable, is_outside)
 }
 
@@ -130,19 +140,50 @@ fn moves_inside(is_usable: [Bool], is_outside: [Bool]) -> List<Int> {
   moves
 }
 
-// Puts as many of these moves outside the cut as it can, while those outside still fall short of
-// the goal. It tries them all at once, and then by halves, since most cuts are small.
+// Puts these moves outside the cut, if those outside then still fall short of the goal.
 fn leave_out(puzzle: Puzzle, state: State, edit is_outside: List<Bool>, moves: [Int]) {
   proved require is_outside.size == puzzle.moves.size, falls_short(puzzle, state, is_outside)
   claim is_outside.size == puzzle.moves.size, falls_short(puzzle, state, is_outside)
 
   var with_these = copy is_outside
   for at in moves { with_these[at] = true }
-  if usable_moves(puzzle, state, with_these) is none {
-    is_outside = with_these
-  } else if moves.size > 1 {
-    half = moves.size / 2
-    leave_out(puzzle, state, edit is_outside, moves[half..])
-    leave_out(puzzle, state, edit is_outside, moves[..half])
+  if not sift(puzzle, state, with_these).unmet.is_empty() { is_outside = with_these }
+}
+
+// The fewest moves that stand before any one unmet fact. A wrong guess would only cost time.
+fn guess_cut(puzzle: Puzzle, sifted: Sifted, is_usable: [Bool], is_paid: [Bool]) -> List<Int> {
+  var smallest: List<Int>? = none
+  for fact in sifted.unmet {
+    moves = unpaid_before(puzzle, fact, sifted.blockers, is_usable, is_paid)
+    if moves.size <= 1 { return moves }
+    if smallest is some(best) and best.size <= moves.size { continue }
+    smallest = moves
   }
+
+  smallest else panic("there's an unmet fact")
+}
+
+// Works back from an unmet fact, through what blocks the moves that are paid for, to those that
+// aren't.
+fn unpaid_before(
+  puzzle: Puzzle,
+  unmet: Int,
+  blockers: [Int?],
+  is_usable: [Bool],
+  is_paid: [Bool],
+) -> List<Int> {
+  var moves = List<Int>(), is_seen = List.filled(puzzle.moves.size, false)
+  var pending = copy puzzle.users[unmet].givers
+  while pending.pop() is some(at) {
+    if is_seen[at] or not is_usable[at] { continue }
+    is_seen[at] = true
+    if is_paid[at] {
+      blocker = blockers[at] else panic("or else the fact would have been given")
+      pending.extend(puzzle.users[blocker].givers)
+    } else {
+      moves.push(at)
+    }
+  }
+
+  moves
 }

@@ -21,40 +21,48 @@ pub spec fn narrows(puzzle: Puzzle, state: [Bool], is_allowed: [Bool], is_left: 
   }
 }
 
-// Rules out the allowed moves that wait for a fact in vain, and those that lose a goal fact for
-// good, until there are no more of either. Returns those that are left, or none if they can't meet
-// the goal.
-pub fn usable_moves(puzzle: Puzzle, state: State, is_allowed: [Bool]) -> List<Bool>? {
-  proved require is_allowed.size == puzzle.moves.size
-  claim if result is some(is_usable) {
-    is_usable.size == puzzle.moves.size and narrows(puzzle, state, is_allowed, is_usable)
-  } else {
-    falls_short(puzzle, state, is_allowed)
-  }
+// `is_left` marks the moves that aren't ruled out, and `unmet` has the goal facts that those can't
+// give. For each move that's ruled out, `blockers` has a fact that it waits for in vain or would
+// lose for good.
+pub data Sifted { is_left: List<Bool>, unmet: List<Int>, blockers: List<Int?> }
 
-  var is_left = copy is_allowed
+// Rules out allowed moves in both ways, until there are no more to rule out or a fact is unmet.
+pub fn sift(puzzle: Puzzle, state: State, is_allowed: [Bool]) -> Sifted {
+  proved require is_allowed.size == puzzle.moves.size
+  claim result.is_left.size == puzzle.moves.size, narrows(puzzle, state, is_allowed, result.is_left)
+  claim result.unmet.is_empty() or falls_short(puzzle, state, is_allowed)
+
+  var is_left = copy is_allowed, blockers: List<Int?> = List.filled(is_allowed.size, none)
   loop {
     invariant is_left.size == puzzle.moves.size, narrows(puzzle, state, is_allowed, is_left)
 
     obtainable = puzzle.grow(copy state, at => is_left[at])
     spec before_waits = is_left
-    _ = rule_out(edit is_left, at => not puzzle.moves[at].can_follow(obtainable))
+    _ = rule_out(edit is_left, edit blockers, at => puzzle.moves[at].awaited(obtainable))
     proof waiting_moves_go(puzzle, state, obtainable, is_allowed, before_waits, is_left)
-    if not puzzle.is_goal(obtainable) { return none }
+    unmet = puzzle.goal.filter(fact => not obtainable[fact])
+    if not unmet.is_empty() { return Sifted { is_left, unmet, blockers } }
 
     is_irreplaceable = irreplaceable_facts(puzzle, is_left)
     spec before_losses = is_left
-    has_shrunk = rule_out(edit is_left, at => loses_any(puzzle.moves[at], is_irreplaceable))
+    has_shrunk =
+      rule_out(edit is_left, edit blockers, at => lost_fact(puzzle.moves[at], is_irreplaceable))
     proof losing_moves_go(puzzle, state, is_irreplaceable, is_allowed, before_losses, is_left)
-    if not has_shrunk { return is_left }
+    if not has_shrunk { return Sifted { is_left, unmet, blockers } }
   }
 }
 
-// Unmarks each move that's of no use, and returns whether there was such a move.
-fn rule_out(edit is_left: List<Bool>, is_useless: fn(Int) -> Bool) -> Bool {
+// Unmarks each move that has a blocker, and notes that fact. Returns whether there was such a move.
+fn rule_out(
+  edit is_left: List<Bool>,
+  edit blockers: List<Int?>,
+  blocker_of: fn(Int) -> Int?,
+) -> Bool {
   var has_any = false
   for at in 0..is_left.size {
-    if is_left[at] and is_useless(at) { (is_left[at], has_any) = (false, true) }
+    if is_left[at] and blocker_of(at) is some(fact) {
+      (is_left[at], blockers[at], has_any) = (false, fact, true)
+    }
   }
 
   has_any
@@ -81,7 +89,7 @@ fn irreplaceable_facts(puzzle: Puzzle, is_allowed: [Bool]) -> List<Bool> {
       invariant has_shrunk or cannot_replace(puzzle, is_allowed, is_irreplaceable, at)
 
       if not is_allowed[at] or not move.gives.any(fact => is_irreplaceable[fact]) { continue }
-      if loses_any(move, is_irreplaceable) { continue }
+      if lost_fact(move, is_irreplaceable) is not none { continue }
       for fact in move.gives { is_irreplaceable[fact] = false }
       has_shrunk = true
     }
@@ -90,9 +98,9 @@ fn irreplaceable_facts(puzzle: Puzzle, is_allowed: [Bool]) -> List<Bool> {
   is_irreplaceable
 }
 
-// Whether the move leaves one of the marked facts false.
-fn loses_any(move: Move, is_marked: [Bool]) -> Bool {
-  claim result == loses(move, is_marked)
+// One of the marked facts that the move leaves false.
+fn lost_fact(move: Move, is_marked: [Bool]) -> Int? {
+  claim (result is not none) == loses(move, is_marked)
 
-  move.spoils.any(fact => is_marked[fact] and not move.gives.has(fact))
+  move.spoils.first_where(fact => is_marked[fact] and not move.gives.has(fact))
 }

@@ -9,8 +9,13 @@ test "moves aren't enough until they include what their own needs and leavings c
   ]
 
   puzzle = Puzzle(files(""), ["old", "newer", "ad"], packs, survey_of("old=1"))
-  expect usable_moves(puzzle, puzzle.start, [true; 4]) == [true, true, true, true]
+  expect sift(puzzle, puzzle.start, [true; 4]).unmet.is_empty()
 
-  left_out = each(0..4)
-  expect usable_moves(puzzle, puzzle.start, List.filled_by(4, at => at != left_out)) is none
+  // Whichever move is left out, `swap` is blocked by a fact that leads back to it.
+  (base, swap, drop_ad, drop_newer) = (0, 1, 2, 3)
+  (left_out, blamed) = each((base, base), (drop_ad, base), (drop_newer, drop_newer))
+  is_allowed = List.filled_by(4, at => at != left_out)
+  sifted = sift(puzzle, puzzle.start, is_allowed)
+  expect sifted.unmet.map(fact => puzzle.users[fact].givers) == [[swap]]
+  expect sifted.blockers[swap] is some(fact) and puzzle.users[fact].givers == [blamed]
 }
