@@ -1350,3 +1350,62 @@ test "if every path has to wait for the plan, --delete-first changes nothing" wi
     expect result == run_command("d u") and result.stdout.contains("Then delete by hand: 3 paths")
   })
 }
+
+const warning = "(needs a look first: never delete through a link)"
+
+test "what needs a look comes ahead of all that's to be deleted or loaded" with scenarios {
+  wanted = lineup([("Film", "film/video=film"), ("New", "new/video=new")], withdrawn: [
+    ("Harbor", "harbor/video=harbor"),
+    ("Old", "old/video=old"),
+    ("Promo", "promo/video=promo"),
+  ])
+
+  jan = pack("jan", 3000, adds: "new/video=new promo/video=promo")
+  listing = "VERSION=dec film/video=film harbor/video=harbor promo/video/x=x"
+  with_updates(wanted, [jan], listing, () => {
+    // As a link, `old` makes `old/video` the lineup's own film.
+    if each(true, false) {
+      file_details.make_symlink("film", "d/old")
+    } else {
+      write_file("d/old/video/x", "x")
+    }
+
+    expect run_command("--delete-first d u") == CommandResult {
+      exit_code: 4,
+      stdout: """
+        Version label
+          dec (this month's is jan)
+
+        Packs surveyed: 1
+          jan  not landed  0 of 2 in place
+
+        Needs a look: 2 paths
+          old/video    not a regular file, or behind a link
+          promo/video  not a regular file, or behind a link
+
+        First delete by hand: 2 paths
+          harbor/video
+          old/video     {warning}
+
+        Plan: 1 pack, 3,000 bytes
+          1.  jan  3,000 bytes
+
+        Then delete by hand: 1 path
+          promo/video  {warning}
+
+        Playable today: 2 titles
+          Film
+          Harbor  (WITHDRAWN)
+
+        Not playable: 1 title
+          New  new/video  missing
+
+        Withdrawn, still aboard: 3 titles
+          Harbor  harbor/video
+          Old     old/video
+          Promo   promo/video
+
+        """,
+    }
+  })
+}
