@@ -1409,3 +1409,31 @@ test "what needs a look comes ahead of all that's to be deleted or loaded" with 
     }
   })
 }
+
+test "whatever is in a path's way, nobody is told to delete or load it unwarned" with scenarios {
+  set_time_limit(120s)
+  (thing, place) = (each(Thing.all), each("a", "a/b"))
+  (is_wanted, adds) = each((true, "a/b=one"), (false, "a/b=one"), (false, ""))
+  wanted = if is_wanted {
+    lineup([("Film", "film=one a/b=one")])
+  } else {
+    lineup([("Film", "film=one")], withdrawn: [("Old", "a/b=one")])
+  }
+
+  with_updates(wanted, [pack(adds: "film=one {adds}")], "", () => {
+    put(thing, place)
+    is_trouble = (if place == "a/b" { thing.at_path } else { thing.above_path }) != ""
+    for options in ["", "--by-hand ", "--delete-first "] {
+      var is_warned = false
+      for section in run_command("{options}d u").stdout.split_text("\n\n") {
+        (heading, _) = section.cut('\n')
+        if heading.starts_with("Needs a look") { is_warned = section.contains("\n  a/b  ") }
+        if heading.starts_with("Plan") { expect is_warned == is_trouble }
+        if heading.contains("delete by hand") {
+          expect is_warned == is_trouble
+          expect section.lines()[1..] == [if is_trouble { "  a/b  {warning}" } else { "  a/b" }]
+        }
+      }
+    }
+  })
+}
