@@ -1,11 +1,10 @@
 # Notes
 
 ## Open questions about the spec
-- **What should `--delete-first` do with a path that a pack of the plan requires or adds?** Deleted
-  first, it would leave that pack without a required file (rule 1), or be aboard again at the end
-  (rule 8), and the plan may not change (rule 12). So here such a path stays under "Then delete by
-  hand", and only the others go first. It's listed just once, even if a copy that's aboard today
-  could be deleted both before and after. A turnaround that's cut short can leave it aboard.
+- **May a tie decide the exit code with `--by-hand`?** Of plans that tie, any may win, and yet no
+  exit code is to change. But if one such plan leaves a withdrawn part aboard and another doesn't,
+  the winner decides between 1 and 4. Here the exit code goes by the plan that's printed, so a
+  change to the search can change it in such a tie.
 
 ## Rules that must always hold
 1. A pack is proposed only when its required files will be present at that step.
@@ -22,8 +21,11 @@
    lineup, nothing is aboard, and no withdrawn title is playable.
 9. I'm never told to delete a path that the lineup uses.
 10. Without `--by-hand`, I'm sent to delete only if no sequence of packs does it all.
-11. With no withdrawn titles, every report and exit code is as it was before there was such a list.
+11. With no withdrawn titles, every exit code is as it was before there was such a list. So is every
+    report, except for which of two tied plans wins, the order of a plan's packs, the place of
+    "Needs a look", the escapes in paths, and the lacking files that exit code 3 names.
 12. `--delete-first` never changes the plan's packs, their order or the exit code.
+13. I'm warned of a link before I'm told to delete or load through it.
 
 ## Other rules
 - The lineup is reached once all its titles are playable. Old files needn't be gone unless their
@@ -33,9 +35,9 @@
 - A withdrawn path that's behind a link is listed for deleting, and the link isn't named in its
   place. Rules 1, 8 and 9 take it that the link is seen to first, since deleting through it deletes
   whatever it leads to.
-- With `--delete-first`, the paths to delete that no pack of the plan requires or adds come straight
-  after "Packs surveyed", under "First delete by hand", even if there's nothing to load. A list with
-  no paths isn't printed. The other sections still describe the drive as it was surveyed.
+- With `--delete-first`, a path to delete that a pack of the plan requires or adds is listed just
+  once, under "Then delete by hand", even if a copy that's aboard today could be deleted both before
+  and after. A turnaround that's cut short can leave it aboard.
 - Withdrawn titles and their editions may have different contents for one path.
 - A plan takes it that a pack's removal clears the path, even of a folder or a link.
 - The list of withdrawn titles changes no pack's verdict.
@@ -62,8 +64,9 @@
 - A pack costs the whole size that its manifest gives, each time that it's applied, even if half of
   it is on the drive already.
 - The search is exact and has no time limit. It keeps loaders out meanwhile.
-- Of plans with the same bytes, the one with the fewest packs wins. An older pack is put ahead of a
-  newer neighbor wherever the plan still works that way.
+- Of plans with the same bytes, the one with the fewest packs wins, and of those, any may. If its
+  packs do the job in the order of "Packs surveyed", they're listed in that order. Otherwise an
+  older pack is put ahead of a newer neighbor wherever the plan still works that way.
 - A file that can't be read, or is a link or behind one, doesn't match, and doesn't stop the report.
   Files that no manifest names are ignored.
 - A file is opened only if a manifest gives its size for that path. So one of another size, or one

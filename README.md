@@ -47,14 +47,16 @@ undo each other. It then has a line for each pack and each part of the lineup th
 lose for good: the drive has the part right, the pack removes or replaces it, and no pack adds the
 right contents. The lines go by the report's order of packs, and then by byte order of path.
 
-Whatever the plan says, a section such as `Needs a look: 2 paths` follows it if there's trouble at
-any path that a manifest names. It lists those paths in byte order, each with one of these:
+If there's trouble at any path that a manifest names, a section such as `Needs a look: 2 paths`
+comes straight after "Packs surveyed", ahead of anything to delete or load. It lists those paths in
+byte order, each with one of these:
 - `not a regular file, or behind a link`
 - `can't be read: REASON`
 - `a file is in place of its folder`, when something above it is neither a folder nor a link
 
 A file that's simply missing, or has the wrong size or contents, isn't listed. See to the listed
-paths first, since they can make a plan dearer, or be in the loader's way.
+paths first, since they can make a plan dearer, or be in the loader's way. Loading or deleting
+through a link can destroy a wanted film.
 
 Files are hashed on all cores, and only if their size could be right. No link on the drive is
 followed, and no pipe or device is opened. The survey holds a shared `flock` on the folder, so a
@@ -81,8 +83,11 @@ With `--by-hand` it always is, which can save reloading gigabytes to delete one 
     tmp/main --by-hand DRIVE UPDATES
 
 - The paths that such a plan leaves aboard come straight after it, in byte order, under a heading
-  such as `Then delete by hand: 2 paths`. If one also needs a look because it's behind a link,
-  remove the link. Deleting through it would delete a file somewhere else.
+  such as `Then delete by hand: 2 paths`. One that also needs a look has a second column,
+  `(needs a look first: never delete through a link)`. If it's behind a link, remove the link.
+  Deleting through it would delete a file somewhere else.
+- Deleting by hand can leave the pack that brought the file "partly landed", and a label that names
+  that pack WRONG. Go by the plan and the exit code: loading the pack again brings the file back.
 - A withdrawn title is playable if every part of one of its editions matches. It's then listed with
   `(WITHDRAWN)`.
 - While any part is aboard, a last section such as `Withdrawn, still aboard: 1 title` has a row for
@@ -95,7 +100,7 @@ refresh cost ten times what its films did, and also removed the films of later m
 
 ### Deleting first
 Loading takes hours, and deleting takes seconds. With `--delete-first`, the paths to delete come
-straight after "Packs surveyed", even if there's nothing to load. Work down the report from top to
+just ahead of the plan, even if there's nothing to load. Work down the report from top to
 bottom. The option works with or without `--by-hand`, and never changes the plan or the exit code.
 
     tmp/main --delete-first DRIVE UPDATES
@@ -117,8 +122,7 @@ That part of the report then looks like this:
   it would stop that pack from loading, or come back with it. A list with no paths isn't printed.
 - A path that the plan's packs clear isn't listed, so it's aboard until they're loaded. With
   `--by-hand` too, no pack is loaded just to clear one.
-- The other sections still describe the drive as it was surveyed. "Needs a look" stays below the
-  plan, so check it for links before you delete anything.
+- The other sections still describe the drive as it was surveyed.
 
 ## Manifests
 The folder has `lineup.json`, and a `packs/*.json` for each pack. demo/updates has examples. Below,
@@ -214,7 +218,8 @@ folders.
 - That each list of paths to delete is printed in its place and under its own heading, and that
   `--delete-first` changes no other section. On random drives, the report is compared with the one
   without it, and followed from top to bottom.
-- Which paths need a look. Files, pipes, folders and links are each tried at a path and above it.
+- Which paths need a look, and that the warning comes before anything to delete or load. Files,
+  pipes, folders and links are each tried at a path and above it.
 - That the search ends, and without a panic. It's run on thousands of random catalogs, and compared
   there with an exhaustive search, on monthly chains that remove a wanted file, and on two years of
   packs with withdrawn films. Nothing limits its time or memory: two years of packs can take minutes

@@ -87,17 +87,24 @@ pub fn assess(catalog: Catalog, survey: Survey, by_hand: Bool, delete_first: Boo
   (outcome, chosen) = decide(catalog, survey, by_hand)
 
   var sections: List<Text> = [report.packs_section(catalog.packs, landings)]
+
+  // The report is followed from the top, so this has to come before anything to delete or load.
+  if report.trouble_section(survey) is some(section) { sections.push(section) }
   if chosen is some(found) {
     Deletions { first, last } = remedy.schedule(found, delete_first)
-    if not first.is_empty() { sections.push(report.deletions_section("First", first)) }
+    if not first.is_empty() {
+      sections.push(report.deletions_section("First", first, survey))
+    }
+
     sections.push(report.plan_section(found.steps))
-    if not last.is_empty() { sections.push(report.deletions_section("Then", last)) }
+    if not last.is_empty() {
+      sections.push(report.deletions_section("Then", last, survey))
+    }
   } else {
     unsupplied = obstacles.unsupplied_files(catalog, survey)
     sections.push(report.no_plan_section(unsupplied, obstacles.losses(catalog, survey)))
   }
 
-  if report.trouble_section(survey) is some(section) { sections.push(section) }
   sections.push(report.titles_section(catalog, survey))
   aboard = withdrawn.parts_aboard(catalog, survey)
   if not aboard.is_empty() { sections.push(report.aboard_section(aboard)) }

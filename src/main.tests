@@ -150,12 +150,12 @@ test "trouble that makes a plan dearer, or is in its way, needs a look" with sce
           jan       not landed  0 of 1 in place
           jan-full  not landed  0 of 1 in place
 
-        Plan: 1 pack, 400,000 bytes
-          1.  jan-full  400,000 bytes
-
         Needs a look: 2 paths
           base/index  not a regular file, or behind a link
           film/video  a file is in place of its folder
+
+        Plan: 1 pack, 400,000 bytes
+          1.  jan-full  400,000 bytes
 
         Playable today: 0 titles
 
@@ -181,10 +181,10 @@ test "so does trouble on a drive that's up to date, but not a file that's wrong 
         Packs surveyed: 1
           jan  partly landed  1 of 1 in place, 1 of 3 removed
 
-        Plan: nothing to load, since the drive has the whole lineup
-
         Needs a look: 1 path
           old/video  not a regular file, or behind a link
+
+        Plan: nothing to load, since the drive has the whole lineup
 
         Playable today: 1 title
           Film
@@ -654,9 +654,9 @@ test "a path needs a look just when something is in its way, whichever list name
     // A file that's only ever removed isn't read.
     is_unread = list == "removes" and place == "a/b/c" and thing is :locked_file
     if trouble == "" or is_unread {
-      expect sections[3].starts_with("Playable today")
+      expect sections[2].starts_with("Plan") and sections[3].starts_with("Playable today")
     } else {
-      expect sections[3] == "Needs a look: 1 path\n  a/b/c  {trouble}"
+      expect sections[2] == "Needs a look: 1 path\n  a/b/c  {trouble}"
     }
   })
 }
@@ -748,14 +748,14 @@ test "what no pack removes is left to delete by hand" with scenarios {
           nov  landed         2 of 2 in place
           jan  partly landed  1 of 1 in place, 2 of 3 removed
 
+        Needs a look: 1 path
+          attic/video  not a regular file, or behind a link
+
         Plan: nothing to load, since the drive has the whole lineup
 
         Then delete by hand: 2 paths
-          attic/video
+          attic/video  {warning}
           harbor/sd
-
-        Needs a look: 1 path
-          attic/video  not a regular file, or behind a link
 
         Playable today: 3 titles
           Paper Moons
@@ -788,8 +788,10 @@ test "a withdrawn path is to be deleted unless it's missing, whatever is at it o
     if is_missing {
       expect result.exit_code == 0 and not result.stdout.contains("aboard")
     } else {
+      is_trouble = place == "a" or thing.at_path != ""
+      row = if is_trouble { "a/b  {warning}" } else { "a/b" }
       expect result.exit_code == 4
-        and result.stdout.contains("Then delete by hand: 1 path\n  a/b\n\n")
+        and result.stdout.contains("Then delete by hand: 1 path\n  {row}\n\n")
       expect result.stdout.ends_with("still aboard: 2 titles\n  Old    a/b\n  Older  a/b\n")
     }
   })
@@ -1226,13 +1228,13 @@ test "the paths go first even when there's nothing to load" with scenarios {
           dec  landed  1 of 1 in place
           jan  landed  1 of 1 in place
 
-        First delete by hand: 1 path
-          attic/video
-
-        Plan: nothing to load, since the drive has the whole lineup
-
         Needs a look: 1 path
           attic/video  not a regular file, or behind a link
+
+        First delete by hand: 1 path
+          attic/video  {warning}
+
+        Plan: nothing to load, since the drive has the whole lineup
 
         Playable today: 2 titles
           Glacier Run

@@ -67,9 +67,17 @@ pub fn plan_section(steps: [Pack]) -> Text {
   section("Plan: {steps.size.with_noun("pack", "packs")}, {byte_count(total)}", rows)
 }
 
-pub fn deletions_section(when: Str, paths: [Text]) -> Text {
-  heading = "{when} delete by hand: {paths.size.with_noun("path", "paths")}"
-  section(heading, paths.map(path => [path]))
+pub fn deletions_section(when: Str, paths: [Text], survey: Survey) -> Text {
+  var rows = List<List<Text>>()
+  for path in paths {
+    if trouble_at(survey, path) is none {
+      rows.push([path])
+    } else {
+      rows.push([path, "(needs a look first: never delete through a link)"])
+    }
+  }
+
+  section("{when} delete by hand: {paths.size.with_noun("path", "paths")}", rows)
 }
 
 fn byte_count(bytes: i128) -> Text {
@@ -94,16 +102,21 @@ pub fn no_plan_section(unsupplied: [Unsupplied], losses: [Loss]) -> Text {
   section("Plan: no sequence of these packs reaches the lineup", rows)
 }
 
+// Returns why the path needs a look, if it does.
+fn trouble_at(survey: Survey, path: Str) -> Text? {
+  match survey.finding(path) {
+    :not_a_file => not_a_file
+    :unreadable(reason) => unreadable(reason)
+    :missing if survey.blocked.has(path) => "a file is in place of its folder"
+    :missing | :wrong_size(_) | :hashed(_) => none
+  }
+}
+
 // Returns none if no path needs a look.
 pub fn trouble_section(survey: Survey) -> Text? {
   var rows = List<List<Text>>()
-  for path, finding in survey.findings {
-    match finding {
-      :not_a_file => rows.push([path, not_a_file])
-      :unreadable(reason) => rows.push([path, unreadable(reason)])
-      :missing if survey.blocked.has(path) => rows.push([path, "a file is in place of its folder"])
-      :missing | :wrong_size(_) | :hashed(_) => {}
-    }
+  for path, _ in survey.findings {
+    if trouble_at(survey, path) is some(trouble) { rows.push([path, trouble]) }
   }
 
   if rows.is_empty() { return none }
