@@ -1439,3 +1439,47 @@ test "whatever is in a path's way, nobody is told to delete or load it unwarned"
     }
   })
 }
+
+test "a path's invisible characters are written out, so that it isn't taken for another"
+    with scenarios {
+  odd = Map.of_pairs([(copy "a\tb/video", content("v")), (copy `a\u0009b/audio`, content("a"))])
+  (old_film, summer) = ("film\u{200e}/video=old film_2/video=two", "été/video=summer")
+  var wanted = lineup([("New", "film/video=new")], [("Old", old_film), ("Summer", summer)])
+  wanted.titles["Odd"] = odd
+  jan = Pack { ..pack("jan", 3000), adds: odd }
+  with_updates(wanted, [jan], "VERSION=dec film/video=new {old_film} {summer}", () => {
+    expect run_command("d u") == CommandResult {
+      exit_code: 4,
+      stdout: """
+        Version label
+          dec (this month's is jan)
+
+        Packs surveyed: 1
+          jan  not landed  0 of 2 in place
+
+        Plan: 1 pack, 3,000 bytes
+          1.  jan  3,000 bytes
+
+        Then delete by hand: 3 paths
+          film_2/video
+          film\\u200e/video
+          été/video
+
+        Playable today: 3 titles
+          New
+          Old     (WITHDRAWN)
+          Summer  (WITHDRAWN)
+
+        Not playable: 1 title
+          Odd  a\\u0009b/video   missing
+          Odd  a\\\\u0009b/audio  missing
+
+        Withdrawn, still aboard: 2 titles
+          Old     film_2/video
+          Old     film\\u200e/video
+          Summer  été/video
+
+        """,
+    }
+  })
+}
