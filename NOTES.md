@@ -5,6 +5,10 @@
   exit code is to change. But if one such plan leaves a withdrawn part aboard and another doesn't,
   the winner decides between 1 and 4. Here the exit code goes by the plan that's printed, so a
   change to the search can change it in such a tie.
+- **Should spaces in a path be written out too?** Only what used to be dropped or replaced is, so a
+  space at the end of a path is printed but can't be seen. There's one exception, for rule 14: before
+  the warning in a list to delete, it would be lost in the gap, so there it's `\u0020`. A path that
+  itself ends with two spaces and that warning's words would still read as a shorter one.
 
 ## Rules that must always hold
 1. A pack is proposed only when its required files will be present at that step.
@@ -26,6 +30,7 @@
     "Needs a look", the escapes in paths, and the lacking files that exit code 3 names.
 12. `--delete-first` never changes the plan's packs, their order or the exit code.
 13. I'm warned of a link before I'm told to delete or load through it.
+14. A printed path to delete stands for that path and no other.
 
 ## Other rules
 - The lineup is reached once all its titles are playable. Old files needn't be gone unless their

@@ -124,6 +124,19 @@ That part of the report then looks like this:
   `--by-hand` too, no pack is loaded just to clear one.
 - The other sections still describe the drive as it was surveyed.
 
+### Paths with invisible characters
+Wherever the report prints a path, a control character, a line or paragraph separator or a direction
+mark is written as `\u` and four lower-case hex digits, and a backslash as `\\`. Rows still go by the
+real paths' byte order. To delete such a path, put it in `$'…'` in bash, in a UTF-8 locale, with a
+backslash before any `'` in it. Keep any spaces at its ends. For `film\u200e/video`:
+
+    export LC_ALL=C.UTF-8
+    cd DRIVE
+    rm -- $'film\u200e/video'
+
+A name's byte that isn't UTF-8, such as E9, is `\udbff\udee9` in a manifest and in the report. For
+bash, write it as `\xe9`.
+
 ## Manifests
 The folder has `lineup.json`, and a `packs/*.json` for each pack. demo/updates has examples. Below,
 FILES is an object such as `{"film/video": {"size": 27, "sha256": "…"}}`, with paths from the top of
@@ -153,9 +166,7 @@ count: `É` and `é` are taken for two files, though such a drive may take them 
 ## What's proved, and what isn't
 The proofs start from the manifests as they were read, and from what the survey found at each path.
 They're about what the program decides, in runs that finish. Passing that on to the printed report
-is only tested. One fault is known there: a path is printed without its invisible direction marks,
-and with its control characters replaced, so a path that's listed for deleting may not be the one
-that was meant (see REVIEWS.md).
+is only tested.
 
 The proofs assume that loading a pack does just what its manifest says, that deleting a path leaves
 it missing, and that paths which differ in more than the case of A to Z are different files. That
@@ -213,6 +224,8 @@ folders.
   with the files, and the printed plan is followed, also on a drive that ignores case. The counts
   beside each verdict, the files that are said to be lacking or lost, the other remarks on the
   label, and that the label stays on one line are only tested too.
+- That a printed path stands for that path and no other. Paths with every character are read back
+  from the report, and test/odd_paths.py deletes some with bash, as described above.
 - That the list of withdrawn titles changes no verdict, and no plan that's for the lineup alone.
   Also the order of the rows in its sections.
 - That each list of paths to delete is printed in its place and under its own heading, and that

@@ -16,7 +16,9 @@ fn report_on(mention: Mention, path: Str) -> Text {
   }
 
   if mention is :lost { jan.removes.add(path) }
-  survey.findings["new"] = :missing
+
+  // The path's row is alone in its table, so that its width moves no other row's columns.
+  survey.findings["new"] = if mention is :lacking { :hashed(content("1")) } else { :missing }
   survey.findings[path] = match mention {
     :deleted_last | :deleted_first | :lost => :hashed(content("1"))
     :in_the_way => :not_a_file

@@ -1,5 +1,6 @@
 // The sections of the printed report. Names come from manifests and from the drive, so they all go
-// through `section`, which replaces control characters.
+// through `section`, which replaces control characters. A path has to stay exact, so it goes
+// through `escaped` first.
 import system { FsError }
 import unicode
 import ./catalog { Catalog }
@@ -20,6 +21,28 @@ fn section(heading: Str, rows: [List<Text>]) -> Text {
   for line in unicode.format_table(rows, []).lines() { text.add("  {line}\n") }
   text
 }
+
+// Writes out each character that `section` would drop or replace. As in JSON, one that doesn't fit
+// in four hex digits takes a pair of surrogates.
+fn escaped(path: Str) -> Text {
+  var text = ""
+  for c in path.chars {
+    code = Int(c)
+    if c == '\\' {
+      text.add(`\\`)
+    } else if not c.is_unsafe_to_print() {
+      text.push_char(c)
+    } else if code < 0x10000 {
+      text.add(escape(code))
+    } else {
+      text.add(escape(0xd800 + (code - 0x10000) / 0x400) + escape(0xdc00 + code % 0x400))
+    }
+  }
+
+  text
+}
+
+fn escape(code: Int) -> Text { `\u` + code.hex(4) }
 
 pub fn label_section(
   found: Label,
@@ -71,13 +94,19 @@ pub fn deletions_section(when: Str, paths: [Text], survey: Survey) -> Text {
   var rows = List<List<Text>>()
   for path in paths {
     if trouble_at(survey, path) is none {
-      rows.push([path])
+      rows.push([escaped(path)])
     } else {
-      rows.push([path, "(needs a look first: never delete through a link)"])
+      rows.push([escaped_before_gap(path), "(needs a look first: never delete through a link)"])
     }
   }
 
   section("{when} delete by hand: {paths.size.with_noun("path", "paths")}", rows)
+}
+
+// A space at the end would be lost in the gap between the columns, and leave another path's name.
+fn escaped_before_gap(path: Str) -> Text {
+  start = path.strip_suffix(" ") else return escaped(path)
+  escaped(start) + escape(' ')
 }
 
 fn byte_count(bytes: i128) -> Text {
@@ -88,13 +117,14 @@ pub fn no_plan_section(unsupplied: [Unsupplied], losses: [Loss]) -> Text {
   var rows = List<List<Text>>()
   for file in unsupplied {
     user = file.required_by else "the lineup"
-    rows.push([file.path, "{user} needs it, the drive has no good copy, and no pack adds one"])
+    reason = "{user} needs it, the drive has no good copy, and no pack adds one"
+    rows.push([escaped(file.path), reason])
   }
 
   if rows.is_empty() {
     rows.push(["The packs that it takes wait for each other or undo each other."])
     for loss in losses {
-      harm = "{loss.pack} removes or replaces {loss.path}"
+      harm = "{loss.pack} removes or replaces {escaped(loss.path)}"
       rows.push(["{harm}, which the lineup needs and no pack brings back."])
     }
   }
@@ -115,12 +145,12 @@ fn trouble_at(survey: Survey, path: Str) -> Text? {
 // Returns none if no path needs a look.
 pub fn trouble_section(survey: Survey) -> Text? {
   var rows = List<List<Text>>()
-  for path, _ in survey.findings {
-    if trouble_at(survey, path) is some(trouble) { rows.push([path, trouble]) }
+  for path in survey.findings.keys().sorted() {
+    if trouble_at(survey, path) is some(trouble) { rows.push([escaped(path), trouble]) }
   }
 
   if rows.is_empty() { return none }
-  section("Needs a look: {rows.size.with_noun("path", "paths")}", rows.sorted())
+  section("Needs a look: {rows.size.with_noun("path", "paths")}", rows)
 }
 
 fn mismatch(finding: Finding, wanted: Content) -> Text {
@@ -155,7 +185,7 @@ pub fn titles_section(catalog: Catalog, survey: Survey) -> Text {
   for name in unplayable {
     for path, content in catalog.lineup.titles[name] {
       if not survey.holds(path, content) {
-        faults.push([name, path, mismatch(survey.finding(path), content)])
+        faults.push([name, escaped(path), mismatch(survey.finding(path), content)])
       }
     }
   }
@@ -164,9 +194,10 @@ pub fn titles_section(catalog: Catalog, survey: Survey) -> Text {
 }
 
 pub fn aboard_section(aboard: Set<Part>) -> Text {
-  var rows: List<List<Text>> = aboard.map(part => [part.title, part.path])
-  rows.sort()
-  rows.dedup()  // Editions may have different contents at one path.
+  var places: List<(Text, Text)> = aboard.map(part => (part.title, part.path))
+  places.sort()
+  places.dedup()  // Editions may have different contents at one path.
+  rows: List<List<Text>> = places.map(((title, path)) => [title, escaped(path)])
   count = Set.of(aboard.map(part => part.title)).size
   section("Withdrawn, still aboard: {count.with_noun("title", "titles")}", rows)
 }

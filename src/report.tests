@@ -31,9 +31,20 @@ test "nor is a label that can't be read" {
 
 test "the paths that need a look are in byte order" {
   var survey = survey_of("")
-  for path in ["é", "a/b", "z", "a-b", "B"] { survey.findings[path] = :not_a_file }
+  for path in ["é", "a/b", "z", "a-b", "B", "\t", "\u{200e}"] {
+    survey.findings[path] = :not_a_file
+  }
+
   printed = trouble_section(survey) else panic("there's trouble")
-  expect printed.lines()[1..].map(line => line.trim().cut(' ').0) == ["B", "a-b", "a/b", "z", "é"]
+  expect printed.lines()[1..].map(line => line.trim().cut(' ').0)
+    == [`\u0009`, "B", "a-b", "a/b", "z", "é", `\u200e`]
+}
+
+test "a space that ends a path to delete isn't lost in the gap before its warning" {
+  var survey = survey_of("")
+  survey.findings["b "] = :not_a_file
+  expect deletions_section("Then", ["a ", "b "], survey).lines()[1..]
+    == ["  a ", `  b\u0020  (needs a look first: never delete through a link)`]
 }
 
 test "packs that block each other are given as the reason when no file is" {
