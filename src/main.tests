@@ -1483,3 +1483,81 @@ test "a path's invisible characters are written out, so that it isn't taken for 
     }
   })
 }
+
+test "a file that would let a pack restore a removed film is named" with scenarios {
+  wanted = lineup([("Classic", "classic/video=classic"), ("New", "new/video=new")])
+  packs = [
+    pack("nov", 1000, "oct/video=video oct/subtitles=subtitles", "classic/video=classic"),
+    pack("jan", 1000, adds: "new/video=new", removes: "classic/video", month: 3),
+  ]
+
+  with_updates(wanted, packs, "VERSION=nov classic/video=classic oct/subtitles=bad", () => {
+    expect run_command("d u") == CommandResult {
+      exit_code: 3,
+      stdout: """
+        Version label
+          nov (this month's is jan)
+
+        Packs surveyed: 2
+          nov  landed      1 of 1 in place
+          jan  not landed  0 of 1 in place, 0 of 1 removed
+
+        Plan: no sequence of these packs reaches the lineup
+          oct/subtitles  nov needs it, the drive has no good copy, and no pack adds one
+          oct/video      nov needs it, the drive has no good copy, and no pack adds one
+          The packs that it takes wait for each other or undo each other.
+
+        Playable today: 1 title
+          Classic
+
+        Not playable: 1 title
+          New  new/video  missing
+
+        """,
+    }
+  })
+}
+
+test "so is one that's behind another pack, but not one for a film that's safe" with scenarios {
+  wanted = lineup([
+    ("Classic", "classic/video=classic"),
+    ("New", "new/video=new"),
+    ("Jazz", "jazz/video=jazz"),
+  ])
+
+  packs = [
+    pack("oct", 1000, "sep/video=sep", "jazz/video=jazz"),
+    pack("dec", 1000, "nov/index=nov", "dec/index=dec", month: 2),
+    pack("jan", 1000, adds: "new/video=new", removes: "classic/video", month: 3),
+    pack("jan-patch", 200, "dec/index=dec", "new/video=new", month: 4),
+  ]
+
+  with_updates(wanted, packs, "VERSION=oct classic/video=classic jazz/video=jazz", () => {
+    expect run_command("d u") == CommandResult {
+      exit_code: 3,
+      stdout: """
+        Version label
+          oct (this month's is jan)
+
+        Packs surveyed: 4
+          oct        landed      1 of 1 in place
+          dec        not landed  0 of 1 in place
+          jan        not landed  0 of 1 in place, 0 of 1 removed
+          jan-patch  not landed  0 of 1 in place
+
+        Plan: no sequence of these packs reaches the lineup
+          nov/index  dec needs it, the drive has no good copy, and no pack adds one
+          The packs that it takes wait for each other or undo each other.
+          jan removes or replaces classic/video, which the lineup needs and no pack brings back.
+
+        Playable today: 2 titles
+          Classic
+          Jazz
+
+        Not playable: 1 title
+          New  new/video  missing
+
+        """,
+    }
+  })
+}
