@@ -1,6 +1,7 @@
 import json
+import random
 import unicode
-import ./manifests { Files, Pack }
+import ./manifests { Content, Files, Pack }
 import ./samples { content, files, lineup, pack, survey_of }
 
 // Each way for a path to get into the report.
@@ -64,4 +65,56 @@ test "so does a path with any character at all" {
   }
 
   check_printed(:deleted_first, path)
+}
+
+// Each of these words, with this chance in a hundred.
+fn draw(edit rng: random.Rng, words: Str, percent: Int) -> Text {
+  var drawn = ""
+  for word in words.words() {
+    if rng.below(100) < percent { drawn.add("{word} ") }
+  }
+
+  drawn
+}
+
+// Draws a drive and packs. If the lineup is out of reach, it copies each file that no pack adds to
+// the drive in turn. Returns how often that gave a plan though the packs had been blamed.
+fn check_lacking(seed: Int) -> Int {
+  var rng = random.new(seed), packs = List<Pack>()
+  for at in 0..4 {
+    adds = draw(edit rng, "a=1 a=2 b=1 c=1 index=1", 35)
+    removes = draw(edit rng, "a b c index", 35).words().filter(path => not adds.contains("{path}="))
+    requires = draw(edit rng, "a=1 b=2 index=1 key=1 other=1", 20)
+    packs.push(pack("p{at}", 1, requires, adds, removes.join(" ")))
+  }
+
+  catalog = Catalog(lineup([("All", "a=1 b=1 c=1")]), packs)
+  drive = draw(edit rng, "a=1 b=1 index=1 key=2", 70)
+  var survey = survey_of(drive), count = 0
+  for path, _ in catalog.sizes_by_path() { _ = survey.findings.get_or_insert(path, :missing) }
+  Assessment { outcome, text, .. } = assess(catalog, survey, false, false)
+  if outcome is not :out_of_reach { return 0 }
+
+  for path, file in files("a=1 b=2 c=1 index=1 key=1 other=1") {
+    is_named = text.lines().any(line => line.starts_with("  {path} ") and line.contains("needs it"))
+    is_supplied = packs.any(each_pack => each_pack.supplies(path, file))
+    if is_supplied or survey.holds(path, file) {
+      expect path == "b" or not is_named  // The lineup has another edition of that one.
+    } else if plan.cheapest(catalog, with_copy(survey, path, file)) is not none {
+      expect is_named
+      if text.contains("undo each other") { count += 1 }
+    }
+  }
+
+  count
+}
+
+fn with_copy(take survey: Survey, path: Str, file: Content) -> Survey {
+  survey.findings[path] = :hashed(file)
+  survey
+}
+
+test "if copying a file that no pack has would give a plan, the report names it" {
+  set_time_limit(120s)
+  expect List.filled_by(2000, seed => check_lacking(seed)).sum() >= 30
 }
