@@ -42,10 +42,15 @@ Not playable: 2 titles
 | 3 | No sequence of these packs reaches the lineup. The report names any needed file that neither the drive nor a pack has. |
 | 4 | There are paths to delete by hand, besides loading any packs in the plan. |
 
-If no such file is to blame for exit code 3, the report says that the packs wait for each other or
-undo each other. It then has a line for each pack and each part of the lineup that the pack would
-lose for good: the drive has the part right, the pack removes or replaces it, and no pack adds the
-right contents. The lines go by the report's order of packs, and then by byte order of path.
+With exit code 3, the report names the files whose lack would keep the lineup out of reach even if
+packs removed and replaced nothing. If there are none, it has the same kind of row for each file
+that a *helpful* pack requires, and that neither the drive nor a pack has. Copying those to the
+drive may give a plan. A pack is helpful if it adds a file that the lineup or a helpful pack needs,
+unless the drive has that file right and no pack removes or replaces it. After those rows, the
+report says that the packs wait for each other or undo each other. It then has a line for each pack
+and each part of the lineup that the pack would lose for good: the drive has the part right, the
+pack removes or replaces it, and no pack adds the right contents. The rows and the lines each go by
+the report's order of packs, and then by byte order of path.
 
 If there's trouble at any path that a manifest names, a section such as `Needs a look: 2 paths`
 comes straight after "Packs surveyed", ahead of anything to delete or load. It lists those paths in

@@ -1,6 +1,6 @@
 // Says what's in the way when no sequence of packs reaches the lineup.
 import ./catalog { Catalog }
-import ./manifests { Content, Files }
+import ./manifests { Content, Files, Pack }
 import ./survey { Survey }
 
 // A file that isn't on the drive and that no pack adds. `required_by` is the name of a pack, or
@@ -16,14 +16,12 @@ pub fn unsupplied_files(catalog: Catalog, survey: Survey) -> List<Unsupplied> {
   while pending.pop_front() is some((files, required_by)) {
     for path, content in files {
       if obtainable.has((path, content)) { continue }
-      var is_supplied = false
+      if not is_supplied(catalog, path, content) { found.push(Unsupplied { path, required_by }) }
       for pack in catalog.packs {
-        if not pack.supplies(path, content) { continue }
-        is_supplied = true
-        if blocked.add(pack.name) { pending.push_back((pack.requires, pack.name)) }
+        if pack.supplies(path, content) and blocked.add(pack.name) {
+          pending.push_back((pack.requires, pack.name))
+        }
       }
-
-      if not is_supplied { found.push(Unsupplied { path, required_by }) }
     }
   }
 
@@ -48,6 +46,51 @@ fn obtainable_files(catalog: Catalog, survey: Survey) -> Set<(Text, Content)> {
   }
 }
 
+// Returns the files that a helpful pack requires, and that neither the drive nor a pack has, in the
+// catalog's order of packs and then in byte order of path. One of them may be all that keeps packs
+// from undoing each other.
+pub fn lacking_for_helpful_packs(catalog: Catalog, survey: Survey) -> List<Unsupplied> {
+  helpful = helpful_packs(catalog, survey)
+  var found = List<Unsupplied>()
+  for pack in catalog.packs {
+    if not helpful.has(pack.name) { continue }
+    for path in pack.requires.keys().sorted() {
+      content = pack.requires[path]
+      if not survey.holds(path, content) and not is_supplied(catalog, path, content) {
+        found.push(Unsupplied { path, required_by: pack.name })
+      }
+    }
+  }
+
+  found
+}
+
+// The names of the packs that add a file which the lineup or another such pack needs, unless that
+// file is safe on the drive.
+fn helpful_packs(catalog: Catalog, survey: Survey) -> Set<Text> {
+  var helpful = Set<Text>(), pending: List<Files> = [catalog.lineup.files()]
+  while pending.pop() is some(files) {
+    for path, content in files {
+      is_safe = survey.holds(path, content)
+        and not catalog.packs.any(pack => removes_or_replaces(pack, path, content))
+      if is_safe { continue }
+      for pack in catalog.packs {
+        if pack.supplies(path, content) and helpful.add(pack.name) { pending.push(pack.requires) }
+      }
+    }
+  }
+
+  helpful
+}
+
+fn is_supplied(catalog: Catalog, path: Str, content: Content) -> Bool {
+  catalog.packs.any(pack => pack.supplies(path, content))
+}
+
+fn removes_or_replaces(pack: Pack, path: Str, content: Content) -> Bool {
+  pack.removes.has(path) or (pack.adds.get(path) is some(added) and added != content)
+}
+
 // A part of the lineup that the drive has right, and that loading the named pack would lose for
 // good.
 pub data Loss { pack: Text, path: Text }
@@ -55,9 +98,9 @@ pub data Loss { pack: Text, path: Text }
 // Returns the losses in the catalog's order of packs, and then in byte order of path.
 pub fn losses(catalog: Catalog, survey: Survey) -> List<Loss> {
   only_copies = catalog.lineup.files()
-    .filter((path, content) => {
-      survey.holds(path, content) and not catalog.packs.any(pack => pack.supplies(path, content))
-    })
+    .filter(
+      (path, content) => survey.holds(path, content) and not is_supplied(catalog, path, content)
+    )
     .keys()
     .sorted()
 

@@ -1,5 +1,5 @@
 // The sections of the printed report. Names come from manifests and from the drive, so they all go
-// through `section`, which replaces control characters. A path has to stay exact, so it goes
+// through `indented`, which replaces control characters. A path has to stay exact, so it goes
 // through `escaped` first.
 import system { FsError }
 import unicode
@@ -16,13 +16,15 @@ const not_a_file = "not a regular file, or behind a link"
 
 fn unreadable(reason: FsError) -> Text { "can't be read: {reason}" }
 
-fn section(heading: Str, rows: [List<Text>]) -> Text {
-  var text = "{heading}\n"
+fn section(heading: Str, rows: [List<Text>]) -> Text { "{heading}\n" + indented(rows) }
+
+fn indented(rows: [List<Text>]) -> Text {
+  var text = ""
   for line in unicode.format_table(rows, []).lines() { text.add("  {line}\n") }
   text
 }
 
-// Writes out each character that `section` would drop or replace. As in JSON, one that doesn't fit
+// Writes out each character that `indented` would drop or replace. As in JSON, one that doesn't fit
 // in four hex digits takes a pair of surrogates.
 fn escaped(path: Str) -> Text {
   var text = ""
@@ -113,7 +115,7 @@ fn byte_count(bytes: i128) -> Text {
   if bytes == 1 { "1 byte" } else { "{bytes.text().with_commas()} bytes" }
 }
 
-pub fn no_plan_section(unsupplied: [Unsupplied], losses: [Loss]) -> Text {
+pub fn no_plan_section(unsupplied: [Unsupplied]) -> Text {
   var rows = List<List<Text>>()
   for file in unsupplied {
     user = file.required_by else "the lineup"
@@ -121,15 +123,19 @@ pub fn no_plan_section(unsupplied: [Unsupplied], losses: [Loss]) -> Text {
     rows.push([escaped(file.path), reason])
   }
 
-  if rows.is_empty() {
-    rows.push(["The packs that it takes wait for each other or undo each other."])
-    for loss in losses {
-      harm = "{loss.pack} removes or replaces {escaped(loss.path)}"
-      rows.push(["{harm}, which the lineup needs and no pack brings back."])
-    }
+  section("Plan: no sequence of these packs reaches the lineup", rows)
+}
+
+// The lines that end that section if the packs are to blame. They're a table of their own, so that
+// they don't widen the column of paths above them.
+pub fn deadlock_lines(losses: [Loss]) -> Text {
+  var rows: List<List<Text>> = [["The packs that it takes wait for each other or undo each other."]]
+  for loss in losses {
+    harm = "{loss.pack} removes or replaces {escaped(loss.path)}"
+    rows.push(["{harm}, which the lineup needs and no pack brings back."])
   }
 
-  section("Plan: no sequence of these packs reaches the lineup", rows)
+  indented(rows)
 }
 
 // Returns why the path needs a look, if it does.
