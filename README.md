@@ -69,11 +69,18 @@ loader that runs under `flock DRIVE …` never overlaps with it. If any other pr
 surveyed file meanwhile, the survey gives up. It tells that by the file's size and times, so it can
 miss a write that leaves those alone, such as one through a memory map.
 
-The search is exact. A few hundred packs that come in chains or stand alone usually take under a
-second. It can take exponential time and memory, though, mainly where a plan has to restore files
-that its own packs remove. With several monthly chains and a film to restore, 80 packs have taken
-10 seconds, and 140 were stopped after 100. Packs that require and remove each other's files at
-random can take seconds from about 30.
+The search is exact, and has no time limit. If the plan's packs do the job in the order of "Packs
+surveyed", they're listed in that order. A few hundred packs that come in chains or stand alone
+usually take under a second. So does a year of four packs a month that all write its menu, or 27
+months of packs and quarterly refreshes with one film's run extended. It can still take exponential
+time and memory, mainly where old packs have to be loaded again and then undone. These can be slow:
+- Several monthly chains with refreshes, where a film is damaged or its run is extended. Of 600
+  random catalogs of two to eight chains, 8 took over a second, and 4 were stopped after 10.
+- An extended run, on a drive that's behind and also has many withdrawn films left, or where a
+  refresh costs many times what its films do. Of 1,200 random catalogs of one chain, 12 took over a
+  second, and 5 were stopped after 10. `--by-hand` often helps there.
+- Packs that require and remove each other's files at random, from about 30.
+- Hundreds of missed packs that all write one menu. 192 of them take about 5 seconds.
 
 ## Withdrawn titles
 lineup.json may list titles that have to leave the drive. Such a title's *editions* are its entry in
@@ -99,9 +106,7 @@ With `--by-hand` it always is, which can save reloading gigabytes to delete one 
   each title and path, and the survey doesn't agree with any label.
 
 Two years of monthly packs and quarterly refreshes, with every retired title withdrawn, usually take
-under a tenth of a second, or just over a second with 30,000 files. Of 12,000 such catalogs drawn at
-random, 12 took over a second, and three of those were stopped after 10. In most of the 12, a
-refresh cost ten times what its films did, and also removed the films of later months.
+under a tenth of a second, or just over a second with 30,000 files.
 
 ### Deleting first
 Loading takes hours, and deleting takes seconds. With `--delete-first`, the paths to delete come
@@ -193,8 +198,7 @@ the report can then delete a wanted film.
 - **The plan is the cheapest.** No sequence of these packs does its job in fewer bytes, or in as
   many bytes and fewer packs, even by repeating some. The job is the lineup with nothing aboard, or
   the lineup alone if no sequence does both or you give `--by-hand`. There's no plan only if no
-  sequence reaches the lineup. When the search has withdrawn paths to clear, one of its steps isn't
-  proved, but is checked on every call. If that check failed, there would be no report.
+  sequence reaches the lineup.
 - **Paths don't overlap.** In manifests that are accepted, no path is another path or one of its
   folders, even when the case of A to Z is ignored.
 - **Titles.** A title is counted as playable exactly when every part of it matches its manifest in
@@ -227,8 +231,8 @@ folders.
   the lock, and noticing a file that changes. Also that a manifest is read as it was written.
 - That the printed words say what was decided. On random drives, the printed titles are compared
   with the files, and the printed plan is followed, also on a drive that ignores case. The counts
-  beside each verdict, the files that are said to be lacking or lost, the other remarks on the
-  label, and that the label stays on one line are only tested too.
+  beside each verdict, the files that are said to be lost, the other remarks on the label, and that
+  the label stays on one line are only tested too.
 - That a printed path stands for that path and no other. Paths with every character are read back
   from the report, and test/odd_paths.py deletes some with bash, as described above.
 - That the list of withdrawn titles changes no verdict, and no plan that's for the lineup alone.
@@ -239,11 +243,13 @@ folders.
 - Which paths need a look, and that the warning comes before anything to delete or load. Files,
   pipes, folders and links are each tried at a path and above it.
 - That the search ends, and without a panic. It's run on thousands of random catalogs, and compared
-  there with an exhaustive search, on monthly chains that remove a wanted file, and on two years of
-  packs with withdrawn films. Nothing limits its time or memory: two years of packs can take minutes
-  if an old film stays in the lineup while the others are withdrawn (see REVIEWS.md). `--by-hand`
-  was quick in those cases.
-- That older packs go first in a plan where they can.
+  there with an exhaustive search. It's also run on monthly packs that share a menu or remove a
+  wanted file, and on two years of packs with withdrawn films and an extended run. Nothing limits
+  its time or memory. test/months.py gives the built program 10 seconds for each of its cases.
+- That a plan is in the order of "Packs surveyed" if it works that way, and that otherwise older
+  packs go first where they can.
+- Which files are named with exit code 3. On random drives, any one file that no pack has and that
+  would give a plan has to be among them.
 - Real sizes. test/large.py runs 24 packs with 30,000 files, and slow/huge_film.sh adds a file of
   4 GiB. test/withdrawn.py runs as many files with refreshes and withdrawn titles.
 
