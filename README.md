@@ -80,7 +80,7 @@ time and memory, mainly where old packs have to be loaded again and then undone.
   refresh costs many times what its films do. Of 1,200 random catalogs of one chain, 12 took over a
   second, and 5 were stopped after 10. `--by-hand` often helps there.
 - Packs that require and remove each other's files at random, from about 30.
-- Hundreds of missed packs that all write one menu. 192 of them take about 5 seconds.
+- Hundreds of missed packs that all write one menu. 192 of them take a few seconds.
 
 ## Withdrawn titles
 lineup.json may list titles that have to leave the drive. Such a title's *editions* are its entry in

@@ -57,9 +57,6 @@ fn might_hold_before(puzzle: Puzzle) -> List<State> {
 
   var has_grown = true
   while has_grown {
-    invariant covers(puzzle, before, puzzle.start)
-    invariant has_grown or are_passed_on(puzzle, before, puzzle.moves.size)
-
     has_grown = false
     for at in 0..puzzle.moves.size {
       invariant covers(puzzle, before, puzzle.start), has_grown or are_passed_on(puzzle, before, at)
@@ -86,7 +83,6 @@ fn pass_on(puzzle: Puzzle, at: Int, edit before: List<State>) -> Bool {
   after = move.apply(copy before[at])
   var has_grown = false
   for i, next in puzzle.moves {
-    invariant covers(puzzle, before, puzzle.start)
     invariant has_grown
       or (before == old before
         and every j in 0..i { reaches(move, after, puzzle.moves[j], before[j]) })

@@ -34,6 +34,7 @@ pub fn sift(puzzle: Puzzle, state: State, is_allowed: [Bool]) -> Sifted {
 
   var is_left = copy is_allowed, blockers: List<Int?> = List.filled(is_allowed.size, none)
   loop {
+    // No solution that keeps to the allowed moves has lost one of its own.
     invariant is_left.size == puzzle.moves.size, narrows(puzzle, state, is_allowed, is_left)
 
     obtainable = puzzle.grow(copy state, at => is_left[at])

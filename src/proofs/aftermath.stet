@@ -52,7 +52,6 @@ proof fn move_stays_covered(puzzle: Puzzle, before: [State], state: [Bool], at: 
   claim covers(puzzle, before, state_after(puzzle.moves[at], state))
 
   move = puzzle.moves[at]
-  prove holds_all(before[at], move.needs)
   prove is_within(state_after(move, state), state_after(move, before[at]))
 }
 
@@ -66,7 +65,6 @@ proof fn solves_alike(puzzle: Puzzle, other: Puzzle, before: [State], state: [Bo
   if moves.size > 0 and 0 <= moves[0] < puzzle.moves.size {
     move = puzzle.moves[moves[0]]
     if holds_all(state, move.needs) {
-      prove state_after(other.moves[moves[0]], state) == state_after(move, state)
       move_stays_covered(puzzle, before, state, moves[0])
       solves_alike(puzzle, other, before, state_after(move, state), moves[1..])
     }
