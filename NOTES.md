@@ -6,9 +6,9 @@
   the winner decides between 1 and 4. Here the exit code goes by the plan that's printed, so a
   change to the search can change it in such a tie.
 - **Should spaces in a path be written out too?** Only what used to be dropped or replaced is, so a
-  space at the end of a path is printed but can't be seen. There's one exception, for rule 14: before
-  the warning in a list to delete, it would be lost in the gap, so there it's `\u0020`. A path that
-  itself ends with two spaces and that warning's words would still read as a shorter one.
+  space at the end of a path is printed but can't be seen. There's one exception, for rule 14:
+  before the warning in a list to delete, it would be lost in the gap, so there it's `\u0020`. A
+  path that itself ends with two spaces and that warning's words would still read as a shorter one.
 
 ## Rules that must always hold
 1. A pack is proposed only when its required files will be present at that step.

@@ -110,8 +110,8 @@ under a tenth of a second, or just over a second with 30,000 files.
 
 ### Deleting first
 Loading takes hours, and deleting takes seconds. With `--delete-first`, the paths to delete come
-just ahead of the plan, even if there's nothing to load. Work down the report from top to
-bottom. The option works with or without `--by-hand`, and never changes the plan or the exit code.
+just ahead of the plan, even if there's nothing to load. Work down the report from top to bottom.
+The option works with or without `--by-hand`, and never changes the plan or the exit code.
 
     tmp/main --delete-first DRIVE UPDATES
 
@@ -136,9 +136,9 @@ That part of the report then looks like this:
 
 ### Paths with invisible characters
 Wherever the report prints a path, a control character, a line or paragraph separator or a direction
-mark is written as `\u` and four lower-case hex digits, and a backslash as `\\`. Rows still go by the
-real paths' byte order. To delete such a path, put it in `$'…'` in bash, in a UTF-8 locale, with a
-backslash before any `'` in it. Keep any spaces at its ends. For `film\u200e/video`:
+mark is written as `\u` and four lower-case hex digits, and a backslash as `\\`. Rows still go by
+the real paths' byte order. To delete such a path, put it in `$'…'` in bash, in a UTF-8 locale, with
+a backslash before any `'` in it. Keep any spaces at its ends. For `film\u200e/video`:
 
     export LC_ALL=C.UTF-8
     cd DRIVE

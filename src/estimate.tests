@@ -1,7 +1,7 @@
 import ./manifests { Pack }
 import ./catalog { Catalog }
 import ./plan
-import ./samples { files, lineup, pack, survey_of }
+import ./samples { files, films, intact, lineup, pack, survey_of }
 
 fn estimate_for(wanted: Str, packs: [Pack]) -> i128? {
   puzzle = Puzzle(files(wanted), [], packs, survey_of(""))
@@ -58,15 +58,7 @@ test "counts the packs that clean up after others, and those that they require" 
 type Month = Int where 1 <= it <= 24
 type MonthsShown = Int where 1 <= it <= 12
 
-fn films(first: Int, last: Int) -> List<Text> {
-  var paths = List<Text>()
-  for month in max(first, 1)..=last { paths.push("film{month}") }
-  paths
-}
-
-fn listing(paths: [Text], menu: Int) -> Text {
-  paths.map(path => "{path}=1 ").join("") + "menu={menu}"
-}
+fn listing(paths: [Text], menu: Int) -> Text { intact(paths) + "menu={menu}" }
 
 // Each month brings a film and a menu, and removes the film that has had its months. A refresh
 // brings all that's showing, removes all that has retired, and is dearer than all the months.

@@ -1,4 +1,4 @@
-import ./samples { lineup, pack, survey_of }
+import ./samples { films, intact, lineup, pack, survey_of }
 
 fn plan_for(drive: Str, wanted: Str, packs: [Pack], gone: [Text] = []) -> Text {
   catalog = Catalog(lineup([("All", wanted)]), copy packs)
@@ -216,13 +216,6 @@ test "missed months whose packs share a menu aren't tried in every order" (
 }
 
 type MonthOfThreeYears = Int where 1 <= it <= 36
-
-// The films from one month to another.
-fn films(first: Int, last: Int) -> List<Text> {
-  List.filled_by(max(last - max(first, 1) + 1, 0), at => "film{max(first, 1) + at}")
-}
-
-fn intact(paths: [Text]) -> Text { paths.map(path => "{path}=1 ").join("") }
 
 test "a film is soon seen to be out of reach if the way back to this month's menu removes it" (
   kept: MonthOfThreeYears,

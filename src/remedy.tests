@@ -1,13 +1,7 @@
-import ./samples { lineup, pack, survey_of }
+import ./samples { films, intact, lineup, pack, survey_of }
 
 type Quarters = Int where 2 <= it <= 9
 type Film = Int where 1 <= it <= 24
-
-fn films(first: Int, last: Int) -> List<Text> {
-  List.filled_by(max(last - max(first, 1) + 1, 0), at => "film{max(first, 1) + at}")
-}
-
-fn intact(paths: [Text]) -> Text { paths.map(path => "{path}=1 ").join("") }
 
 // Each film is shown for three months, and is then withdrawn unless it's the one that's kept. With
 // a menu, each month requires last month's menu, and refreshes remove nothing. Without one, it

@@ -57,3 +57,13 @@ pub fn survey_of(listing: Str) -> Survey {
   for path, found in files(listing) { survey.findings[path] = :hashed(found) }
   survey
 }
+
+// The paths of the films from one month to another.
+pub fn films(first: Int, last: Int) -> List<Text> {
+  var paths = List<Text>()
+  for month in max(first, 1)..=last { paths.push("film{month}") }
+  paths
+}
+
+// A listing that has the first edition of each of these paths.
+pub fn intact(paths: [Text]) -> Text { paths.map(path => "{path}=1 ").join("") }

@@ -117,5 +117,6 @@ for months in [24, 27]:
     wanted, withdrawn = extended(months, kept=8)
     wanted |= menu(months)
     code, (plan, to_delete, *_) = survey(packs, wanted | films(9, 9), wanted, withdrawn)
-    assert (code, plan) == (4, ["Plan: nothing to load, since the drive has the whole lineup"]), plan
+    assert code == 4, code
+    assert plan == ["Plan: nothing to load, since the drive has the whole lineup"], plan
     assert to_delete == ["Then delete by hand: 1 path", "  c0/f9"], to_delete

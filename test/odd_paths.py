@@ -43,6 +43,7 @@ heading, *rows = sections[3].split("\n")
 assert (code, heading) == (4, f"Then delete by hand: {len(WITHDRAWN)} paths"), (code, heading)
 for row in rows:
     quoted = row[2:].replace("'", "\\'").replace("\\udbff\\ude", "\\x")
-    subprocess.run(["bash", "-ec", f"export LC_ALL=C.UTF-8\ncd drive\nrm -- $'{quoted}'"], check=True)
+    script = f"export LC_ALL=C.UTF-8\ncd drive\nrm -- $'{quoted}'"
+    subprocess.run(["bash", "-ec", script], check=True)
 
 assert survey()[0] == 0
