@@ -69,8 +69,11 @@ loader that runs under `flock DRIVE …` never overlaps with it. If any other pr
 surveyed file meanwhile, the survey gives up. It tells that by the file's size and times, so it can
 miss a write that leaves those alone, such as one through a memory map.
 
-The search is exact, and has no time limit. If the plan's packs do the job in the order of "Packs
-surveyed", they're listed in that order. A few hundred packs that come in chains or stand alone
+Of plans with the same bytes, the one with the fewest packs wins, and of those, any may. If the
+plan's packs do the job in the order of "Packs surveyed", they're listed in that order. Otherwise an
+older pack is put ahead of a newer neighbor wherever the plan still works that way.
+
+The search is exact, has no time limit, and keeps loaders out meanwhile. A few hundred packs that come in chains or stand alone
 usually take under a second. So does a year of four packs a month that all write its menu, or 27
 months of packs and quarterly refreshes with one film's run extended. It can still take exponential
 time and memory, mainly where old packs have to be loaded again and then undone. These can be slow:
@@ -98,6 +101,8 @@ With `--by-hand` it always is, which can save reloading gigabytes to delete one 
   such as `Then delete by hand: 2 paths`. One that also needs a look has a second column,
   `(needs a look first: never delete through a link)`. If it's behind a link, remove the link.
   Deleting through it would delete a file somewhere else.
+- With `--by-hand`, the exit code goes by the plan that's printed. So if two plans tie, and only one
+  leaves a part aboard, the winner decides between 1 and 4.
 - Deleting by hand can leave the pack that brought the file "partly landed", and a label that names
   that pack WRONG. Go by the plan and the exit code: loading the pack again brings the file back.
 - A withdrawn title is playable if every part of one of its editions matches. It's then listed with
@@ -129,7 +134,8 @@ That part of the report then looks like this:
       harbor/audio
 
 - A path stays under `Then delete by hand` if a pack of the plan requires or adds it. Deleted first,
-  it would stop that pack from loading, or come back with it. A list with no paths isn't printed.
+  it would stop that pack from loading, or come back with it. It's listed just once, so a
+  turnaround that's cut short can leave it aboard. A list with no paths isn't printed.
 - A path that the plan's packs clear isn't listed, so it's aboard until they're loaded. With
   `--by-hand` too, no pack is loaded just to clear one.
 - The other sections still describe the drive as it was surveyed.
@@ -146,6 +152,10 @@ a backslash before any `'` in it. Keep any spaces at its ends. For `film\u200e/v
 
 A name's byte that isn't UTF-8, such as E9, is `\udbff\udee9` in a manifest and in the report. For
 bash, write it as `\xe9`.
+
+A space in a path is printed as it is, except at the end of a path to delete that has the warning,
+where it's `\u0020`. So elsewhere a space at the end can't be seen, and a path that itself ends in
+two spaces and the warning's words can be misread as a shorter one.
 
 ## Manifests
 The folder has `lineup.json`, and a `packs/*.json` for each pack. demo/updates has examples. Below,
