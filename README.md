@@ -138,6 +138,7 @@ That part of the report then looks like this:
   turnaround that's cut short can leave it aboard. A list with no paths isn't printed.
 - A path that the plan's packs clear isn't listed, so it's aboard until they're loaded. With
   `--by-hand` too, no pack is loaded just to clear one.
+- With exit code 3 there's no list to delete, though the report shows what's aboard.
 - The other sections still describe the drive as it was surveyed.
 
 ### Paths with invisible characters
@@ -181,7 +182,8 @@ part of one of its editions with the same contents.
 FAT and exFAT drives ignore case. So on every drive, the manifests are refused if two differently
 spelled paths anywhere in them are the same when case is ignored, or if one is then a folder of the
 other, as with `Film` and `film/a`. `Film/a` beside `film/b` is accepted. Only the letters A to Z
-count: `É` and `é` are taken for two files, though such a drive may take them for one.
+count: `É` and `é` are taken for two files, though such a drive may take them for one. The same
+goes for `film` and `film.`, since Linux's FAT and exFAT drivers usually drop a dot that ends a name.
 
 ## What's proved, and what isn't
 The proofs start from the manifests as they were read, and from what the survey found at each path.
