@@ -1,4 +1,5 @@
-// These tests run the real main on a simulated machine.
+// These tests run the real main on a simulated machine, where d is the drive and u has the
+// manifests. The tests in scenes/ use the same helpers, and have a file for each topic.
 import file_details
 import json
 import random
@@ -9,8 +10,32 @@ import server/scenarios {
 import ./manifests { Files, Lineup, Pack }
 import ./samples { content, lineup, pack, titles }
 
+pub fn with_empty_drive(scene: fn()) {
+  scenarios.run(main, autostart: false, files: [("d/unrelated", "")], scene)
+}
+
+pub fn write_manifests(wanted: Lineup, packs: [Pack]) {
+  write_file("u/lineup.json", json.encode(wanted))
+  for each_pack in packs {
+    write_file("u/packs/{each_pack.name}.json", json.encode(each_pack))
+  }
+}
+
+// Sets up these manifests, and a drive with the files in `listing`.
+pub fn with_updates(wanted: Lineup, packs: [Pack], listing: Str, scene: fn()) {
+  with_empty_drive(() => {
+    write_manifests(wanted, packs)
+    for word in listing.words() {
+      (path, text) = word.cut('=')
+      write_file("d/{path}", text else "")
+    }
+
+    scene()
+  })
+}
+
 // Sets up three months of updates, and a drive with the files in `listing`.
-fn with_drive(listing: Str, scene: fn()) {
+pub fn with_drive(listing: Str, scene: fn()) {
   nov = Pack {
     ..pack("nov", 900, adds: "old=o song=s", month: 1),
     titles: titles([("Old", "old=o")]),
@@ -21,22 +46,6 @@ fn with_drive(listing: Str, scene: fn()) {
   wanted =
     lineup([("Song", "song=s"), ("Film", "film/video=vvv film/audio=aaa"), ("Show", "show=w")])
   with_updates(wanted, [nov, dec, jan], listing, scene)
-}
-
-fn with_updates(wanted: Lineup, packs: [Pack], listing: Str, scene: fn()) {
-  with_empty_drive(() => {
-    write_file("u/lineup.json", json.encode(wanted))
-    for each_pack in packs {
-      write_file("u/packs/{each_pack.name}.json", json.encode(each_pack))
-    }
-
-    for word in listing.words() {
-      (path, text) = word.cut('=')
-      write_file("d/{path}", text else "")
-    }
-
-    scene()
-  })
 }
 
 test "reports on a drive that got half an update" with scenarios {
@@ -190,104 +199,6 @@ test "so does trouble on a drive that's up to date, but not a file that's wrong 
           Film
 
         """,
-    }
-  })
-}
-
-fn label_line(text: Str) -> Text {
-  write_file("d/VERSION", text)
-  run_command("d u").stdout.lines()[1].trim()
-}
-
-test "the label is set beside what the survey found" with scenarios {
-  with_drive("old=o song=s", () => {
-    expect run_command("d u").stdout.starts_with("Version label\n  none\n")
-    expect label_line("nov\r\n") == "nov (this month's is jan)"
-    expect label_line("dec") == "dec (WRONG: that pack didn't land)"
-    expect label_line("nov".pad_end(4096)) == "nov (this month's is jan)"
-    expect label_line("nov".pad_end(4097)).starts_with("can't be read")
-    write_file("d/film/video", "vvv")
-    expect label_line("dec") == "dec (WRONG: that pack only partly landed)"
-    write_file("d/film/audio", "aaa")
-    write_file("d/show", "w")
-    expect label_line("dec") == "dec (WRONG: the drive has the whole jan lineup)"
-    expect label_line("jan") == "jan (the survey agrees)"
-  })
-}
-
-test "a label may name the last pack that landed" with scenarios {
-  packs = [
-    pack("jan-full", 900, adds: "Film/a=a film/b=b"),
-    pack("feb", 20, adds: "next/video=next", month: 2),
-  ]
-
-  wanted = lineup([("Film", "Film/a=a film/b=b")])
-  with_updates(wanted, packs, "VERSION=jan-full Film/a=a film/b=b", () => {
-    expect run_command("d u") == CommandResult {
-      exit_code: 0,
-      stdout: """
-        Version label
-          jan-full (the survey agrees)
-
-        Packs surveyed: 2
-          jan-full  landed      2 of 2 in place
-          feb       not landed  0 of 1 in place
-
-        Plan: nothing to load, since the drive has the whole lineup
-
-        Playable today: 1 title
-          Film
-
-        """,
-    }
-  })
-}
-
-test "but not one that another has followed" with scenarios {
-  packs = [
-    pack("dec-full", 900, adds: "film/video=film"),
-    pack("jan", 20, adds: "new/video=new", month: 2),
-  ]
-
-  wanted = lineup([("Film", "film/video=film"), ("New", "new/video=new")])
-  with_updates(wanted, packs, "VERSION=dec-full film/video=film new/video=new", () => {
-    expect run_command("d u") == CommandResult {
-      exit_code: 0,
-      stdout: """
-        Version label
-          dec-full (WRONG: the drive has the whole jan lineup)
-
-        Packs surveyed: 2
-          dec-full  landed  1 of 1 in place
-          jan       landed  1 of 1 in place
-
-        Plan: nothing to load, since the drive has the whole lineup
-
-        Playable today: 2 titles
-          Film
-          New
-
-        """,
-    }
-  })
-}
-
-test "a label that begins with a byte-order mark reads as one without" with scenarios {
-  with_drive("song=s film/video=vvv film/audio=aaa show=w", () => {
-    expect label_line("\u{feff}jan\r\n") == "jan (the survey agrees)"
-  })
-}
-
-test "no label changes the exit code, or any line but its own" with scenarios {
-  listing = each("", "old=o song=s film/video=vvv", "song=s film/video=vvv film/audio=aaa show=w")
-  with_drive(listing, () => {
-    unlabeled = run_command("d u")
-    for text in ["jan", "dec", "", "jan\nPlan: nothing to load", "jan".repeat(2000)] {
-      write_file("d/VERSION", text)
-      labeled = run_command("d u")
-      expect labeled.exit_code == unlabeled.exit_code
-      expect labeled.stdout.lines().size == unlabeled.stdout.lines().size
-      expect labeled.stdout.lines()[2..] == unlabeled.stdout.lines()[2..]
     }
   })
 }
@@ -464,11 +375,7 @@ fn check_report(seed: Int) -> Int {
   for at in 0..5 { packs.push(draw_pack(edit rng, "p{at}")) }
   packs[0].titles = titles([("Old", parts[3][..]), ("Two", "b=one")])
 
-  write_file("u/lineup.json", json.encode(wanted))
-  for each_pack in packs {
-    write_file("u/packs/{each_pack.name}.json", json.encode(each_pack))
-  }
-
+  write_manifests(wanted, packs)
   for part in parts {
     (path, some(right)) = part.cut('=') else panic("a part has an =")
     write_file("d/{path}", ["", "bad", "two", right, right, right][rng.below(6)])
@@ -554,12 +461,11 @@ fn check_losses(seed: Int) -> Int {
     var drawn = draw_pack(edit rng, "p{at}")
     drawn.adds["new"] = content("one")
     packs.push(drawn)
-    write_file("u/packs/{drawn.name}.json", json.encode(drawn))
   }
 
   // The titles share a part, and don't have theirs in byte order.
   wanted = lineup([("One", "film/c=one b=one"), ("Two", "new=one b=one a=one")])
-  write_file("u/lineup.json", json.encode(wanted))
+  write_manifests(wanted, packs)
   for path in paths {
     write_file("d/{path}", if rng.below(6) == 0 { "two" } else { "one" })
   }
@@ -658,21 +564,6 @@ test "a path needs a look just when something is in its way, whichever list name
     } else {
       expect sections[2] == "Needs a look: 1 path\n  a/b/c  {trouble}"
     }
-  })
-}
-
-fn with_empty_drive(scene: fn()) {
-  scenarios.run(main, autostart: false, files: [("d/unrelated", "")], scene)
-}
-
-test "any bytes in the label take up one line, and change no other" (text: List<u8>)
-    with scenarios {
-  with_drive("old=o song=s film/video=vvv", () => {
-    unlabeled = run_command("d u")
-    write_file("d/VERSION", concat(["jan", text, "\r\nPlan"]))
-    labeled = run_command("d u")
-    expect labeled.exit_code == unlabeled.exit_code and not labeled.stdout.has('\r')
-    expect labeled.stdout.lines()[2..] == unlabeled.stdout.lines()[2..]
   })
 }
 
@@ -1010,9 +901,6 @@ fn check_withdrawal(seed: Int, by_hand: Bool, delete_first: Bool = false) -> Com
     ("Older", wanted.withdrawn["Older"]),
     ("Old", packs[0].titles["Old"]),
   ]
-  for each_pack in packs {
-    write_file("u/packs/{each_pack.name}.json", json.encode(each_pack))
-  }
 
   // Half of the drives have nothing outside the lineup, so that each exit code comes up.
   is_tidy = rng.below(2) == 0
@@ -1022,11 +910,11 @@ fn check_withdrawal(seed: Int, by_hand: Bool, delete_first: Bool = false) -> Com
   }
 
   write_file("d/VERSION", "jan")
-  write_file("u/lineup.json", json.encode(Lineup { ..wanted, withdrawn: Map() }))
+  write_manifests(Lineup { ..wanted, withdrawn: Map() }, packs)
   unlisted = run_command("d u")
   expect run_command("--by-hand d u") == unlisted
 
-  write_file("u/lineup.json", json.encode(wanted))
+  write_manifests(wanted, packs)
   command = if by_hand { "--by-hand d u" } else { "d u" }
   result = run_command(if delete_first { "--delete-first {command}" } else { command })
   if delete_first { check_moved(result, run_command(command)) }
