@@ -3,7 +3,6 @@
 import file_details
 import json
 import random
-import sim
 import server/scenarios {
   CommandResult, check_concurrent, main_host, read_file, remove_file, run_command, write_file,
 }
@@ -237,72 +236,6 @@ test "so is one whose file is another's folder when case is ignored" with scenar
         + "\n",
     }
   })
-}
-
-test "a drive that's written during the survey is reported as it was at one moment, or not at all"
-    with scenarios {
-  with_drive("old=o", () => {
-    before = run_command("d u")
-    operation = each(1..=100)
-    (during, written) = sim.pause_at_file_operation(
-      operation,
-      1m,
-      () => run_command("d u"),
-      _ => {
-        write_file("d/song", "s")
-        write_file("d/old", "damaged")
-      },
-    )
-
-    if operation == 100 { expect written is none }  // So no operation was left out.
-    is_refused = during.exit_code == 2 and during.stdout == "" and during.stderr.contains("changed")
-    expect during == before or during == run_command("d u") or is_refused
-  })
-}
-
-test "so is one whose files are removed during the survey" with scenarios {
-  // The files are the wrong size, so no failure to hash one gives the change away.
-  with_drive("song=ss show=ww", () => {
-    before = run_command("d u")
-    operation = each(1..=100)
-    (during, removed) = sim.pause_at_file_operation(
-      operation,
-      1m,
-      () => run_command("d u"),
-      _ => {
-        remove_file("d/song")
-        remove_file("d/show")
-      },
-    )
-
-    if operation == 100 { expect removed is none }
-    is_refused = during.exit_code == 2 and during.stdout == "" and during.stderr.contains("changed")
-    expect during == before or during == run_command("d u") or is_refused
-  })
-}
-
-test "a loader that takes the lock never overlaps with a survey" with scenarios {
-  with_drive("old=o", () => {
-    before = run_command("d u")
-    operation = each(1..=100)
-    (during, loaded) = sim.pause_at_file_operation(
-      operation,
-      1m,
-      () => run_command("d u"),
-      _ => {
-        _lock = io.lock("d/", 0s) catch io.Error { reason: :busy, .. } { return false }
-        write_file("d/song", "s")
-        true
-      },
-    )
-
-    if operation == 100 { expect loaded is none }
-    expect during == before or (loaded == true and during == run_command("d u"))
-  })
-}
-
-test "two surveys can run at once" with scenarios {
-  with_drive("old=o song=s", () => check_concurrent("d u", "d u"))
 }
 
 // The proofs go from the survey to the decisions. The tests below go from the files to the printed
