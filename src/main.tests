@@ -8,6 +8,8 @@ import server/scenarios {
 }
 import ./manifests { Files, Lineup, Pack }
 import ./samples { content, lineup, pack, titles }
+import ./scenes/drawing { draw_listing, draw_pack, draw_packs, editions, paths }
+import ./scenes/technician { follow_plan, is_on_drive, paths_under, rows_under }
 
 pub fn with_empty_drive(scene: fn()) {
   scenarios.run(main, autostart: false, files: [("d/unrelated", "")], scene)
@@ -235,154 +237,6 @@ test "so is one whose file is another's folder when case is ignored" with scenar
         + `but it's a folder of "film/a" on a drive that ignores case`
         + "\n",
     }
-  })
-}
-
-// The proofs go from the survey to the decisions. The tests below go from the files to the printed
-// words, and judge those by the files alone.
-
-const paths: List<Text> = ["a", "b", "film/c", "film/d"]
-
-// Two editions have the same size, so that only the hash tells them apart.
-const editions: List<Text> = ["one", "one", "two", "three"]
-
-fn draw_listing(edit rng: random.Rng, texts: [Text], percent: Int) -> Text {
-  var listing = ""
-  for path in paths {
-    if rng.below(100) < percent { listing.add("{path}={texts[rng.below(texts.size)]} ") }
-  }
-
-  listing
-}
-
-fn draw_pack(edit rng: random.Rng, name: Str) -> Pack {
-  adds = draw_listing(edit rng, editions, 50)
-  removed = paths[rng.below(paths.size)]
-  removes = if adds.contains("{removed}=") { "" } else { removed }
-  pack(name, rng.below(9), draw_listing(edit rng, editions, 10), adds, removes, 1 + rng.below(3))
-}
-
-fn is_on_drive(files: Files) -> Bool {
-  files.all((path, wanted) => read_file("d/{path}") is some(text) and content(text) == wanted)
-}
-
-// The words of each line in the section that has this heading, or nothing if there's no such one.
-fn rows_under(heading: Str, printed: Str) -> List<List<Text>> {
-  for section in printed.split_text("\n\n") {
-    if section.starts_with(heading) {
-      return section.lines()[1..].map(line => line.words().map(word => copy word))
-    }
-  }
-
-  []
-}
-
-// Loads the packs as the printed plan says to.
-fn follow_plan(printed: Str, packs: [Pack]) {
-  var total = 0
-  for row in rows_under("Plan", printed) {
-    step = packs.first_where(known => known.name == row[1]) else panic("no such pack")
-    expect is_on_drive(step.requires) and row[2] == "{step.bytes}"
-    total += step.bytes
-    for path in step.removes {
-      if read_file("d/{path}") is not none { remove_file("d/{path}") }
-    }
-
-    for path, added in step.adds {
-      write_file(
-        "d/{path}",
-        editions.first_where(text => content(text) == added) else panic("no such edition"),
-      )
-    }
-  }
-
-  expect printed.contains(", {total} byte")
-}
-
-// Runs the program on a random drive and catalog, and returns its exit code.
-fn check_report(seed: Int) -> Int {
-  var rng = random.new(seed), parts = List<Text>()
-  for path in paths { parts.push("{path}={editions[rng.below(3)]}") }
-  wanted = lineup([("One", parts[0][..]), ("Two", parts[..3].join(" ")[..])])
-  var packs = List<Pack>()
-  for at in 0..5 { packs.push(draw_pack(edit rng, "p{at}")) }
-  packs[0].titles = titles([("Old", parts[3][..]), ("Two", "b=one")])
-
-  write_manifests(wanted, packs)
-  for part in parts {
-    (path, some(right)) = part.cut('=') else panic("a part has an =")
-    write_file("d/{path}", ["", "bad", "two", right, right, right][rng.below(6)])
-    if rng.below(6) == 0 { remove_file("d/{path}") }
-  }
-
-  before = paths.map(path => read_file("d/{path}"))
-  result = run_command("d u")
-  expect paths.map(path => read_file("d/{path}")) == before
-
-  var playable = wanted.titles.filter((_, files) => is_on_drive(files)).keys()
-  expect (result.exit_code == 0) == (playable.size == 2)
-  expect rows_under("Not playable", result.stdout)
-    .map(row => row[0])
-    .all(name => not playable.has(name))
-  if is_on_drive(packs[0].titles["Old"]) { playable.push("Old") }
-  expect rows_under("Playable", result.stdout).map(row => row[0]) == playable
-
-  if result.exit_code == 1 {
-    follow_plan(result.stdout, packs)
-    expect wanted.titles.all((_, files) => is_on_drive(files))
-    expect run_command("d u").exit_code == 0
-  }
-
-  result.exit_code
-}
-
-test "the printed titles are the playable ones, and the printed plan works" (seed: Int)
-    with scenarios {
-  with_empty_drive(() => { _ = check_report(seed) })
-}
-
-test "those hold on drives that are up to date, behind and out of reach" with scenarios {
-  set_time_limit(120s)
-  with_empty_drive(() => {
-    codes = List.filled_by(150, seed => check_report(seed))
-    expect [0, 1, 3].all(code => codes.count(found => found == code) >= 10)
-    expect not codes.has(2)
-  })
-}
-
-// One path in ten has a letter changed to a capital.
-fn draw_spelling(edit rng: random.Rng, path: Str) -> Text {
-  if rng.below(10) > 0 { return path }
-  letter = path[rng.below(path.size)..][..1]
-  path.replace(letter, letter.upper_ascii())
-}
-
-fn respell_files(edit rng: random.Rng, files: Files) -> Files {
-  var respelled: Files = Map()
-  for path, listed in files { respelled[draw_spelling(edit rng, path)] = listed }
-  respelled
-}
-
-test "following a plan leaves the whole lineup on a drive that ignores case" with scenarios {
-  set_time_limit(120s)
-  var rng = random.new(each(0..300)), packs = List<Pack>()
-  for at in 0..3 {
-    drawn = draw_pack(edit rng, "p{at}")
-    packs.push(Pack {
-      ..drawn,
-      requires: respell_files(edit rng, drawn.requires),
-      adds: respell_files(edit rng, drawn.adds),
-      removes: Set.of(drawn.removes.keys().map(path => draw_spelling(edit rng, path))),
-    })
-  }
-
-  wanted = lineup([("All", "a=one b=one film/c=one")])
-  with_updates(wanted, packs, draw_listing(edit rng, ["one"], 70), () => {
-    main_host().edit_disk(disk => { disk.ignores_case = true })
-    result = run_command("d u")
-    if result.exit_code == 1 { follow_plan(result.stdout, packs) }
-    if result.exit_code <= 1 { expect is_on_drive(wanted.titles["All"]) }
-    if result.exit_code == 2 { expect result.stderr.contains("ignores case") }
   })
 }
 
@@ -794,10 +648,6 @@ fn rows_aboard(editions_by_title: [(Text, Files)], wanted: Files) -> List<List<T
   rows.sorted()
 }
 
-fn paths_under(heading: Str, printed: Str) -> List<Text> {
-  rows_under(heading, printed).map(row => row[0])
-}
-
 fn other_sections(printed: Str) -> List<Text> {
   printed.split_text("\n\n").map(text => copy text).filter(text => not text.contains("by hand"))
 }
@@ -821,8 +671,7 @@ fn check_moved(early: CommandResult, plain: CommandResult) {
 // Runs the program on a random drive with withdrawn titles, does as it says, and returns what it
 // said.
 fn check_withdrawal(seed: Int, by_hand: Bool, delete_first: Bool = false) -> CommandResult {
-  var rng = random.new(seed), packs = List<Pack>()
-  for at in 0..5 { packs.push(draw_pack(edit rng, "p{at}")) }
+  var rng = random.new(seed), packs = draw_packs(edit rng, 5)
 
   // Each edition has a part that the lineup lacks, so none is refused.
   listings =
