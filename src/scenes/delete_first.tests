@@ -1,9 +1,10 @@
 // The option --delete-first.
 import server/scenarios { CommandResult, run_command }
-import ../main { harbor, with_updates }
+import ../main { with_updates }
 import ../manifests { Lineup, Pack }
 import ../samples { lineup, pack }
 import ./needs_a_look { warning }
+import ./withdrawn_titles { harbor }
 
 const attic = "attic/video=attic"
 
