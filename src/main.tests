@@ -1,14 +1,9 @@
 // These tests run the real main on a simulated machine, where d is the drive and u has the
 // manifests. The tests in scenes/ use the same helpers, and have a file for each topic.
 import json
-import random
-import server/scenarios {
-  CommandResult, check_concurrent, main_host, read_file, remove_file, run_command, write_file,
-}
-import ./manifests { Files, Lineup, Pack }
+import server/scenarios { CommandResult, run_command, write_file }
+import ./manifests { Lineup, Pack }
 import ./samples { content, lineup, pack, titles }
-import ./scenes/drawing { draw_listing, draw_pack, draw_packs, editions, paths }
-import ./scenes/technician { follow_plan, is_on_drive, paths_under, rows_under }
 
 pub fn with_empty_drive(scene: fn()) {
   scenarios.run(main, autostart: false, files: [("d/unrelated", "")], scene)
@@ -118,129 +113,6 @@ test "so is one whose file is another's folder when case is ignored" with scenar
       stderr: `seatback: the manifests use "Film" as a file, `
         + `but it's a folder of "film/a" on a drive that ignores case`
         + "\n",
-    }
-  })
-}
-
-// The rows that "Withdrawn, still aboard" should have for these editions, going by the files.
-fn rows_aboard(editions_by_title: [(Text, Files)], wanted: Files) -> List<List<Text>> {
-  var rows = List<List<Text>>()
-  for (title, parts) in editions_by_title {
-    for path, part in parts {
-      text = read_file("d/{path}") else continue
-      if not wanted.has(path) or (content(text) == part and content(text) != wanted[path]) {
-        rows.push_unique([title, path])
-      }
-    }
-  }
-
-  rows.sorted()
-}
-
-fn other_sections(printed: Str) -> List<Text> {
-  printed.split_text("\n\n").map(text => copy text).filter(text => not text.contains("by hand"))
-}
-
-// Checks that --delete-first has moved paths ahead of the plan, and has changed nothing else.
-fn check_moved(early: CommandResult, plain: CommandResult) {
-  first = paths_under("First delete", early.stdout)
-  if first.is_empty() {
-    expect early == plain
-    return
-  }
-
-  expect early.exit_code == plain.exit_code
-  expect other_sections(early.stdout) == other_sections(plain.stdout)
-  expect early.stdout.split_text("\n\n").list()[2].starts_with("First delete")
-  expect first.is_sorted()
-  expect (first + paths_under("Then delete", early.stdout)).sorted()
-    == paths_under("Then delete", plain.stdout)
-}
-
-// Runs the program on a random drive with withdrawn titles, does as it says, and returns what it
-// said.
-fn check_withdrawal(seed: Int, by_hand: Bool, delete_first: Bool = false) -> CommandResult {
-  var rng = random.new(seed), packs = draw_packs(edit rng, 5)
-
-  // Each edition has a part that the lineup lacks, so none is refused.
-  listings =
-    ["film/c=one", "a=two", "film/d=three"].map(own => draw_listing(edit rng, editions, 25) + own)
-  wanted = lineup([("Film", "a=one b=one")], [("Old", listings[0][..]), ("Older", listings[1][..])])
-  packs[0].titles = titles([("Old", listings[2][..])])
-  withdrawn: List<(Text, Files)> = [
-    ("Old", wanted.withdrawn["Old"]),
-    ("Older", wanted.withdrawn["Older"]),
-    ("Old", packs[0].titles["Old"]),
-  ]
-
-  // Half of the drives have nothing outside the lineup, so that each exit code comes up.
-  is_tidy = rng.below(2) == 0
-  for path in paths {
-    write_file("d/{path}", ["", "two", "three", "one", "one", "one"][rng.below(6)])
-    if rng.below(6) == 0 or (is_tidy and not wanted.files().has(path)) { remove_file("d/{path}") }
-  }
-
-  write_file("d/VERSION", "jan")
-  write_manifests(Lineup { ..wanted, withdrawn: Map() }, packs)
-  unlisted = run_command("d u")
-  expect run_command("--by-hand d u") == unlisted
-
-  write_manifests(wanted, packs)
-  command = if by_hand { "--by-hand d u" } else { "d u" }
-  result = run_command(if delete_first { "--delete-first {command}" } else { command })
-  if delete_first { check_moved(result, run_command(command)) }
-  CommandResult { exit_code, stdout, .. } = result
-  aboard = rows_aboard(withdrawn, wanted.files())
-  expect rows_under("Withdrawn", stdout) == aboard
-  expect (exit_code == 0) == (is_on_drive(wanted.files()) and aboard.is_empty())
-  expect stdout.contains("the survey agrees") == (exit_code == 0)
-  expect (exit_code == 3) == (unlisted.exit_code == 3)
-  expect rows_under("Packs", stdout) == rows_under("Packs", unlisted.stdout)
-  if by_hand or exit_code != 1 {
-    expect rows_under("Plan", stdout) == rows_under("Plan", unlisted.stdout)
-  }
-
-  for title in ["Old", "Older"] {
-    expect rows_under("Playable", stdout).has([title, "(WITHDRAWN)"])
-      == withdrawn.any(((name, parts)) => name == title and is_on_drive(parts))
-  }
-
-  (first, to_delete) = (paths_under("First delete", stdout), paths_under("Then delete", stdout))
-  expect delete_first or first.is_empty()
-  expect (exit_code == 4) == not (first + to_delete).is_empty()
-  if exit_code == 3 { return result }
-
-  for path in first { remove_file("d/{path}") }
-  if not stdout.contains("nothing to load") { follow_plan(stdout, packs) }
-  expect to_delete
-    == Set.of(rows_aboard(withdrawn, wanted.files()).map(row => row[1])).keys().sorted()
-  for path in to_delete { remove_file("d/{path}") }
-  expect is_on_drive(wanted.files()) and not withdrawn.any(((_, parts)) => is_on_drive(parts))
-  expect run_command("d u").exit_code == 0
-  result
-}
-
-test "doing as the report says leaves the whole lineup, and nothing that's withdrawn"
-    with scenarios {
-  set_time_limit(120s)
-  by_hand = each(false, true)
-  with_empty_drive(() => {
-    codes = List.filled_by(120, seed => check_withdrawal(seed, by_hand).exit_code)
-    for code in [0, 1, 3, 4] { expect codes.count(found => found == code) >= 5 }
-  })
-}
-
-test "so does working down it from top to bottom with --delete-first" with scenarios {
-  set_time_limit(120s)
-  by_hand = each(false, true)
-  with_empty_drive(() => {
-    results = List.filled_by(200, seed => check_withdrawal(seed, by_hand, delete_first: true))
-    lists = results.map(result => {
-      (result.stdout.contains("First delete"), result.stdout.contains("Then delete"))
-    })
-
-    for kind in [(true, false), (false, true), (true, true)] {
-      expect lists.count(found => found == kind) >= 3
     }
   })
 }
