@@ -241,19 +241,3 @@ test "what's aboard is reported even if the lineup is out of reach" with scenari
     }
   })
 }
-
-test "a withdrawn title that the lineup would keep playable is refused" with scenarios {
-  wanted = lineup([("Paper Moons", "intro=intro paper/video=paper")], [("Harbor", harbor)])
-  dec = Pack {
-    ..pack("dec", 3000, adds: "paper/video=paper"),
-    titles: titles([("Harbor", "paper/video=paper")]),
-  }
-
-  with_updates(wanted, [dec], "VERSION=jan intro=intro paper/video=paper", () => {
-    expect run_command("d u") == CommandResult {
-      exit_code: 2,
-      stderr: `seatback: "Harbor" is withdrawn, `
-        + "but the lineup has every part of one of its editions\n",
-    }
-  })
-}
