@@ -80,3 +80,126 @@ test "a drive that's up to date exits with 0" with scenarios {
     expect result.stdout.ends_with("Playable today: 3 titles\n  Film\n  Show\n  Song\n")
   })
 }
+
+test "a drive can be surveyed with no label, and with no manifest in packs/" with scenarios {
+  film = "film/audio=audio film/video=video"
+  with_updates(lineup([("Film", film)]), [], film, () => {
+    write_file("u/packs/._jan.json", "left by a Mac")
+    write_file("u/packs/jan.tar", "the pack itself")
+    expect run_command("d u") == CommandResult {
+      exit_code: 0,
+      stdout: """
+        Version label
+          none
+
+        Packs surveyed: 0
+
+        Plan: nothing to load, since the drive has the whole lineup
+
+        Playable today: 1 title
+          Film
+
+        """,
+    }
+  })
+}
+
+test "a pack that's loaded twice is listed and counted twice" with scenarios {
+  wanted = lineup([("Extra", "extra/video=extra"), ("Film", "film/video=one")])
+  packs = [
+    pack("base", 1000, adds: "film/video=one"),
+    pack("patch", 200, "film/video=one", "film/video=two extra/video=extra", month: 2),
+  ]
+
+  with_updates(wanted, packs, "", () => {
+    write_file("d/VERSION", "\u{feff}patch\r\n")
+    expect run_command("d u") == CommandResult {
+      exit_code: 1,
+      stdout: """
+        Version label
+          patch (WRONG: that pack didn't land)
+
+        Packs surveyed: 2
+          base   not landed  0 of 1 in place
+          patch  not landed  0 of 2 in place
+
+        Plan: 3 packs, 2,200 bytes
+          1.  base   1,000 bytes
+          2.  patch  200 bytes
+          3.  base   1,000 bytes
+
+        Playable today: 0 titles
+
+        Not playable: 2 titles
+          Extra  extra/video  missing
+          Film   film/video   missing
+
+        """,
+    }
+  })
+}
+
+test "a pack of no bytes isn't in the plan if one pack does it all for as little" with scenarios {
+  film = "film/audio=audio film/video=video"
+  packs = [
+    pack("audio", 0, adds: "film/audio=audio"),
+    pack("both", 1, adds: film, month: 2),
+    pack("video", 1, adds: "film/video=video", month: 3),
+  ]
+
+  with_updates(lineup([("Film", film)]), packs, "VERSION=oct", () => {
+    expect run_command("d u") == CommandResult {
+      exit_code: 1,
+      stdout: """
+        Version label
+          oct (this month's is jan)
+
+        Packs surveyed: 3
+          audio  not landed  0 of 1 in place
+          both   not landed  0 of 2 in place
+          video  not landed  0 of 1 in place
+
+        Plan: 1 pack, 1 byte
+          1.  both  1 byte
+
+        Playable today: 0 titles
+
+        Not playable: 1 title
+          Film  film/audio  missing
+          Film  film/video  missing
+
+        """,
+    }
+  })
+}
+
+test "a pack is partly landed once another of its day has replaced one of its files"
+    with scenarios {
+  wanted = lineup([("Film", "film/video=video"), ("Menu", "menu=2"), ("Song", "song/audio=song")])
+  packs = [
+    pack("jan-films", 3000, adds: "film/video=video menu=1"),
+    pack("jan-songs", 500, adds: "song/audio=song menu=2"),
+  ]
+
+  with_updates(wanted, packs, "VERSION=jan film/video=video song/audio=song menu=2", () => {
+    expect run_command("d u") == CommandResult {
+      exit_code: 0,
+      stdout: """
+        Version label
+          jan (the survey agrees)
+
+        Packs surveyed: 2
+          jan-films  partly landed  1 of 2 in place
+          jan-songs  landed         2 of 2 in place
+
+        Plan: nothing to load, since the drive has the whole lineup
+
+        Playable today: 3 titles
+          Film
+          Menu
+          Song
+
+        """,
+    }
+  })
+}

@@ -111,3 +111,30 @@ test "any bytes in the label take up one line, and change no other" (text: List<
     expect labeled.stdout.lines()[2..] == unlabeled.stdout.lines()[2..]
   })
 }
+
+test "a label is wrong if a file of its pack has the right size and the wrong contents"
+    with scenarios {
+  film = "film/audio=audio film/video=video"
+  listing = "VERSION=dec film/audio=audio film/video=vidXo"
+  with_updates(lineup([("Film", film)]), [pack("dec", 4000, adds: film)], listing, () => {
+    expect run_command("d u") == CommandResult {
+      exit_code: 1,
+      stdout: """
+        Version label
+          dec (WRONG: that pack only partly landed)
+
+        Packs surveyed: 1
+          dec  partly landed  1 of 2 in place
+
+        Plan: 1 pack, 4,000 bytes
+          1.  dec  4,000 bytes
+
+        Playable today: 0 titles
+
+        Not playable: 1 title
+          Film  film/video  wrong contents
+
+        """,
+    }
+  })
+}

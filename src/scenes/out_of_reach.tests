@@ -18,6 +18,45 @@ test "a lineup that's out of reach exits with 3, and says what's lacking" with s
   })
 }
 
+test "a lacking file is named behind a chain of packs, but not where another pack will do"
+    with scenarios {
+  wanted = lineup([("Film", "film/audio=audio film/video=video"), ("Song", "song/audio=song")])
+  packs = [
+    pack("dec", 1000, "nov/index=index", "dec/index=dec"),
+    pack("jan", 1000, "dec/index=dec", "film/video=video", month: 2),
+    pack("songs", 100, adds: "song/audio=song", month: 3),
+    pack("songs-patch", 10, "song/old=old", "song/audio=song", month: 4),
+  ]
+
+  with_updates(wanted, packs, "VERSION=nov nov/index=cut", () => {
+    expect run_command("d u") == CommandResult {
+      exit_code: 3,
+      stdout: """
+        Version label
+          nov (this month's is jan)
+
+        Packs surveyed: 4
+          dec          not landed  0 of 1 in place
+          jan          not landed  0 of 1 in place
+          songs        not landed  0 of 1 in place
+          songs-patch  not landed  0 of 1 in place
+
+        Plan: no sequence of these packs reaches the lineup
+          film/audio  the lineup needs it, the drive has no good copy, and no pack adds one
+          nov/index   dec needs it, the drive has no good copy, and no pack adds one
+
+        Playable today: 0 titles
+
+        Not playable: 2 titles
+          Film  film/audio  missing
+          Film  film/video  missing
+          Song  song/audio  missing
+
+        """,
+    }
+  })
+}
+
 test "when packs undo each other, the report says what's lost" with scenarios {
   wanted = lineup([
     ("Classic", "classic/video=classic classic/audio=sound"),
