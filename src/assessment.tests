@@ -52,12 +52,12 @@ test "wherever a path is printed, it reads back as that path" (
   check_printed(mention, path)
 }
 
-test "so does one that only looks like an escape, or that has one beside hex digits" {
+test "a path that only looks like an escape, or has one beside hex digits, reads back as itself" {
   path = each(`\`, `\\`, `\u200e`, "\\\u{200e}", "\u{200e}0e", "\u{fffd}", "\r\n", "\u{10fe80}80")
   check_printed(each(Mention.all), path)
 }
 
-test "so does a path with any character at all" {
+test "a path with any character at all reads back as itself" {
   set_time_limit(120s)
   var path = ""
   for code in 1..=0x10ffff {

@@ -24,7 +24,7 @@ test "a file is missing even if its folder is missing too, or is a file" {
   expect finding_at(each("film/audio", "other/audio", "film/video/audio")) == :missing
 }
 
-test "so is one in a folder that can be searched but not listed" {
+test "a file is missing even in a folder that can be searched but not listed" {
   Fs.write_file("d/film/video", "abc")
   file_details.chmod("d/film", 0o100)
   expect finding_at("film/audio") == :missing
@@ -52,7 +52,7 @@ test "trouble that isn't the file's ends the survey" {
   expect finding_at("video") fails io.Error { reason: :too_many, .. }
 }
 
-test "so does trouble in looking a file up, which mustn't pass for a missing file" {
+test "trouble in looking a file up ends the survey, and doesn't pass for a missing file" {
   Fs.write_file("d/video", "abc")
   top = io.Folder.open_to_read("d")
   FileInfo.stat.answer_next(:failed(:too_many))

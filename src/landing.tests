@@ -57,12 +57,12 @@ test "a menu that two packs failed to replace counts against both" {
   expect verdicts(months(), "a=1 b=1 c=1 menu=1") == "landed partial partial absent"
 }
 
-test "it does so even if the pack that brought the old menu is no longer in the catalog" {
+test "an old menu counts against each pack that failed to replace it, even if no pack adds it" {
   packs = [pack(requires: "menu=1", adds: "b=1 menu=2"), pack(adds: "c=1 menu=3", month: 2)]
   expect verdicts(packs, "b=1 c=1 menu=1") == "partial partial"
 }
 
-test "an old edition that's known only as a part of a title isn't damage either" {
+test "an old edition that's known only as a part of a title isn't damage" {
   subtitles = Pack { ..pack(adds: "text=1"), titles: titles([("Film", "video=1 text=1")]) }
   packs = [
     subtitles,
@@ -82,7 +82,7 @@ test "a later pack that never came is no excuse for a missing file" {
   expect verdicts(months(), "menu=1") == "partial absent absent absent"
 }
 
-test "a pack of the same day is no excuse either" {
+test "a pack of the same day is no excuse for a replaced file" {
   twins = [pack(adds: "a=1 menu=1"), pack(adds: "b=1 menu=2")]
   expect verdicts(twins, "a=1 b=1 menu=2") == "partial landed"
 }

@@ -40,14 +40,14 @@ test "a pack is helpful unless the file that it adds is right, and safe from eve
   expect named("film=2", "film=2", [restores]) == ""
 }
 
-test "the same goes for a file that a helpful pack requires" {
+test "a pack that adds what a helpful pack requires is helpful too, unless that file is safe" {
   packs = [pack("nov", requires: "index=1", adds: "classic=1"), pack("oct", 1, "key=1", "index=1")]
   expect named("", "", packs) == "oct:key"
   expect named("index=1", "", packs) == ""
   expect named("index=1", "", packs + [pack(removes: "index")]) == "oct:key"
 }
 
-test "their files go by the order of packs and then of paths, once for each pack" {
+test "the files that helpful packs lack go by pack and then by path, once for each pack" {
   packs = [
     pack("a", requires: "key=1", adds: "classic=1", month: 3),
     pack("b", requires: "key=1 here=1 a/b=1 a-b=1 new=1", adds: "classic=1", month: 2),

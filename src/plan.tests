@@ -33,7 +33,7 @@ test "packs that could go in any order go in order of release" {
   expect plan_for("", "c=1 b=1 a=1", packs) == "z y x"
 }
 
-test "so do packs that can't get there by swapping neighbors" {
+test "packs go in order of release even if swapping neighbors can't get them there" {
   packs = [
     pack("a", adds: "a=1 menu=1"),
     pack("b", requires: "menu=1", adds: "b=1 menu=2"),

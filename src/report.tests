@@ -23,7 +23,7 @@ test "a part that can't be read isn't called missing" {
     .contains("  Film  video  can't be read: ")
 }
 
-test "nor is a label that can't be read" {
+test "a label that can't be read isn't called missing" {
   catalog = Catalog(lineup([("Film", "video=1")]), [])
   expect label_section(:unreadable(:denied), catalog, [], Standing { has_lineup: false })
     .contains("  can't be read: ")

@@ -27,7 +27,7 @@ test "where the lineup doesn't use the path, anything there is aboard" {
   expect paths_aboard(survey) == [path]
 }
 
-test "where it does, only the withdrawn contents are, unless the lineup shares them" {
+test "where the lineup uses the path, only withdrawn contents that it doesn't share are aboard" {
   expect paths_aboard(survey_of(each("logo=1 slot=hd", "slot=sd"))) == ["slot"]
 
   var survey = survey_of(each("logo=1 slot=new", "logo=2 slot=xx"))
