@@ -1,25 +1,11 @@
 #!/usr/bin/env python3
 # Runs the built program on monthly packs that can go in a great many orders. The search keeps the
 # loaders out, so each run has only a few seconds.
-import hashlib
-import json
-import os
-import subprocess
-import tempfile
+import shutil
+
+from harness import one_title_each, pack, survey, write_drive, write_updates
 
 SECONDS = 10
-
-
-# Files are given as the text of each path.
-def entries(files):
-    return {
-        path: {"size": len(text), "sha256": hashlib.sha256(text.encode()).hexdigest()}
-        for path, text in files.items()
-    }
-
-
-def titles(files):
-    return {path: {path: entry} for path, entry in entries(files).items()}
 
 
 def films(first, last, channel=0):
@@ -30,37 +16,14 @@ def menu(month):
     return {"menu": f"menu {month}"} if month > 0 else {}
 
 
-def pack(name, month, requires, adds, removes=(), size=1000, day=1):
-    return {
-        "name": name,
-        "released": f"{2025 + (month - 1) // 12}-{(month - 1) % 12 + 1:02}-{day:02}",
-        "bytes": size,
-        "requires": entries(requires),
-        "adds": entries(adds),
-        "removes": list(removes),
-    }
+# Replaces the last case's drive and manifests.
+def report_on(packs, drive, wanted, withdrawn={}):
+    for folder in ["drive", "updates"]:
+        shutil.rmtree(folder, ignore_errors=True)
 
-
-# Returns the exit code, and the lines of each section that comes after "Packs surveyed".
-def survey(packs, drive, wanted, withdrawn={}):
-    lineup = {"version": "now", "titles": titles(wanted), "withdrawn": titles(withdrawn)}
-    files = {f"drive/{path}": text for path, text in {**drive, "VERSION": "old"}.items()}
-    files |= {f"updates/packs/{each['name']}.json": json.dumps(each) for each in packs}
-    files["updates/lineup.json"] = json.dumps(lineup)
-    with tempfile.TemporaryDirectory(dir=".") as top:
-        for path, text in files.items():
-            os.makedirs(os.path.dirname(f"{top}/{path}"), exist_ok=True)
-            with open(f"{top}/{path}", "w") as file:
-                file.write(text)
-
-        command = [os.environ["PROGRAM"], f"{top}/drive", f"{top}/updates"]
-        run = subprocess.run(command, capture_output=True, text=True, timeout=SECONDS)
-
-    return run.returncode, [section.splitlines() for section in run.stdout.split("\n\n")[2:]]
-
-
-def steps(plan):
-    return [line.split()[1] for line in plan[1:]]
+    write_drive(drive | {"VERSION": "old"})
+    write_updates("now", packs, one_title_each(wanted), one_title_each(withdrawn))
+    return survey(seconds=SECONDS)
 
 
 # Four packs a month all write its menu, and the first requires last month's.
@@ -74,8 +37,9 @@ packs = [
     for c in range(4)
 ]
 for loaded in [6, 0]:
-    code, (plan, *_) = survey(packs, four_channels(loaded), four_channels(12))
-    assert (code, steps(plan)) == (1, [each["name"] for each in packs[4 * loaded :]]), (code, plan)
+    report = report_on(packs, four_channels(loaded), four_channels(12))
+    report.expect(1, "Plan", "Playable today", "Not playable")
+    assert report.steps() == [each["name"] for each in packs[4 * loaded :]], report.steps()
 
 # Film 5 can be loaded again, but the only way back to this month's menu removes it.
 packs = [
@@ -83,9 +47,10 @@ packs = [
     for m in range(1, 37)
 ]
 showing = films(34, 36) | menu(36)
-code, (plan, *_) = survey(packs, showing, showing | films(5, 5))
-assert code == 3, code
-assert plan[1:] == ["  The packs that it takes wait for each other or undo each other."], plan
+report = report_on(packs, showing, showing | films(5, 5))
+report.expect(3, "Plan", "Playable today", "Not playable")
+reasons = report["Plan"].rows
+assert reasons == ["The packs that it takes wait for each other or undo each other."], reasons
 
 
 # A film's run is extended, and the other films that have had their three months are withdrawn.
@@ -103,8 +68,9 @@ for months in [24, 27]:
         pack(f"q{m}", m, {}, films(m - 2, m), films(1, m - 3), size=3000, day=2)
         for m in range(3, months + 1, 3)
     ]
-    code, (plan, *_) = survey(packs, films(1, months), *extended(months, kept=5))
-    assert (code, steps(plan)) == (1, ["q6", "m7", *(f"m{m}" for m in range(9, months + 1))]), plan
+    report = report_on(packs, films(1, months), *extended(months, kept=5))
+    report.expect(1, "Plan", "Playable today", "Withdrawn, still aboard")
+    assert report.steps() == ["q6", "m7", *(f"m{m}" for m in range(9, months + 1))], report.steps()
 
     # Getting rid of film 9 loses film 8, which can't come back without film 7 or film 9.
     packs = [
@@ -116,7 +82,9 @@ for months in [24, 27]:
     ]
     wanted, withdrawn = extended(months, kept=8)
     wanted |= menu(months)
-    code, (plan, to_delete, *_) = survey(packs, wanted | films(9, 9), wanted, withdrawn)
-    assert code == 4, code
-    assert plan == ["Plan: nothing to load, since the drive has the whole lineup"], plan
-    assert to_delete == ["Then delete by hand: 1 path", "  c0/f9"], to_delete
+    report = report_on(packs, wanted | films(9, 9), wanted, withdrawn)
+    report.expect(4, "Plan", "Then delete by hand", "Playable today", "Withdrawn, still aboard")
+    plan, to_delete = report["Plan"], report["Then delete by hand"]
+    assert plan.heading == "Plan: nothing to load, since the drive has the whole lineup"
+    assert plan.rows == [], plan.rows
+    assert (to_delete.heading, to_delete.rows) == ("Then delete by hand: 1 path", ["c0/f9"])

@@ -1,9 +1,8 @@
 #!/usr/bin/env python3
 # Deletes withdrawn files with odd names as README.md says to, and checks that just those are gone.
-import hashlib
-import json
-import os
 import subprocess
+
+from harness import one_title_each, survey, write_drive, write_updates
 
 WANTED = ["film/video", "a\ufffdb/video", "a b/video"]
 WITHDRAWN = [
@@ -17,33 +16,19 @@ WITHDRAWN = [
     "caf\U0010fee9/video",
 ]
 
+wanted, withdrawn = dict.fromkeys(WANTED, "film"), dict.fromkeys(WITHDRAWN, "film")
+write_updates("jan", [], one_title_each(wanted), one_title_each(withdrawn))
 
-def titles(paths):
-    for path in paths:
-        place = f"drive/{path}".encode().replace("\U0010fee9".encode(), b"\xe9")
-        os.makedirs(os.path.dirname(place), exist_ok=True)
-        with open(place, "w") as file:
-            file.write("film")
+# A manifest has U+10FEE9 for a name's byte E9 that isn't UTF-8, where Python has U+DCE9.
+write_drive({path.replace("\U0010fee9", "\udce9"): "film" for path in WANTED + WITHDRAWN})
 
-    part = {"size": 4, "sha256": hashlib.sha256(b"film").hexdigest()}
-    return {path: {path: part} for path in paths}
-
-
-def survey():
-    run = subprocess.run([os.environ["PROGRAM"], "drive", "updates"], capture_output=True)
-    return run.returncode, run.stdout.decode().split("\n\n")
-
-
-os.makedirs("updates/packs")
-with open("updates/lineup.json", "w") as file:
-    json.dump({"version": "jan", "titles": titles(WANTED), "withdrawn": titles(WITHDRAWN)}, file)
-
-code, sections = survey()
-heading, *rows = sections[3].split("\n")
-assert (code, heading) == (4, f"Then delete by hand: {len(WITHDRAWN)} paths"), (code, heading)
-for row in rows:
-    quoted = row[2:].replace("'", "\\'").replace("\\udbff\\ude", "\\x")
+report = survey()
+report.expect(4, "Plan", "Then delete by hand", "Playable today", "Withdrawn, still aboard")
+to_delete = report["Then delete by hand"]
+assert to_delete.heading == f"Then delete by hand: {len(WITHDRAWN)} paths", to_delete.heading
+for row in to_delete.rows:
+    quoted = row.replace("'", "\\'").replace("\\udbff\\ude", "\\x")
     script = f"export LC_ALL=C.UTF-8\ncd drive\nrm -- $'{quoted}'"
     subprocess.run(["bash", "-ec", script], check=True)
 
-assert survey()[0] == 0
+assert survey().code == 0
