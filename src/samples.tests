@@ -30,7 +30,7 @@ pub fn lineup(listings: [(Str, Str)], withdrawn: [(Str, Str)] = []) -> Lineup {
   Lineup { version: "jan", titles: titles(listings), withdrawn: titles(withdrawn) }
 }
 
-// `month` is a month of 2026.
+// Month 1 is January 2026.
 pub fn pack(
   name: Str = "p",
   bytes: Size = 1,
@@ -41,9 +41,10 @@ pub fn pack(
 ) -> Pack {
   var removed = Set<Text>()
   for path in removes.words() { removed.add(path) }
+  date = "{2026 + (month - 1) / 12}-{((month - 1) % 12 + 1).zero_pad(2)}-01"
   Pack {
     name,
-    released: time.Date.read("2026-{month.zero_pad(2)}-01") else panic("no such month"),
+    released: time.Date.read(date) else panic("no such month"),
     bytes,
     requires: files(requires),
     adds: files(adds),
@@ -57,13 +58,3 @@ pub fn survey_of(listing: Str) -> Survey {
   for path, found in files(listing) { survey.findings[path] = :hashed(found) }
   survey
 }
-
-// The paths of the films from one month to another.
-pub fn films(first: Int, last: Int) -> List<Text> {
-  var paths = List<Text>()
-  for month in max(first, 1)..=last { paths.push("film{month}") }
-  paths
-}
-
-// A listing that has the first edition of each of these paths.
-pub fn intact(paths: [Text]) -> Text { paths.map(path => "{path}=1 ").join("") }
