@@ -58,13 +58,6 @@ fn decide(catalog: Catalog, survey: Survey, by_hand: Bool) -> (Outcome, Remedy?)
   (if found.steps.is_empty() { :up_to_date } else { :needs_packs }, found)
 }
 
-fn why_no_plan(catalog: Catalog, survey: Survey) -> Text {
-  unsupplied = obstacles.unsupplied_files(catalog, survey)
-  if not unsupplied.is_empty() { return report.no_plan_section(unsupplied) }
-  report.no_plan_section(obstacles.lacking_for_helpful_packs(catalog, survey))
-    + report.deadlock_lines(obstacles.losses(catalog, survey))
-}
-
 pub fn assess(catalog: Catalog, survey: Survey, by_hand: Bool, delete_first: Bool) -> Assessment
     uses nothing {
   // A path that wasn't surveyed would count as missing, and so as removed.
@@ -108,7 +101,7 @@ pub fn assess(catalog: Catalog, survey: Survey, by_hand: Bool, delete_first: Boo
       sections.push(report.deletions_section("Then", last, survey))
     }
   } else {
-    sections.push(why_no_plan(catalog, survey))
+    sections.push(report.no_plan_section(obstacles.why_no_plan(catalog, survey)))
   }
 
   sections.push(report.titles_section(catalog, survey))

@@ -7,7 +7,7 @@ import ./catalog { Catalog }
 import ./label { Label, Standing }
 import ./landing { Landing, Tally }
 import ./manifests { Content, Pack }
-import ./obstacles { Loss, Unsupplied }
+import ./obstacles { Lacking, Loss, Obstacle }
 import ./survey { Finding, Survey }
 import ./titles
 import ./withdrawn { Part }
@@ -115,27 +115,36 @@ fn byte_count(bytes: i128) -> Text {
   if bytes == 1 { "1 byte" } else { "{bytes.text().with_commas()} bytes" }
 }
 
-pub fn no_plan_section(unsupplied: [Unsupplied]) -> Text {
+pub fn no_plan_section(obstacle: Obstacle) -> Text {
+  heading = "Plan: no sequence of these packs reaches the lineup"
+  match obstacle {
+    :lacks(lacking) => section(heading, lacking_rows(lacking))
+
+    // These are two tables, so that the sentences don't widen the column of paths above them.
+    :deadlock(lacking, losses) =>
+      section(heading, lacking_rows(lacking)) + indented(deadlock_rows(losses))
+  }
+}
+
+fn lacking_rows(lacking: [Lacking]) -> List<List<Text>> {
   var rows = List<List<Text>>()
-  for file in unsupplied {
+  for file in lacking {
     user = file.required_by else "the lineup"
     reason = "{user} needs it, the drive has no good copy, and no pack adds one"
     rows.push([escaped(file.path), reason])
   }
 
-  section("Plan: no sequence of these packs reaches the lineup", rows)
+  rows
 }
 
-// The lines that end that section if the packs are to blame. They're a table of their own, so that
-// they don't widen the column of paths above them.
-pub fn deadlock_lines(losses: [Loss]) -> Text {
+fn deadlock_rows(losses: [Loss]) -> List<List<Text>> {
   var rows: List<List<Text>> = [["The packs that it takes wait for each other or undo each other."]]
   for loss in losses {
     harm = "{loss.pack} removes or replaces {escaped(loss.path)}"
     rows.push(["{harm}, which the lineup needs and no pack brings back."])
   }
 
-  indented(rows)
+  rows
 }
 
 // Returns why the path needs a look, if it does.

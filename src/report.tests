@@ -48,7 +48,7 @@ test "a space that ends a path to delete isn't lost in the gap before its warnin
 }
 
 test "packs that block each other are given as the reason when no file is" {
-  expect deadlock_lines([]).contains("wait for each other or undo each other")
+  expect no_plan_section(:deadlock([], [])).contains("wait for each other or undo each other")
 }
 
 test "what's aboard has one row for each title and path, in byte order" {
