@@ -89,22 +89,29 @@ pub fn assess(catalog: Catalog, survey: Survey, by_hand: Bool, delete_first: Boo
   var sections: List<Text> = [report.packs_section(catalog.packs, landings)]
 
   // The report is followed from the top, so this has to come before anything to delete or load.
-  if report.trouble_section(survey) is some(section) { sections.push(section) }
+  troubles = survey.troubles()
+  if not troubles.is_empty() { sections.push(report.trouble_section(troubles)) }
+
   if chosen is some(found) {
     Deletions { first, last } = remedy.schedule(found, delete_first)
     if not first.is_empty() {
-      sections.push(report.deletions_section("First", first, survey))
+      sections.push(report.deletions_section(:before_plan, first, survey))
     }
 
     sections.push(report.plan_section(found.steps))
     if not last.is_empty() {
-      sections.push(report.deletions_section("Then", last, survey))
+      sections.push(report.deletions_section(:after_plan, last, survey))
     }
   } else {
     sections.push(report.no_plan_section(obstacles.why_no_plan(catalog, survey)))
   }
 
-  sections.push(report.titles_section(catalog, survey))
+  playable = titles.playable_in_lineup(catalog, survey)
+  others = titles.playable_outside_lineup(catalog, survey)
+  sections.push(report.playable_section(playable, others, catalog.lineup))
+  unplayable = titles.unplayable(catalog.lineup, playable, survey)
+  if not unplayable.is_empty() { sections.push(report.unplayable_section(unplayable)) }
+
   aboard = withdrawn.parts_aboard(catalog, survey)
   if not aboard.is_empty() { sections.push(report.aboard_section(aboard)) }
 

@@ -6,10 +6,10 @@ import unicode
 import ./catalog { Catalog }
 import ./label { Label, Standing }
 import ./landing { Landing, Tally }
-import ./manifests { Content, Pack }
+import ./manifests { Content, Lineup, Pack }
 import ./obstacles { Lacking, Loss, Obstacle }
-import ./survey { Finding, Survey }
-import ./titles
+import ./survey { Finding, Survey, Trouble }
+import ./titles { Unplayable }
 import ./withdrawn { Part }
 
 const not_a_file = "not a regular file, or behind a link"
@@ -92,17 +92,23 @@ pub fn plan_section(steps: [Pack]) -> Text {
   section("Plan: {steps.size.with_noun("pack", "packs")}, {byte_count(total)}", rows)
 }
 
-pub fn deletions_section(when: Str, paths: [Text], survey: Survey) -> Text {
+// When a list of paths is to be deleted.
+pub table When | heading: Str {
+  before_plan  | "First delete by hand"
+  after_plan   | "Then delete by hand"
+}
+
+pub fn deletions_section(when: When, paths: [Text], survey: Survey) -> Text {
   var rows = List<List<Text>>()
   for path in paths {
-    if trouble_at(survey, path) is none {
+    if survey.trouble_at(path) is none {
       rows.push([escaped(path)])
     } else {
       rows.push([escaped_before_gap(path), "(needs a look first: never delete through a link)"])
     }
   }
 
-  section("{when} delete by hand: {paths.size.with_noun("path", "paths")}", rows)
+  section("{when.heading}: {paths.size.with_noun("path", "paths")}", rows)
 }
 
 // A space at the end would be lost in the gap between the columns, and leave another path's name.
@@ -147,24 +153,16 @@ fn deadlock_rows(losses: [Loss]) -> List<List<Text>> {
   rows
 }
 
-// Returns why the path needs a look, if it does.
-fn trouble_at(survey: Survey, path: Str) -> Text? {
-  match survey.finding(path) {
+fn trouble_text(trouble: Trouble) -> Text {
+  match trouble {
     :not_a_file => not_a_file
     :unreadable(reason) => unreadable(reason)
-    :missing if survey.blocked.has(path) => "a file is in place of its folder"
-    :missing | :wrong_size(_) | :hashed(_) => none
+    :blocked => "a file is in place of its folder"
   }
 }
 
-// Returns none if no path needs a look.
-pub fn trouble_section(survey: Survey) -> Text? {
-  var rows = List<List<Text>>()
-  for path in survey.findings.keys().sorted() {
-    if trouble_at(survey, path) is some(trouble) { rows.push([escaped(path), trouble]) }
-  }
-
-  if rows.is_empty() { return none }
+pub fn trouble_section(troubles: [(Text, Trouble)]) -> Text {
+  rows: List<List<Text>> = troubles.map(((path, trouble)) => [escaped(path), trouble_text(trouble)])
   section("Needs a look: {rows.size.with_noun("path", "paths")}", rows)
 }
 
@@ -183,29 +181,26 @@ fn wrong_size(size: Int, wanted: Content) -> Text {
   "wrong size: {byte_count(size)}, should be {wanted.size.with_commas()}"
 }
 
-pub fn titles_section(catalog: Catalog, survey: Survey) -> Text {
-  playable = titles.playable_in_lineup(catalog, survey)
+pub fn playable_section(in_lineup: Set<Text>, outside: Set<Text>, lineup: Lineup) -> Text {
   var rows = List<List<Text>>()
-  for name in playable.keys().sorted() { rows.push([name]) }
-  for name in titles.playable_outside_lineup(catalog, survey).keys().sorted() {
-    is_withdrawn = catalog.lineup.withdrawn.has(name)
+  for name in in_lineup.keys().sorted() { rows.push([name]) }
+  for name in outside.keys().sorted() {
+    is_withdrawn = lineup.withdrawn.has(name)
     rows.push([name, if is_withdrawn { "(WITHDRAWN)" } else { "(not in this month's lineup)" }])
   }
 
-  var text = section("Playable today: {rows.size.with_noun("title", "titles")}", rows)
-  unplayable = catalog.lineup.titles.keys().filter(name => not playable.has(name)).sorted()
-  if unplayable.is_empty() { return text }
+  section("Playable today: {rows.size.with_noun("title", "titles")}", rows)
+}
 
-  var faults = List<List<Text>>()
-  for name in unplayable {
-    for path, content in catalog.lineup.titles[name] {
-      if not survey.holds(path, content) {
-        faults.push([name, escaped(path), mismatch(survey.finding(path), content)])
-      }
+pub fn unplayable_section(unplayable: [Unplayable]) -> Text {
+  var rows = List<List<Text>>()
+  for title in unplayable {
+    for fault in title.faults {
+      rows.push([title.name, escaped(fault.path), mismatch(fault.found, fault.wanted)])
     }
   }
 
-  text + "\n" + section("Not playable: {unplayable.size.with_noun("title", "titles")}", faults)
+  section("Not playable: {unplayable.size.with_noun("title", "titles")}", rows)
 }
 
 pub fn aboard_section(aboard: Set<Part>) -> Text {

@@ -19,7 +19,7 @@ test "each of a pack's counts is printed under its own name" {
 test "a part that can't be read isn't called missing" {
   var survey = survey_of("")
   survey.findings["video"] = :unreadable(:denied)
-  expect titles_section(Catalog(lineup([("Film", "video=1")]), []), survey)
+  expect unplayable_section(titles.unplayable(lineup([("Film", "video=1")]), Set(), survey))
     .contains("  Film  video  can't be read: ")
 }
 
@@ -35,7 +35,7 @@ test "the paths that need a look are in byte order" {
     survey.findings[path] = :not_a_file
   }
 
-  printed = trouble_section(survey) else panic("there's trouble")
+  printed = trouble_section(survey.troubles())
   expect printed.lines()[1..].map(line => line.trim().cut(' ').0)
     == [`\u0009`, "B", "a-b", "a/b", "z", "é", `\u200e`]
 }
@@ -43,7 +43,7 @@ test "the paths that need a look are in byte order" {
 test "a space that ends a path to delete isn't lost in the gap before its warning" {
   var survey = survey_of("")
   survey.findings["b "] = :not_a_file
-  expect deletions_section("Then", ["a ", "b "], survey).lines()[1..]
+  expect deletions_section(:after_plan, ["a ", "b "], survey).lines()[1..]
     == ["  a ", `  b\u0020  (needs a look first: never delete through a link)`]
 }
 

@@ -31,3 +31,27 @@ pub fn Survey.finding(self, path: Str) -> Finding { @findings.get(path) else :mi
 pub fn Survey.count_held(self, files: Files) -> Int {
   files.count((path, content) => @holds(path, content))
 }
+
+// Why a path needs a look. `blocked` is for one that has a file in place of one of its folders.
+pub type Trouble = not_a_file | unreadable(FsError) | blocked
+
+// A file that's simply missing, or has the wrong size or contents, is no trouble.
+pub fn Survey.trouble_at(self, path: Str) -> Trouble? {
+  match @finding(path) {
+    :not_a_file => :not_a_file
+    :unreadable(reason) => :unreadable(reason)
+    :missing if @blocked.has(path) => :blocked
+    :missing | :wrong_size(_) | :hashed(_) => none
+  }
+}
+
+// The paths that need a look, in byte order.
+pub fn Survey.troubles(self) -> List<(Text, Trouble)> {
+  var found = List<(Text, Trouble)>()
+  for path, _ in @findings {
+    if @trouble_at(path) is some(trouble) { found.push((path, trouble)) }
+  }
+
+  found.sort_by(each => each.0[..])
+  found
+}

@@ -1,7 +1,7 @@
 // Which titles can be played from the drive as it is.
 import ./catalog { Catalog }
-import ./manifests { Files, Parts }
-import ./survey { Survey }
+import ./manifests { Content, Files, Lineup, Parts }
+import ./survey { Finding, Survey }
 
 pub spec fn all_match(survey: Survey, parts: Files) -> Bool {
   every path, content in parts { survey.findings.get(path) == :hashed(content) }
@@ -33,6 +33,30 @@ pub fn playable_in_lineup(catalog: Catalog, survey: Survey) -> Set<Text> {
   var names = Set<Text>()
   add_playable(edit names, catalog.lineup.titles, survey)
   names
+}
+
+// A part that doesn't match its manifest.
+pub data Fault { path: Str, wanted: Content, found: Finding }
+
+pub data Unplayable { name: Str, faults: List<Fault> }
+
+// The lineup's titles that aren't among the playable ones, in byte order.
+pub fn unplayable(lineup: Lineup, playable: Set<Text>, survey: Survey) -> List<Unplayable> {
+  var found = List<Unplayable>()
+  for name, parts in lineup.titles {
+    if playable.has(name) { continue }
+    var faults = List<Fault>()
+    for path, wanted in parts {
+      if not survey.holds(path, wanted) {
+        faults.push(Fault { path, wanted, found: survey.finding(path) })
+      }
+    }
+
+    found.push(Unplayable { name, faults })
+  }
+
+  found.sort_by(title => title.name)
+  found
 }
 
 // Whether the title is withdrawn, and every part of one of its editions matches.
