@@ -1,11 +1,9 @@
-// The sections of the printed report. Names come from manifests and from the drive, so they all go
-// through `indented`, which replaces control characters. A path has to stay exact, so it goes
-// through `escaped` first.
+// Puts what has been decided into words, with a function for each section of the report.
 import system { FsError }
-import unicode
 import ./catalog { Catalog }
 import ./label { Label, Standing }
 import ./landing { Landing, Tally }
+import ./layout { Row, indented, section }
 import ./manifests { Content, Lineup, Pack }
 import ./obstacles { Lacking, Loss, Obstacle }
 import ./survey { Finding, Survey, Trouble }
@@ -15,36 +13,6 @@ import ./withdrawn { Part }
 const not_a_file = "not a regular file, or behind a link"
 
 fn unreadable(reason: FsError) -> Text { "can't be read: {reason}" }
-
-fn section(heading: Str, rows: [List<Text>]) -> Text { "{heading}\n" + indented(rows) }
-
-fn indented(rows: [List<Text>]) -> Text {
-  var text = ""
-  for line in unicode.format_table(rows, []).lines() { text.add("  {line}\n") }
-  text
-}
-
-// Writes out each character that `indented` would drop or replace. As in JSON, one that doesn't fit
-// in four hex digits takes a pair of surrogates.
-fn escaped(path: Str) -> Text {
-  var text = ""
-  for c in path.chars {
-    code = Int(c)
-    if c == '\\' {
-      text.add(`\\`)
-    } else if not c.is_unsafe_to_print() {
-      text.push_char(c)
-    } else if code < 0x10000 {
-      text.add(escape(code))
-    } else {
-      text.add(escape(0xd800 + (code - 0x10000) / 0x400) + escape(0xdc00 + code % 0x400))
-    }
-  }
-
-  text
-}
-
-fn escape(code: Int) -> Text { `\u` + code.hex(4) }
 
 pub fn label_section(
   found: Label,
@@ -58,7 +26,7 @@ pub fn label_section(
     :says(text) => "{text} ({label.remark(text, catalog, landings, standing)})"
   }
 
-  section("Version label", [[line]])
+  section("Version label", [[:words(line)]])
 }
 
 fn evidence(pack: Pack, tally: Tally) -> Text {
@@ -70,9 +38,10 @@ fn evidence(pack: Pack, tally: Tally) -> Text {
 }
 
 pub fn packs_section(packs: [Pack], landings: [Landing]) -> Text {
-  var rows = List<List<Text>>()
+  var rows = List<Row>()
   for at, pack in packs {
-    rows.push([pack.name, landings[at].verdict.text, evidence(pack, landings[at].tally)])
+    Landing { verdict, tally } = landings[at]
+    rows.push([:words(pack.name), :words(verdict.text), :words(evidence(pack, tally))])
   }
 
   section("Packs surveyed: {packs.size}", rows)
@@ -83,10 +52,10 @@ pub fn plan_section(steps: [Pack]) -> Text {
     return "Plan: nothing to load, since the drive has the whole lineup\n"
   }
 
-  var rows = List<List<Text>>(), total: i128 = 0
+  var rows = List<Row>(), total: i128 = 0
   for at, pack in steps {
     total += pack.bytes
-    rows.push(["{at + 1}.", pack.name, byte_count(pack.bytes)])
+    rows.push([:words("{at + 1}."), :words(pack.name), :words(byte_count(pack.bytes))])
   }
 
   section("Plan: {steps.size.with_noun("pack", "packs")}, {byte_count(total)}", rows)
@@ -99,22 +68,17 @@ pub table When | heading: Str {
 }
 
 pub fn deletions_section(when: When, paths: [Text], survey: Survey) -> Text {
-  var rows = List<List<Text>>()
+  var rows = List<Row>()
   for path in paths {
-    if survey.trouble_at(path) is none {
-      rows.push([escaped(path)])
-    } else {
-      rows.push([escaped_before_gap(path), "(needs a look first: never delete through a link)"])
+    var row: Row = [:path_to_delete(path)]
+    if survey.trouble_at(path) is not none {
+      row.push(:words("(needs a look first: never delete through a link)"))
     }
+
+    rows.push(row)
   }
 
   section("{when.heading}: {paths.size.with_noun("path", "paths")}", rows)
-}
-
-// A space at the end would be lost in the gap between the columns, and leave another path's name.
-fn escaped_before_gap(path: Str) -> Text {
-  start = path.strip_suffix(" ") else return escaped(path)
-  escaped(start) + escape(' ')
 }
 
 fn byte_count(bytes: i128) -> Text {
@@ -132,22 +96,28 @@ pub fn no_plan_section(obstacle: Obstacle) -> Text {
   }
 }
 
-fn lacking_rows(lacking: [Lacking]) -> List<List<Text>> {
-  var rows = List<List<Text>>()
+fn lacking_rows(lacking: [Lacking]) -> List<Row> {
+  var rows = List<Row>()
   for file in lacking {
     user = file.required_by else "the lineup"
     reason = "{user} needs it, the drive has no good copy, and no pack adds one"
-    rows.push([escaped(file.path), reason])
+    rows.push([:path(file.path), :words(reason)])
   }
 
   rows
 }
 
-fn deadlock_rows(losses: [Loss]) -> List<List<Text>> {
-  var rows: List<List<Text>> = [["The packs that it takes wait for each other or undo each other."]]
+fn deadlock_rows(losses: [Loss]) -> List<Row> {
+  var rows = List<Row>()
+  rows.push([:words("The packs that it takes wait for each other or undo each other.")])
   for loss in losses {
-    harm = "{loss.pack} removes or replaces {escaped(loss.path)}"
-    rows.push(["{harm}, which the lineup needs and no pack brings back."])
+    rows.push([
+      :phrase([
+        :words("{loss.pack} removes or replaces "),
+        :path(loss.path),
+        :words(", which the lineup needs and no pack brings back."),
+      ]),
+    ])
   }
 
   rows
@@ -162,7 +132,7 @@ fn trouble_text(trouble: Trouble) -> Text {
 }
 
 pub fn trouble_section(troubles: [(Text, Trouble)]) -> Text {
-  rows: List<List<Text>> = troubles.map(((path, trouble)) => [escaped(path), trouble_text(trouble)])
+  rows: List<Row> = troubles.map(((path, trouble)) => [:path(path), :words(trouble_text(trouble))])
   section("Needs a look: {rows.size.with_noun("path", "paths")}", rows)
 }
 
@@ -182,21 +152,26 @@ fn wrong_size(size: Int, wanted: Content) -> Text {
 }
 
 pub fn playable_section(in_lineup: Set<Text>, outside: Set<Text>, lineup: Lineup) -> Text {
-  var rows = List<List<Text>>()
-  for name in in_lineup.keys().sorted() { rows.push([name]) }
+  var rows = List<Row>()
+  for name in in_lineup.keys().sorted() { rows.push([:words(name)]) }
   for name in outside.keys().sorted() {
     is_withdrawn = lineup.withdrawn.has(name)
-    rows.push([name, if is_withdrawn { "(WITHDRAWN)" } else { "(not in this month's lineup)" }])
+    remark = if is_withdrawn { "(WITHDRAWN)" } else { "(not in this month's lineup)" }
+    rows.push([:words(name), :words(remark)])
   }
 
   section("Playable today: {rows.size.with_noun("title", "titles")}", rows)
 }
 
 pub fn unplayable_section(unplayable: [Unplayable]) -> Text {
-  var rows = List<List<Text>>()
+  var rows = List<Row>()
   for title in unplayable {
     for fault in title.faults {
-      rows.push([title.name, escaped(fault.path), mismatch(fault.found, fault.wanted)])
+      rows.push([
+        :words(title.name),
+        :path(fault.path),
+        :words(mismatch(fault.found, fault.wanted)),
+      ])
     }
   }
 
@@ -207,7 +182,7 @@ pub fn aboard_section(aboard: Set<Part>) -> Text {
   var places: List<(Text, Text)> = aboard.map(part => (part.title, part.path))
   places.sort()
   places.dedup()  // Editions may have different contents at one path.
-  rows: List<List<Text>> = places.map(((title, path)) => [title, escaped(path)])
+  rows: List<Row> = places.map(((title, path)) => [:words(title), :path(path)])
   count = Set.of(aboard.map(part => part.title)).size
   section("Withdrawn, still aboard: {count.with_noun("title", "titles")}", rows)
 }
