@@ -3,6 +3,7 @@ import random
 import unicode
 import ./manifests { Content, Files, Pack }
 import ./samples { content, files, lineup, pack, survey_of }
+import ./sizes { sizes_by_path }
 
 // Each way for a path to get into the report.
 type Mention = deleted_last | deleted_first | in_the_way | lacking | required | lost
@@ -91,7 +92,7 @@ fn check_lacking(seed: Int) -> Int {
   catalog = Catalog(lineup([("All", "a=1 b=1 c=1")]), packs)
   drive = draw(edit rng, "a=1 b=1 index=1 key=2", 70)
   var survey = survey_of(drive), count = 0
-  for path, _ in catalog.sizes_by_path() { _ = survey.findings.get_or_insert(path, :missing) }
+  for path, _ in sizes_by_path(catalog) { _ = survey.findings.get_or_insert(path, :missing) }
   Assessment { outcome, text, .. } = assess(catalog, survey, false, false)
   if outcome is not :out_of_reach { return 0 }
 

@@ -1,26 +1,6 @@
-import system { FakeDisk }
 import ./samples { lineup, pack }
 
-with Fs, Disk, FileInfo, FileControl = FakeDisk.new()
-
-fn film() -> Lineup { lineup([("Film", "film/video=1")]) }
-
-test "loads the packs in order of release, and skips other files" {
-  Fs.write_file("u/lineup.json", json.encode(film()))
-  Fs.write_file("u/packs/1.json", json.encode(pack("feb", month: 2)))
-  Fs.write_file("u/packs/2.JSON", json.encode(pack("jan", month: 1)))
-  Fs.write_file("u/packs/._1.json", "left by a Mac")
-  Fs.write_file("u/packs/1.tar", "the pack itself")
-  expect load("u") == Catalog { lineup: film(), packs: [pack("jan"), pack("feb", month: 2)] }
-}
-
-test "a manifest that can't be used is named" {
-  expect load("u") fails BadCatalog { message: `"u/lineup.json": no such file or folder` }
-  Fs.write_file("u/lineup.json", json.encode(film()))
-  expect load("u") fails BadCatalog { message: `"u/packs": no such file or folder` }
-  Fs.write_file("u/packs/1.json", json.encode(pack(adds: "a=1", removes: "a")))
-  expect load("u") fails BadCatalog { message: `"u/packs/1.json": "a" is both added and removed` }
-}
+pub fn film() -> Lineup { lineup([("Film", "film/video=1")]) }
 
 test "refuses manifests that disagree with each other" {
   expect Catalog(film(), [pack("jan"), pack("jan", month: 2)]) fails BadCatalog {
@@ -57,21 +37,11 @@ test "accepts folders in two cases, and takes only A to Z to have a case" {
   expect Catalog(film(), [pack(adds: listing)]) succeeds
 }
 
-test "lists every path with its sizes" {
-  titled = Pack { ..pack("q"), titles: samples.titles([("Old", "old=1234")]) }
-  catalog = Catalog(film(), [pack(requires: "a=1", adds: "a=22", removes: "b"), titled])
-  sizes = catalog.sizes_by_path()
-  expect sizes.size == 4 and sizes["film/video"] == [1] and sizes["old"] == [4]
-  expect sizes["a"] == [1, 2] and sizes["b"].is_empty()
-}
-
-fn withdrawing(title: Str, parts: Str) -> Lineup {
+pub fn withdrawing(title: Str, parts: Str) -> Lineup {
   lineup([("Film", "film/video=1"), ("Song", "song=1")], withdrawn: [(title, parts)])
 }
 
-test "lists a withdrawn title's paths too, and keeps them apart from the others" {
-  sizes = Catalog(withdrawing("Old", "old=1234 song=22"), []).sizes_by_path()
-  expect sizes["old"] == [4] and sizes["song"] == [1, 2]
+test "keeps a withdrawn title's paths apart from the others" {
   expect Catalog(withdrawing("Old", each("film=1", "Song=1", "song/a=1")), []) fails BadCatalog {
     ..,
   }

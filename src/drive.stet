@@ -6,8 +6,8 @@ import file_details
 import io
 import sha256 { Sha256 }
 import system { FileKind, FileTime, FsError }
-import ./catalog { Sizes, has_size }
 import ./manifests { Content }
+import ./sizes { Sizes, has_size }
 import ./survey { Finding, Survey }
 
 // What tells that a file has changed. A program can put `modified` back, but not `changed`. The

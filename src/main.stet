@@ -6,8 +6,10 @@ import ./assessment { Assessment, Outcome, assess, is_due }
 import ./catalog
 import ./drive
 import ./label
+import ./manifest_folder
 import ./manifests { involves_label }
 import ./report
+import ./sizes { sizes_by_path }
 
 // Surveys an aircraft's media folder, and finds the cheapest update packs that bring it up to date.
 data Options {
@@ -23,7 +25,7 @@ const no_report: u8 = 2
 
 fn run(options: Options) -> Outcome {
   claim never uses files except [files.read, drive.keep_loaders_out]
-  claim catalog.load.calls.size <= 1 and drive.take_survey.calls.size <= 1
+  claim manifest_folder.load.calls.size <= 1 and drive.take_survey.calls.size <= 1
 
   // The survey leaves the label out.
   claim before drive.take_survey(_, sizes) {
@@ -32,7 +34,7 @@ fn run(options: Options) -> Outcome {
 
   // So the label has no say in what's assessed,
   claim before assess(assessed_updates, assessed_survey, by_hand, delete_first) {
-    (last catalog.load returned loaded and identical(loaded, assessed_updates))
+    (last manifest_folder.load returned loaded and identical(loaded, assessed_updates))
       and (last drive.take_survey returned found and identical(found, assessed_survey))
       and by_hand == options.by_hand
       and delete_first == options.delete_first
@@ -48,10 +50,10 @@ fn run(options: Options) -> Outcome {
     }
   }
 
-  updates = catalog.load(options.updates.path())
+  updates = manifest_folder.load(options.updates.path())
   top = io.Folder.open_to_read(options.drive.path())
   _lock = drive.keep_loaders_out(top)
-  survey = drive.take_survey(top, updates.sizes_by_path())
+  survey = drive.take_survey(top, sizes_by_path(updates))
   Assessment { outcome, landings, standing, text } =
     assess(updates, survey, options.by_hand, options.delete_first)
   label_section = report.label_section(label.read_label(top), updates, landings, standing)
