@@ -1,9 +1,10 @@
 // All the manifests that a drive is surveyed against.
 import json
-import ./manifests { Content, Files, Lineup, Pack, has_part }
+import ./manifests { Content, Lineup, Pack }
 import ./overlaps { encloses, overlap_among }
 import ./sizes { sizes_by_path }
 import ./survey { Survey }
+import ./withdrawn { check_withdrawn, has_edition_in_lineup }
 
 // `packs` is in order of release, and then of name.
 pub data Catalog { lineup: Lineup, packs: List<Pack> }
@@ -35,47 +36,11 @@ pub fn Catalog.new(take lineup: Lineup, take packs: List<Pack>) -> Catalog {
   catalog
 }
 
-spec fn is_all_in_lineup(lineup: Lineup, parts: Files) -> Bool {
-  every path, content in parts { has_part(lineup.titles, path, content) }
-}
-
-spec fn has_edition_in_lineup(catalog: Catalog, title: Str, listed: Files) -> Bool {
-  is_all_in_lineup(catalog.lineup, listed) or any pack in catalog.packs {
-    pack.titles.get(title) is some(parts) and is_all_in_lineup(catalog.lineup, parts)
-  }
-}
-
 // No withdrawn title is in the lineup, by its name or by all the parts of one of its editions.
 pub spec fn Catalog.can_withdraw(self) -> Bool {
   every title, listed in @lineup.withdrawn {
     not @lineup.titles.has(title) and not has_edition_in_lineup(self, title, listed)
   }
-}
-
-fn check_withdrawn(catalog: Catalog) {
-  claim if catalog.lineup.titles_agree() { succeeds == catalog.can_withdraw() }
-
-  wanted = catalog.lineup.files()
-  for title, listed in catalog.lineup.withdrawn {
-    if catalog.lineup.titles.has(title) {
-      fail BadCatalog { message: "{json.quote(title)} is both withdrawn and in the lineup" }
-    }
-
-    stays_playable = has_all(wanted, listed)
-      or catalog.packs.any(pack => pack.titles.get(title) is some(parts) and has_all(wanted, parts))
-    prove if catalog.lineup.titles_agree() {
-      stays_playable == has_edition_in_lineup(catalog, title, listed)
-    }
-
-    if stays_playable {
-      reason = "the lineup has every part of one of its editions"
-      fail BadCatalog { message: "{json.quote(title)} is withdrawn, but {reason}" }
-    }
-  }
-}
-
-fn has_all(files: Files, parts: Files) -> Bool {
-  parts.all((path, content) => files.get(path) == content)
 }
 
 // Whether any manifest has this path.

@@ -1,5 +1,6 @@
-// The parts of the withdrawn titles, and which of them are aboard.
-import ./catalog { Catalog }
+// The editions and parts of the withdrawn titles, and which parts are aboard.
+import json
+import ./catalog { BadCatalog, Catalog }
 import ./manifests { Content, Files, Lineup, Pack, has_part, names_part }
 import ./survey { Finding, Survey }
 
@@ -34,6 +35,65 @@ pub spec fn is_clear(catalog: Catalog, survey: Survey) -> Bool {
   }
 }
 
+spec fn is_all_in_lineup(lineup: Lineup, parts: Files) -> Bool {
+  every path, content in parts { has_part(lineup.titles, path, content) }
+}
+
+pub spec fn has_edition_in_lineup(catalog: Catalog, title: Str, listed: Files) -> Bool {
+  is_all_in_lineup(catalog.lineup, listed) or any pack in catalog.packs {
+    pack.titles.get(title) is some(parts) and is_all_in_lineup(catalog.lineup, parts)
+  }
+}
+
+// A withdrawn title's editions: the one that the lineup lists, and then each that a pack describes.
+fn editions(title: Str, listed: Files, packs: [Pack]) -> List<read Files> {
+  claim any parts in result { identical(parts, listed) }
+  claim every pack in packs {
+    if pack.titles.get(title) is some(described) {
+      any parts in result { identical(parts, described) }
+    }
+  }
+
+  claim every parts in result {
+    identical(parts, listed) or any pack in packs {
+      pack.titles.get(title) is some(described) and identical(parts, described)
+    }
+  }
+
+  var found: List<read Files> = [listed]
+  for pack in packs {
+    if pack.titles.get(title) is some(parts) { found.push(parts) }
+  }
+
+  found
+}
+
+// Refuses a withdrawn title that's in the lineup, or that the lineup's files would keep playable.
+pub fn check_withdrawn(catalog: Catalog) {
+  claim if catalog.lineup.titles_agree() { succeeds == catalog.can_withdraw() }
+
+  wanted = catalog.lineup.files()
+  for title, listed in catalog.lineup.withdrawn {
+    if catalog.lineup.titles.has(title) {
+      fail BadCatalog { message: "{json.quote(title)} is both withdrawn and in the lineup" }
+    }
+
+    stays_playable = editions(title, listed, catalog.packs).any(parts => has_all(wanted, parts))
+    prove if catalog.lineup.titles_agree() {
+      stays_playable == has_edition_in_lineup(catalog, title, listed)
+    }
+
+    if stays_playable {
+      reason = "the lineup has every part of one of its editions"
+      fail BadCatalog { message: "{json.quote(title)} is withdrawn, but {reason}" }
+    }
+  }
+}
+
+fn has_all(files: Files, parts: Files) -> Bool {
+  parts.all((path, content) => files.get(path) == content)
+}
+
 fn all_parts(catalog: Catalog) -> Set<Part> {
   claim every part: Part { result.has(part) == is_withdrawn(catalog, part) }
 
@@ -43,28 +103,29 @@ fn all_parts(catalog: Catalog) -> Set<Part> {
       found.has(part) == (is_withdrawn(catalog, part) and not _rest.has(part.title))
     }
 
-    add_edition(edit found, title, listed)
-    add_packs_editions(edit found, title, catalog.packs)
+    add_parts(edit found, title, editions(title, listed, catalog.packs))
   }
 
   found
 }
 
-fn add_packs_editions(edit found: Set<Part>, title: Str, packs: [Pack]) {
+fn add_parts(edit found: Set<Part>, title: Str, its_editions: [read Files]) {
   claim every part: Part {
     found.has(part)
       == ((old found).has(part)
-        or (part.title == title and any pack in packs { describes(pack, part) }))
+        or (part.title == title
+          and any parts in its_editions { parts.get(part.path) == part.content }))
   }
 
-  for done, pack in packs {
+  for done, parts in its_editions {
     invariant every part: Part {
       found.has(part)
         == ((old found).has(part)
-          or (part.title == title and any i in 0..done { describes(packs[i], part) }))
+          or (part.title == title
+            and any i in 0..done { its_editions[i].get(part.path) == part.content }))
     }
 
-    if pack.titles.get(title) is some(parts) { add_edition(edit found, title, parts) }
+    add_edition(edit found, title, parts)
   }
 }
 
