@@ -3,7 +3,7 @@
 // It finds a *cut*, a set of moves of which every solution needs one, counts the least unpaid price
 // among them, and takes that much off each of their prices, so that nothing is counted twice. It
 // goes on until the moves that are paid for might reach the goal. Finding cuts is most of the work,
-// so a state begins with those that are left from the state before it.
+// so a state begins with those of the state before it that still hold.
 //
 // Many packs can go in any order at one price. So that the search can follow a single order to its
 // end, prices count moves as well as bytes.
@@ -63,7 +63,7 @@ pub fn least_cost(puzzle: Puzzle, state: State, edit cuts: List<Cut>) -> Cost? {
 
   every_move = List.filled(puzzle.moves.size, true)
   proof every_move_is_allowed(puzzle, state, every_move)
-  Sifted { is_left: is_usable, unmet, .. } = sift(puzzle, state, every_move)
+  Sifted { is_usable, unmet, .. } = sift(puzzle, state, every_move)
   if not unmet.is_empty() { return none }
 
   var unpaid: List<Cost> = puzzle.moves.map(move => (i128(move.bytes), 1)), total: Cost = (0, 0)
@@ -106,7 +106,8 @@ fn pay(edit unpaid: List<Cost>, cut: [Int], price: Cost) {
 // Returns a cut of moves that aren't paid for, or none if those that are might reach the goal.
 //
 // A small cut uses up the prices of few moves, which leaves more for the other cuts to count. So it
-// has only the moves that can't be left outside it.
+// has only the moves that can't be put outside it. `is_outside` marks the usable moves that aren't
+// in the cut, and begins as those that are paid for.
 fn next_cut(puzzle: Puzzle, state: State, is_usable: [Bool], unpaid: [Cost]) -> Cut? {
   proved require is_usable.size == puzzle.moves.size, keeps_to(puzzle, state, is_usable)
   claim if result is some(cut) { is_cut(puzzle, state, cut) and has_no_repeat(cut) }
@@ -117,9 +118,9 @@ fn next_cut(puzzle: Puzzle, state: State, is_usable: [Bool], unpaid: [Cost]) -> 
 
   guess = guess_cut(puzzle, sifted, is_usable, is_outside)
   others = moves_inside(is_usable, is_outside).filter(at => not guess.has(at))
-  leave_out(puzzle, state, edit is_outside, others)
+  put_outside(puzzle, state, edit is_outside, others)
   if guess.size > 1 {
-    for at in guess { leave_out(puzzle, state, edit is_outside, [at]) }
+    for at in guess { put_outside(puzzle, state, edit is_outside, [at]) }
   }
 
   moves_inside(is_usable, is_outside)
@@ -141,7 +142,7 @@ fn moves_inside(is_usable: [Bool], is_outside: [Bool]) -> List<Int> {
 }
 
 // Puts these moves outside the cut, if those outside then still fall short of the goal.
-fn leave_out(puzzle: Puzzle, state: State, edit is_outside: List<Bool>, moves: [Int]) {
+fn put_outside(puzzle: Puzzle, state: State, edit is_outside: List<Bool>, moves: [Int]) {
   proved require is_outside.size == puzzle.moves.size, falls_short(puzzle, state, is_outside)
   claim is_outside.size == puzzle.moves.size, falls_short(puzzle, state, is_outside)
 
@@ -151,10 +152,10 @@ fn leave_out(puzzle: Puzzle, state: State, edit is_outside: List<Bool>, moves: [
 }
 
 // The fewest moves that stand before any one unmet fact. A wrong guess would only cost time.
-fn guess_cut(puzzle: Puzzle, sifted: Sifted, is_usable: [Bool], is_paid: [Bool]) -> List<Int> {
+fn guess_cut(puzzle: Puzzle, sifted: Sifted, is_usable: [Bool], is_outside: [Bool]) -> List<Int> {
   var smallest: List<Int>? = none
   for fact in sifted.unmet {
-    moves = unpaid_before(puzzle, fact, sifted.blockers, is_usable, is_paid)
+    moves = moves_before(puzzle, fact, sifted.blockers, is_usable, is_outside)
     if moves.size <= 1 { return moves }
     if smallest is some(best) and best.size <= moves.size { continue }
     smallest = moves
@@ -163,21 +164,20 @@ fn guess_cut(puzzle: Puzzle, sifted: Sifted, is_usable: [Bool], is_paid: [Bool])
   smallest else panic("there's an unmet fact")
 }
 
-// Works back from an unmet fact, through what blocks the moves that are paid for, to those that
-// aren't.
-fn unpaid_before(
+// Works back from an unmet fact, through what blocks the moves outside the cut, to those inside.
+fn moves_before(
   puzzle: Puzzle,
   unmet: Int,
   blockers: [Int?],
   is_usable: [Bool],
-  is_paid: [Bool],
+  is_outside: [Bool],
 ) -> List<Int> {
   var moves = List<Int>(), is_seen = List.filled(puzzle.moves.size, false)
   var pending = copy puzzle.users[unmet].givers
   while pending.pop() is some(at) {
     if is_seen[at] or not is_usable[at] { continue }
     is_seen[at] = true
-    if is_paid[at] {
+    if is_outside[at] {
       blocker = blockers[at] else panic("or else the fact would have been given")
       pending.extend(puzzle.users[blocker].givers)
     } else {

@@ -408,15 +408,15 @@ fn behavior_of(
   holds_today = survey.finding(path) == finding
   var behavior = Behavior { holds_today, given_by: [], spoiled_by: [] }
   for at, position in useful {
-    left = left_by(packs[position], path) else continue
-    if left == finding { behavior.given_by.push(at) } else { behavior.spoiled_by.push(at) }
+    effect = effect_on(packs[position], path) else continue
+    if effect == finding { behavior.given_by.push(at) } else { behavior.spoiled_by.push(at) }
   }
 
   behavior
 }
 
 // What the pack leaves at this path, or none if it doesn't touch it.
-fn left_by(pack: Pack, path: Str) -> Finding? {
+fn effect_on(pack: Pack, path: Str) -> Finding? {
   if pack.adds.get(path) is some(added) { return :hashed(added) }
   if pack.removes.has(path) { :missing } else { none }
 }

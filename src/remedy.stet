@@ -112,14 +112,14 @@ pub fn choose(catalog: Catalog, survey: Survey, by_hand: Bool) -> Remedy? {
   // No sequence that does it all is cheaper than this one, so it will do if it leaves nothing.
   steps = try plan.cheapest(catalog, survey)
   to_clear = withdrawn.paths_to_clear(catalog)
-  left = to_clear.filter(path => plan.will_find(survey, steps, path) is not :missing)
+  aboard = to_clear.filter(path => plan.will_find(survey, steps, path) is not :missing)
   if not by_hand
-      and not left.is_empty()
+      and not aboard.is_empty()
       and plan.cheapest(catalog, survey, to_clear) is some(clearing) {
     return Remedy { steps: clearing, to_delete: [] }
   }
 
-  Remedy { steps, to_delete: left.sorted() }
+  Remedy { steps, to_delete: aboard.sorted() }
 }
 
 // The paths to delete before the packs are loaded, and those to delete afterwards.

@@ -10,18 +10,18 @@ import ./solutions {
 }
 
 // The cheapest known way to a state. `last` has the state before it, and the move from there.
-// `left` is a lower bound on the rest of the way, or none for a dead end, and `cuts` are what it
+// `to_go` is a lower bound on the rest of the way, or none for a dead end, and `cuts` are what it
 // was worked out from.
-data Route { cost: Cost, last: (Int, Int)?, left: Cost?, cuts: List<Cut> }
+data Route { cost: Cost, last: (Int, Int)?, to_go: Cost?, cuts: List<Cut> }
 
 // The least that a plan which begins this way could cost.
 fn Route.bound(self) -> Cost? {
-  (bytes, count) = try @left
+  (bytes, count) = try @to_go
   (@cost.0 + bytes, @cost.1 + count)
 }
 
-// A bound, the moves that it expects are left, and a state. So of states with the same bound, the
-// one that's nearest to the goal goes first.
+// A bound, the moves that it expects are still to go, and a state. So of states with the same
+// bound, the one that's nearest to the goal goes first.
 type Entry = (Cost, Int, Int)
 
 // A state is known by its position in `states`, which is also that of its route. `queue` has the
@@ -65,7 +65,7 @@ fn explore(puzzle: Puzzle) -> List<Int>? {
 
     from = try search.take_next(proof_only(puzzle))
     if puzzle.is_goal(search.states.key_at(from)) {
-      proof goal_has_nothing_left(puzzle, search.state(from), search.routes[from].left)
+      proof goal_has_nothing_to_go(puzzle, search.state(from), search.routes[from].to_go)
       return search.moves_to(from, proof_only(puzzle))
     }
 
@@ -81,10 +81,10 @@ fn Search.take_next(edit self, puzzle: ProofOnly<Puzzle>) -> Int? {
   claim every attempt: Attempt {
     if solves(puzzle, puzzle.start, attempt.moves) {
       result is some(from)
-        and @routes[from].left is some(left)
+        and @routes[from].to_go is some(to_go)
         and costs_no_more(
-          @routes[from].cost.0 + left.0,
-          @routes[from].cost.1 + left.1,
+          @routes[from].cost.0 + to_go.0,
+          @routes[from].cost.1 + to_go.1,
           bytes_of(puzzle, attempt.moves),
           attempt.moves.size,
         )
@@ -103,12 +103,12 @@ fn Search.take_next(edit self, puzzle: ProofOnly<Puzzle>) -> Int? {
       queue_undercuts(puzzle, self, puzzle.start, 0, 0, attempt.moves)
     }
 
-    (bound, moves_left, from) = try @queue.pop(goes_first)
+    (bound, moves_to_go, from) = try @queue.pop(goes_first)
     prove every entry in earlier.queue.items() {
       costs_no_more(bound.0, bound.1, entry.0.0, entry.0.1)
     }
 
-    proof popping_unsettles_one(puzzle, earlier, self, (bound, moves_left, from))
+    proof popping_unsettles_one(puzzle, earlier, self, (bound, moves_to_go, from))
 
     // Otherwise a cheaper route has been found since.
     if @routes[from].bound() == bound { return from }
@@ -150,8 +150,8 @@ fn Search.offer(edit self, puzzle: Puzzle, take state: State, cost: Cost, last: 
       List<Cut>()
     }
 
-    left = estimate.least_cost(puzzle, state, edit cuts)
-    @routes.push(Route { cost, last, left, cuts })
+    to_go = estimate.least_cost(puzzle, state, edit cuts)
+    @routes.push(Route { cost, last, to_go, cuts })
   } else if cost < @routes[to].cost {
     // The estimate can drop by more than a move costs, so this may reopen a finished state.
     (@routes[to].cost, @routes[to].last) = (cost, last)

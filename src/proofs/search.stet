@@ -33,7 +33,7 @@ spec fn Search.is_sound(self, puzzle: Puzzle) -> Bool {
     and is_heap(@queue.items(), goes_first)
     and every at, route in @routes {
       @leads_to(puzzle, @state(at), route.cost, route.last)
-        and is_lower_bound(puzzle, @state(at), route.left)
+        and is_lower_bound(puzzle, @state(at), route.to_go)
         and are_cuts(puzzle, @state(at), route.cuts)
     }
 }
@@ -64,14 +64,14 @@ spec fn Search.has_expanded(self, puzzle: Puzzle, state: [Bool], cost: Cost) -> 
 }
 
 spec fn is_entry_for(entry: Entry, at: Int, route: Route) -> Bool {
-  route.left is some(left)
+  route.to_go is some(to_go)
     and entry.2 == at
-    and entry.0.0 == route.cost.0 + left.0
-    and entry.0.1 == route.cost.1 + left.1
+    and entry.0.0 == route.cost.0 + to_go.0
+    and entry.0.1 == route.cost.1 + to_go.1
 }
 
 spec fn Search.is_queued_or_dead(self, at: Int, route: Route) -> Bool {
-  route.left is none or any entry in @queue.items() { is_entry_for(entry, at, route) }
+  route.to_go is none or any entry in @queue.items() { is_entry_for(entry, at, route) }
 }
 
 spec fn Search.is_settled_except(self, puzzle: Puzzle, taken: Int?) -> Bool {
@@ -122,7 +122,7 @@ proof fn popping_unsettles_one(puzzle: Puzzle, earlier: Search, search: Search, 
   }
 }
 
-proof fn goal_has_nothing_left(puzzle: Puzzle, state: [Bool], bound: Cost?) {
+proof fn goal_has_nothing_to_go(puzzle: Puzzle, state: [Bool], bound: Cost?) {
   require is_lower_bound(puzzle, state, bound), holds_all(state, puzzle.goal)
   claim bound is some((0, 0))
 }

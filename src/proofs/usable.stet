@@ -83,17 +83,17 @@ proof fn waiting_moves_go(
   closed: [Bool],
   is_allowed: [Bool],
   earlier: [Bool],
-  is_left: [Bool],
+  is_usable: [Bool],
 ) {
   require narrows(puzzle, state, is_allowed, earlier)
   require is_within(state, closed), is_closed(puzzle, closed, earlier)
   require every at, move in puzzle.moves {
-    if holds(earlier, at) and holds_all(closed, move.needs) { holds(is_left, at) }
+    if holds(earlier, at) and holds_all(closed, move.needs) { holds(is_usable, at) }
   }
 
   claim every attempt: Attempt {
     if solves(puzzle, state, attempt.moves) and holds_all(is_allowed, attempt.moves) {
-      holds_all(is_left, attempt.moves) and holds_all(closed, puzzle.goal)
+      holds_all(is_usable, attempt.moves) and holds_all(closed, puzzle.goal)
     }
   } by {
     stays_within(puzzle, state, closed, earlier, attempt.moves)
@@ -106,17 +106,17 @@ proof fn losing_moves_go(
   is_marked: [Bool],
   is_allowed: [Bool],
   earlier: [Bool],
-  is_left: [Bool],
+  is_usable: [Bool],
 ) {
   require narrows(puzzle, state, is_allowed, earlier)
   require are_goals(puzzle, is_marked), cannot_replace(puzzle, earlier, is_marked, 0)
   require every at, move in puzzle.moves {
-    if holds(earlier, at) and not loses(move, is_marked) { holds(is_left, at) }
+    if holds(earlier, at) and not loses(move, is_marked) { holds(is_usable, at) }
   }
 
   claim every attempt: Attempt {
     if solves(puzzle, state, attempt.moves) and holds_all(is_allowed, attempt.moves) {
-      holds_all(is_left, attempt.moves)
+      holds_all(is_usable, attempt.moves)
     }
   } by {
     nothing_is_lost(puzzle, state, earlier, is_marked, attempt.moves)
