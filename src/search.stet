@@ -20,9 +20,10 @@ fn Route.bound(self) -> Cost? {
   (@cost.0 + bytes, @cost.1 + count)
 }
 
-// A bound, the moves that it expects are still to go, and a state. So of states with the same
-// bound, the one that's nearest to the goal goes first.
-type Entry = (Cost, Int, Int)
+// A queued state, with its route's bound and the number of moves that it expects are still to go.
+// Entries are ordered by these fields, so of states with the same bound, the one that's nearest to
+// the goal goes first.
+data Entry is Ordered { bound: Cost, moves_to_go: Int, state: Int }
 
 // A state is known by its position in `states`, which is also that of its route. `queue` has the
 // states whose moves are still to be tried, each with the bound that it had when it was added.
@@ -103,15 +104,15 @@ fn Search.take_next(edit self, puzzle: ProofOnly<Puzzle>) -> Int? {
       queue_undercuts(puzzle, self, puzzle.start, 0, 0, attempt.moves)
     }
 
-    (bound, moves_to_go, from) = try @queue.pop(goes_first)
+    next = try @queue.pop(goes_first)
     prove every entry in earlier.queue.items() {
-      costs_no_more(bound.0, bound.1, entry.0.0, entry.0.1)
+      costs_no_more(next.bound.0, next.bound.1, entry.bound.0, entry.bound.1)
     }
 
-    proof popping_unsettles_one(puzzle, earlier, self, (bound, moves_to_go, from))
+    proof popping_unsettles_one(puzzle, earlier, self, next)
 
     // Otherwise a cheaper route has been found since.
-    if @routes[from].bound() == bound { return from }
+    if @routes[next.state].bound() == next.bound { return next.state }
   }
 }
 
@@ -159,7 +160,10 @@ fn Search.offer(edit self, puzzle: Puzzle, take state: State, cost: Cost, last: 
     return
   }
 
-  if @routes[to].bound() is some(least) { @queue.push((least, least.1 - cost.1, to), goes_first) }
+  if @routes[to].bound() is some(bound) {
+    @queue.push(Entry { bound, moves_to_go: bound.1 - cost.1, state: to }, goes_first)
+  }
+
   prove @state(to) == state
 }
 

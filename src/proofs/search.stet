@@ -65,9 +65,9 @@ spec fn Search.has_expanded(self, puzzle: Puzzle, state: [Bool], cost: Cost) -> 
 
 spec fn is_entry_for(entry: Entry, at: Int, route: Route) -> Bool {
   route.to_go is some(to_go)
-    and entry.2 == at
-    and entry.0.0 == route.cost.0 + to_go.0
-    and entry.0.1 == route.cost.1 + to_go.1
+    and entry.state == at
+    and entry.bound.0 == route.cost.0 + to_go.0
+    and entry.bound.1 == route.cost.1 + to_go.1
 }
 
 spec fn Search.is_queued_or_dead(self, at: Int, route: Route) -> Bool {
@@ -81,7 +81,7 @@ spec fn Search.is_settled_except(self, puzzle: Puzzle, taken: Int?) -> Bool {
 }
 
 spec fn Search.has_queued(self, bytes: Int, count: Int) -> Bool {
-  any entry in @queue.items() { costs_no_more(entry.0.0, entry.0.1, bytes, count) }
+  any entry in @queue.items() { costs_no_more(entry.bound.0, entry.bound.1, bytes, count) }
 }
 
 // No state has been lost, and no route has got dearer.
@@ -111,8 +111,8 @@ proof fn popping_unsettles_one(puzzle: Puzzle, earlier: Search, search: Search, 
   require identical(search.states, earlier.states), identical(search.routes, earlier.routes)
   require is_permutation(search.queue.items() + [entry], earlier.queue.items())
   require earlier.is_settled_except(puzzle, none)
-  claim search.is_settled_except(puzzle, entry.2)
-  claim (search.routes.get(entry.2) is some(route) and is_entry_for(entry, entry.2, route))
+  claim search.is_settled_except(puzzle, entry.state)
+  claim (search.routes.get(entry.state) is some(route) and is_entry_for(entry, entry.state, route))
     or search.is_settled_except(puzzle, none)
 
   prove every at, route in earlier.routes {
