@@ -10,17 +10,17 @@
 part proofs/estimate
 
 import ./puzzle { Puzzle, State }
-import ./solutions { Attempt, Cost, bytes_of, costs_no_more, holds, holds_all, solves, state_after }
+import ./solutions {
+  Attempt, Cost, bytes_of, cost_of, costs_no_more, free, holds, holds_all, solves, state_after,
+}
 import ./usable { Sifted, falls_short, sift }
-
-const paid: Cost = (0, 0)
 
 // No solution from this state costs less. A bound of none says that there's no solution.
 pub spec fn is_lower_bound(puzzle: Puzzle, state: [Bool], bound: Cost?) -> Bool {
   opaque
   every attempt: Attempt {
     if solves(puzzle, state, attempt.moves) {
-      bound is some((bytes, count))
+      bound is some(Cost { bytes, count })
         and costs_no_more(0, 0, bytes, count)
         and costs_no_more(bytes, count, bytes_of(puzzle, attempt.moves), attempt.moves.size)
     }
@@ -66,8 +66,7 @@ pub fn least_cost(puzzle: Puzzle, state: State, edit cuts: List<Cut>) -> Cost? {
   Sifted { is_usable, unmet, .. } = sift(puzzle, state, every_move)
   if not unmet.is_empty() { return none }
 
-  var unpaid: List<Cost> = puzzle.moves.map(move => (i128(move.bytes), 1)), total: Cost = (0, 0)
-  var counted = 0
+  var unpaid = puzzle.moves.map(move => cost_of(move)), total = free, counted = 0
   proof nothing_is_counted(puzzle, state, unpaid)
   loop {
     invariant unpaid.size == puzzle.moves.size, is_counted_once(puzzle, state, unpaid, total)
@@ -86,7 +85,7 @@ pub fn least_cost(puzzle: Puzzle, state: State, edit cuts: List<Cut>) -> Cost? {
     price = try cut.map(at => unpaid[at]).min()  // With an empty cut, there's no solution.
     spec (earlier_unpaid, earlier_total) = (unpaid, total)
     pay(edit unpaid, cut, price)
-    total = (total.0 + price.0, total.1 + price.1)
+    total = total.plus(price)
     counted += 1
     proof cut_is_counted_once(
       puzzle, state, cut, earlier_unpaid, unpaid, earlier_total, total, price,
@@ -98,9 +97,7 @@ fn pay(edit unpaid: List<Cost>, cut: [Int], price: Cost) {
   proved require has_no_repeat(cut)
   claim is_paid_for(old unpaid, unpaid, cut, price)
 
-  for at in cut {
-    unpaid[at] = (unpaid[at].0 - price.0, unpaid[at].1 - price.1)
-  }
+  for at in cut { unpaid[at] = unpaid[at].minus(price) }
 }
 
 // Returns a cut of moves that aren't paid for, or none if those that are might reach the goal.
@@ -112,7 +109,7 @@ fn next_cut(puzzle: Puzzle, state: State, is_usable: [Bool], unpaid: [Cost]) -> 
   proved require is_usable.size == puzzle.moves.size, keeps_to(puzzle, state, is_usable)
   claim if result is some(cut) { is_cut(puzzle, state, cut) and has_no_repeat(cut) }
 
-  var is_outside = List.filled_by(is_usable.size, at => is_usable[at] and unpaid[at] == paid)
+  var is_outside = List.filled_by(is_usable.size, at => is_usable[at] and unpaid[at] == free)
   sifted = sift(puzzle, state, is_outside)
   if sifted.unmet.is_empty() { return none }
 

@@ -4,7 +4,7 @@ import ./samples { files, pack, survey_of }
 fn estimate_for(wanted: Str, packs: [Pack]) -> i128? {
   puzzle = Puzzle(files(wanted), [], packs, survey_of(""))
   var cuts = List<Cut>()
-  least_cost(puzzle, puzzle.start, edit cuts).map(cost => cost.0)
+  least_cost(puzzle, puzzle.start, edit cuts).map(cost => cost.bytes)
 }
 
 test "counts a whole chain, and a shared pack just once" {
@@ -22,7 +22,7 @@ test "the cuts that a move doesn't cross are kept, and any that it calls for are
   packs = [pack("a", 1, adds: "a=1", removes: "c"), pack("b", 20, adds: "b=1")]
   puzzle = Puzzle(files("a=1 b=1 c=1"), [], packs + [pack("c", 300, adds: "c=1")], survey_of("c=1"))
   var cuts: List<Cut> = [[1]]
-  expect least_cost(puzzle, puzzle.start, edit cuts) == (321, 3)
+  expect least_cost(puzzle, puzzle.start, edit cuts) == Cost { bytes: 321, count: 3 }
   expect cuts[0] == [1] and cuts.sorted() == [[0], [1], [2]]
   expect cuts_after(proof_only(puzzle), proof_only(puzzle.start), cuts, 0).sorted() == [[1], [2]]
 }
@@ -48,7 +48,8 @@ test "counts the packs that clean up after others, and those that they require" 
     pack("jan", 4000, removes: "ad"),
   ]
 
-  expect estimate_to_clear(packs) == (4321, 4)
-  expect estimate_to_clear(packs + [pack("full", 4321, removes: "older")]) == (4321, 1)
+  expect estimate_to_clear(packs) == Cost { bytes: 4321, count: 4 }
+  expect estimate_to_clear(packs + [pack("full", 4321, removes: "older")])
+    == Cost { bytes: 4321, count: 1 }
   expect estimate_to_clear(packs[..3]) is none
 }

@@ -6,7 +6,7 @@ import ./estimate { Cut, are_cuts, is_lower_bound }
 import ./pruning { Pruner, can_lead, is_enough }
 import ./puzzle { Puzzle, State }
 import ./solutions {
-  Attempt, Cost, bytes_of, costs_no_more, holds_all, move_bytes, solves, state_after,
+  Attempt, Cost, bytes_of, cost_of, costs_no_more, free, holds_all, move_bytes, solves, state_after,
 }
 
 // The cheapest known way to a state. `last` has the state before it, and the move from there.
@@ -15,10 +15,7 @@ import ./solutions {
 data Route { cost: Cost, last: (Int, Int)?, to_go: Cost?, cuts: List<Cut> }
 
 // The least that a plan which begins this way could cost.
-fn Route.bound(self) -> Cost? {
-  (bytes, count) = try @to_go
-  (@cost.0 + bytes, @cost.1 + count)
-}
+fn Route.bound(self) -> Cost? { @cost.plus(try @to_go) }
 
 // A queued state, with its route's bound and the number of moves that it expects are still to go.
 // Entries are ordered by these fields, so of states with the same bound, the one that's nearest to
@@ -59,7 +56,7 @@ fn explore(puzzle: Puzzle) -> List<Int>? {
 
   pruner = Pruner(puzzle)
   var search = Search {}
-  search.offer(puzzle, copy puzzle.start, (0, 0), none)
+  search.offer(puzzle, copy puzzle.start, free, none)
   loop {
     // Each route is a real one, and each state is queued, expanded or a dead end.
     invariant search.is_sound(puzzle), search.is_settled_except(puzzle, none)
@@ -84,8 +81,8 @@ fn Search.take_next(edit self, puzzle: ProofOnly<Puzzle>) -> Int? {
       result is some(from)
         and @routes[from].to_go is some(to_go)
         and costs_no_more(
-          @routes[from].cost.0 + to_go.0,
-          @routes[from].cost.1 + to_go.1,
+          @routes[from].cost.bytes + to_go.bytes,
+          @routes[from].cost.count + to_go.count,
           bytes_of(puzzle, attempt.moves),
           attempt.moves.size,
         )
@@ -106,7 +103,7 @@ fn Search.take_next(edit self, puzzle: ProofOnly<Puzzle>) -> Int? {
 
     next = try @queue.pop(goes_first)
     prove every entry in earlier.queue.items() {
-      costs_no_more(next.bound.0, next.bound.1, entry.bound.0, entry.bound.1)
+      costs_no_more(next.bound.bytes, next.bound.count, entry.bound.bytes, entry.bound.count)
     }
 
     proof popping_unsettles_one(puzzle, earlier, self, next)
@@ -123,15 +120,15 @@ fn Search.expand(edit self, puzzle: Puzzle, pruner: Pruner, from: Int) {
   claim @is_sound(puzzle), @knows(puzzle.start, 0, 0), @is_settled_except(puzzle, none)
 
   state = copy @states.key_at(from)
-  (bytes, count) = @routes[from].cost
+  cost = @routes[from].cost
   tried = pruner.moves_to_try(puzzle, state)
   for done, at in tried {
-    invariant from < @routes.size and @state(from) == state and @routes[from].cost == (bytes, count)
-    invariant every i in 0..done { @knows_next(puzzle, state, (bytes, count), tried[i]) }
+    invariant from < @routes.size and @state(from) == state and @routes[from].cost == cost
+    invariant every i in 0..done { @knows_next(puzzle, state, cost, tried[i]) }
 
     move = puzzle.moves[at]
     spec earlier = self
-    @offer(puzzle, move.apply(copy state), (bytes + move.bytes, count + 1), (from, at))
+    @offer(puzzle, move.apply(copy state), cost.plus(cost_of(move)), (from, at))
     proof improving_keeps_settled(puzzle, earlier, self, from)
   }
 }
@@ -139,7 +136,7 @@ fn Search.expand(edit self, puzzle: Puzzle, pruner: Pruner, from: Int) {
 // Notes a route to a state, and queues the state, unless it has a route that's as cheap.
 fn Search.offer(edit self, puzzle: Puzzle, take state: State, cost: Cost, last: (Int, Int)?) {
   proved require @is_sound(puzzle), @leads_to(puzzle, state, cost, last)
-  claim @is_sound(puzzle), @knows(old state, cost.0, cost.1)
+  claim @is_sound(puzzle), @knows(old state, cost.bytes, cost.count)
   claim @improves_on(old self), @has_queued_changes(old self)
   claim every at, route in old @routes { @routes[at].cost == route.cost or cost < route.cost }
 
@@ -161,7 +158,7 @@ fn Search.offer(edit self, puzzle: Puzzle, take state: State, cost: Cost, last: 
   }
 
   if @routes[to].bound() is some(bound) {
-    @queue.push(Entry { bound, moves_to_go: bound.1 - cost.1, state: to }, goes_first)
+    @queue.push(Entry { bound, moves_to_go: bound.count - cost.count, state: to }, goes_first)
   }
 
   prove @state(to) == state
@@ -173,18 +170,18 @@ fn Search.moves_to(self, end: Int, puzzle: ProofOnly<Puzzle>) -> List<Int> {
   claim costs_no_more(
     bytes_of(puzzle, result),
     result.size,
-    @routes[end].cost.0,
-    @routes[end].cost.1,
+    @routes[end].cost.bytes,
+    @routes[end].cost.count,
   )
 
   var moves = List<Int>(), state = end
   while @routes[state].last is some((before, at)) {
     invariant 0 <= state < @routes.size, solves(puzzle, @state(state), moves)
     invariant costs_no_more(
-      @routes[state].cost.0 + bytes_of(puzzle, moves),
-      @routes[state].cost.1 + moves.size,
-      @routes[end].cost.0,
-      @routes[end].cost.1,
+      @routes[state].cost.bytes + bytes_of(puzzle, moves),
+      @routes[state].cost.count + moves.size,
+      @routes[end].cost.bytes,
+      @routes[end].cost.count,
     )
 
     moves.insert(0, at)

@@ -47,7 +47,19 @@ pub spec fn bytes_of(puzzle: Puzzle, moves: [Int]) -> Int {
 }
 
 // Bytes, and then the number of moves, which keeps a needless pack of no bytes out of a plan.
-pub type Cost = (i128, Int)
+pub data Cost is Ordered { bytes: i128, count: Int }
+
+pub const free = Cost { bytes: 0, count: 0 }
+
+pub fn Cost.plus(self, other: Cost) -> Cost {
+  Cost { bytes: @bytes + other.bytes, count: @count + other.count }
+}
+
+pub fn Cost.minus(self, other: Cost) -> Cost {
+  Cost { bytes: @bytes - other.bytes, count: @count - other.count }
+}
+
+pub fn cost_of(move: Move) -> Cost { Cost { bytes: move.bytes, count: 1 } }
 
 // Bytes count first, and then the number of moves.
 pub spec fn costs_no_more(bytes: Int, count: Int, other_bytes: Int, other_count: Int) -> Bool {

@@ -63,14 +63,14 @@ spec fn has_no_repeat(moves: [Int]) -> Bool {
 }
 
 // Its count of moves may be negative, so long as it has some bytes.
-spec fn is_price(price: Cost) -> Bool { costs_no_more(0, 0, price.0, price.1) }
+spec fn is_price(price: Cost) -> Bool { costs_no_more(0, 0, price.bytes, price.count) }
 
 spec fn bytes_at(prices: [Cost], at: Int) -> Int {
-  if 0 <= at < prices.size { prices[at].0 } else { 0 }
+  if 0 <= at < prices.size { prices[at].bytes } else { 0 }
 }
 
 spec fn count_at(prices: [Cost], at: Int) -> Int {
-  if 0 <= at < prices.size { prices[at].1 } else { 0 }
+  if 0 <= at < prices.size { prices[at].count } else { 0 }
 }
 
 spec fn bytes_due(prices: [Cost], moves: [Int]) -> Int { moves.sum(at => bytes_at(prices, at)) }
@@ -82,8 +82,8 @@ spec fn is_counted_once(puzzle: Puzzle, state: [Bool], unpaid: [Cost], total: Co
   every attempt: Attempt {
     if solves(puzzle, state, attempt.moves) {
       costs_no_more(
-        total.0 + bytes_due(unpaid, attempt.moves),
-        total.1 + count_due(unpaid, attempt.moves),
+        total.bytes + bytes_due(unpaid, attempt.moves),
+        total.count + count_due(unpaid, attempt.moves),
         bytes_of(puzzle, attempt.moves),
         attempt.moves.size,
       )
@@ -94,19 +94,19 @@ spec fn is_counted_once(puzzle: Puzzle, state: [Bool], unpaid: [Cost], total: Co
 // `unpaid` is `earlier` with the price taken off each move of the cut.
 spec fn is_paid_for(earlier: [Cost], unpaid: [Cost], cut: [Int], price: Cost) -> Bool {
   unpaid.size == earlier.size and every at in 0..earlier.size {
-    unpaid[at].0 == earlier[at].0 - (if cut.has(at) { price.0 } else { 0 })
-      and unpaid[at].1 == earlier[at].1 - (if cut.has(at) { price.1 } else { 0 })
+    unpaid[at].bytes == earlier[at].bytes - (if cut.has(at) { price.bytes } else { 0 })
+      and unpaid[at].count == earlier[at].count - (if cut.has(at) { price.count } else { 0 })
   }
 }
 
 proof fn nothing_is_counted(puzzle: Puzzle, state: [Bool], unpaid: [Cost]) {
   require is_full_price(puzzle, unpaid)
-  claim is_counted_once(puzzle, state, unpaid, (0, 0))
+  claim is_counted_once(puzzle, state, unpaid, free)
 }
 
 spec fn is_full_price(puzzle: Puzzle, unpaid: [Cost]) -> Bool {
   unpaid.size == puzzle.moves.size
-    and every at, move in puzzle.moves { unpaid[at].0 == move.bytes and unpaid[at].1 == 1 }
+    and every at, move in puzzle.moves { unpaid[at].bytes == move.bytes and unpaid[at].count == 1 }
 }
 
 // Paying for a cut takes at least its price off what's due for moves that cross it.
@@ -118,8 +118,8 @@ proof fn paying_lowers_due(earlier: [Cost], unpaid: [Cost], cut: [Int], price: C
   decreases moves.size
 
   claim costs_no_more(
-    bytes_due(unpaid, moves) + (if crosses { price.0 } else { 0 }),
-    count_due(unpaid, moves) + (if crosses { price.1 } else { 0 }),
+    bytes_due(unpaid, moves) + (if crosses { price.bytes } else { 0 }),
+    count_due(unpaid, moves) + (if crosses { price.count } else { 0 }),
     bytes_due(earlier, moves),
     count_due(earlier, moves),
   )
@@ -140,14 +140,14 @@ proof fn cut_is_counted_once(
   require is_cut(puzzle, state, cut), every at in cut { 0 <= at < earlier.size }
   require is_counted_once(puzzle, state, earlier, counted)
   require is_paid_for(earlier, unpaid, cut, price), is_price(price)
-  require total.0 == counted.0 + price.0, total.1 == counted.1 + price.1
+  require total.bytes == counted.bytes + price.bytes, total.count == counted.count + price.count
   claim is_counted_once(puzzle, state, unpaid, total)
 
   prove every attempt: Attempt {
     if solves(puzzle, state, attempt.moves) {
       costs_no_more(
-        total.0 + bytes_due(unpaid, attempt.moves),
-        total.1 + count_due(unpaid, attempt.moves),
+        total.bytes + bytes_due(unpaid, attempt.moves),
+        total.count + count_due(unpaid, attempt.moves),
         bytes_of(puzzle, attempt.moves),
         attempt.moves.size,
       )
@@ -172,7 +172,7 @@ proof fn total_is_lower_bound(puzzle: Puzzle, state: [Bool], unpaid: [Cost], tot
 
   prove every attempt: Attempt {
     if solves(puzzle, state, attempt.moves) {
-      costs_no_more(total.0, total.1, bytes_of(puzzle, attempt.moves), attempt.moves.size)
+      costs_no_more(total.bytes, total.count, bytes_of(puzzle, attempt.moves), attempt.moves.size)
     }
   } by {
     due_is_a_price(unpaid, attempt.moves)

@@ -15,16 +15,16 @@ spec fn Search.leads_to(
   cost: Cost,
   last: (Int, Int)?,
 ) -> Bool {
-  some((from, at)) = last else return state == puzzle.start and cost.0 == 0 and cost.1 == 0
+  some((from, at)) = last else return state == puzzle.start and cost.bytes == 0 and cost.count == 0
   0 <= from < @routes.size
     and 0 <= at < puzzle.moves.size
     and holds_all(@state(from), puzzle.moves[at].needs)
     and state == state_after(puzzle.moves[at], @state(from))
     and costs_no_more(
-      @routes[from].cost.0 + puzzle.moves[at].bytes,
-      @routes[from].cost.1 + 1,
-      cost.0,
-      cost.1,
+      @routes[from].cost.bytes + puzzle.moves[at].bytes,
+      @routes[from].cost.count + 1,
+      cost.bytes,
+      cost.count,
     )
 }
 
@@ -41,13 +41,17 @@ spec fn Search.is_sound(self, puzzle: Puzzle) -> Bool {
 // There's a route to the state that costs no more than this.
 spec fn Search.knows(self, state: [Bool], bytes: Int, count: Int) -> Bool {
   any at, route in @routes {
-    @state(at) == state and costs_no_more(route.cost.0, route.cost.1, bytes, count)
+    @state(at) == state and costs_no_more(route.cost.bytes, route.cost.count, bytes, count)
   }
 }
 
 spec fn Search.knows_next(self, puzzle: Puzzle, state: [Bool], cost: Cost, at: Int) -> Bool {
   0 <= at < puzzle.moves.size
-    and @knows(state_after(puzzle.moves[at], state), cost.0 + puzzle.moves[at].bytes, cost.1 + 1)
+    and @knows(
+      state_after(puzzle.moves[at], state),
+      cost.bytes + puzzle.moves[at].bytes,
+      cost.count + 1,
+    )
 }
 
 // Every solution from the state can be reordered to begin with a move that has been tried.
@@ -66,8 +70,8 @@ spec fn Search.has_expanded(self, puzzle: Puzzle, state: [Bool], cost: Cost) -> 
 spec fn is_entry_for(entry: Entry, at: Int, route: Route) -> Bool {
   route.to_go is some(to_go)
     and entry.state == at
-    and entry.bound.0 == route.cost.0 + to_go.0
-    and entry.bound.1 == route.cost.1 + to_go.1
+    and entry.bound.bytes == route.cost.bytes + to_go.bytes
+    and entry.bound.count == route.cost.count + to_go.count
 }
 
 spec fn Search.is_queued_or_dead(self, at: Int, route: Route) -> Bool {
@@ -81,14 +85,21 @@ spec fn Search.is_settled_except(self, puzzle: Puzzle, taken: Int?) -> Bool {
 }
 
 spec fn Search.has_queued(self, bytes: Int, count: Int) -> Bool {
-  any entry in @queue.items() { costs_no_more(entry.bound.0, entry.bound.1, bytes, count) }
+  any entry in @queue.items() {
+    costs_no_more(entry.bound.bytes, entry.bound.count, bytes, count)
+  }
 }
 
 // No state has been lost, and no route has got dearer.
 spec fn Search.improves_on(self, earlier: Search) -> Bool {
   @routes.size >= earlier.routes.size and every at, route in earlier.routes {
     @state(at) == earlier.state(at)
-      and costs_no_more(@routes[at].cost.0, @routes[at].cost.1, route.cost.0, route.cost.1)
+      and costs_no_more(
+        @routes[at].cost.bytes,
+        @routes[at].cost.count,
+        route.cost.bytes,
+        route.cost.count,
+      )
   }
 }
 
@@ -124,7 +135,7 @@ proof fn popping_unsettles_one(puzzle: Puzzle, earlier: Search, search: Search, 
 
 proof fn goal_has_nothing_to_go(puzzle: Puzzle, state: [Bool], bound: Cost?) {
   require is_lower_bound(puzzle, state, bound), holds_all(state, puzzle.goal)
-  claim bound is some((0, 0))
+  claim bound == free
 }
 
 proof fn queue_undercuts(
@@ -141,7 +152,8 @@ proof fn queue_undercuts(
   claim search.has_queued(bytes + bytes_of(puzzle, moves), count + moves.size)
 
   prove every at, route in search.routes {
-    if search.state(at) == state and costs_no_more(route.cost.0, route.cost.1, bytes, count) {
+    if search.state(at) == state
+        and costs_no_more(route.cost.bytes, route.cost.count, bytes, count) {
       search.has_queued(bytes + bytes_of(puzzle, moves), count + moves.size)
     }
   } by {
@@ -157,8 +169,8 @@ proof fn queue_undercuts(
           puzzle,
           search,
           state_after(move, state),
-          route.cost.0 + move.bytes,
-          route.cost.1 + 1,
+          route.cost.bytes + move.bytes,
+          route.cost.count + 1,
           moves.without(lead),
         )
       }
