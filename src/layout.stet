@@ -3,31 +3,31 @@
 import unicode
 
 pub type Cell =
-  | words(Text)          // Control characters are replaced.
-  | path(Str)            // They're written out, so that the path stays exact.
+  | words(Text)  // Its control characters are replaced.
+  | path(Str)  // Its control characters are written out, so that it stays exact.
   | path_to_delete(Str)  // So is a space at its end, if the gap before the next cell would hide it.
-  | phrase(List<Cell>)   // These are joined, with no gap.
+  | path_between(Text, Str, Str)  // A path with words before and after it
 
-pub type Row = List<Cell>
+// Rows of cells, whose columns are lined up.
+pub type Table { rows: List<List<Text>> }
 
-pub fn section(heading: Str, take rows: List<Row>) -> Text { "{heading}\n" + indented(rows) }
+pub fn Table.new() -> Table { Table { rows: [] } }
 
-// Lines up the rows' columns.
-pub fn indented(take rows: List<Row>) -> Text {
-  var texts = List<List<Text>>()
-  for row in take rows { texts.push(texts_of(row)) }
+pub fn Table.add(edit self, take cells: List<Cell>) {
+  count = cells.size
+  var row = List<Text>()
+  row.reserve(count)
+  for at, cell in take cells { row.push(text_of(cell, is_before_gap: at + 1 < count)) }
+  @rows.push(row)
+}
 
+pub fn Table.indented(self) -> Text {
   var text = ""
-  for line in unicode.format_table(texts, []).lines() { text.add("  {line}\n") }
+  for line in unicode.format_table(@rows, []).lines() { text.add("  {line}\n") }
   text
 }
 
-fn texts_of(take row: Row) -> List<Text> {
-  count = row.size
-  var texts = List<Text>()
-  for at, cell in take row { texts.push(text_of(cell, is_before_gap: at + 1 < count)) }
-  texts
-}
+pub fn section(heading: Str, rows: Table) -> Text { "{heading}\n" + rows.indented() }
 
 fn text_of(take cell: Cell, is_before_gap: Bool) -> Text {
   match take cell {
@@ -35,7 +35,7 @@ fn text_of(take cell: Cell, is_before_gap: Bool) -> Text {
     :path_to_delete(path) if is_before_gap and path.strip_suffix(" ") is some(start) =>
       escaped(start) + hex_form(' ')
     :path(path) | :path_to_delete(path) => escaped(path)
-    :phrase(cells) => texts_of(cells).join("")
+    :path_between(before, path, after) => before + escaped(path) + after
   }
 }
 
@@ -43,6 +43,7 @@ fn text_of(take cell: Cell, is_before_gap: Bool) -> Text {
 // in four hex digits takes a pair of surrogates.
 fn escaped(path: Str) -> Text {
   var text = ""
+  text.reserve(path.size)
   for c in path.chars {
     code = Int(c)
     if c == '\\' {

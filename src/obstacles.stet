@@ -26,9 +26,9 @@ pub fn why_no_plan(catalog: Catalog, survey: Survey) -> Obstacle {
 // Returns the files whose lack keeps the lineup out of reach, directly or by blocking a pack, with
 // those that are nearest to the lineup first.
 fn lacking_outright(catalog: Catalog, survey: Survey) -> List<Lacking> {
-  obtainable = obtainable_files(catalog, survey)
-  var found = lacking_among(catalog.lineup.files(), none, catalog, survey)
-  for at in packs_behind_lineup(catalog, (path, content) => obtainable.has((path, content))) {
+  (wanted, obtainable) = (catalog.lineup.files(), obtainable_files(catalog, survey))
+  var found = lacking_among(wanted, none, catalog, survey)
+  for at in packs_behind(wanted, catalog, (path, content) => obtainable.has((path, content))) {
     pack = catalog.packs[at]
     found.append(lacking_among(pack.requires, pack.name, catalog, survey))
   }
@@ -40,7 +40,9 @@ fn lacking_outright(catalog: Catalog, survey: Survey) -> List<Lacking> {
 // of path. A pack is helpful if it adds a file which the lineup or another such pack needs, unless
 // that file is safe on the drive.
 fn lacking_for_helpful_packs(catalog: Catalog, survey: Survey) -> List<Lacking> {
-  helpful = packs_behind_lineup(catalog, (path, content) => is_safe(catalog, survey, path, content))
+  wanted = catalog.lineup.files()
+  helpful =
+    packs_behind(wanted, catalog, (path, content) => is_safe(catalog, survey, path, content))
   var found = List<Lacking>()
   for at in helpful.sorted() {
     pack = catalog.packs[at]
@@ -52,12 +54,16 @@ fn lacking_for_helpful_packs(catalog: Catalog, survey: Survey) -> List<Lacking> 
   found
 }
 
-// Walks back from the lineup to the packs that add its files, from those to the packs that add what
-// they require, and so on, but not past a file that's in hand. Returns the packs' positions in the
-// order that it meets them.
-fn packs_behind_lineup(catalog: Catalog, is_in_hand: fn(Str, Content) -> Bool) -> List<Int> {
-  var met = Set<Int>(), pending = Deque<Files>()
-  pending.push_back(catalog.lineup.files())
+// Walks back from the wanted files to the packs that add them, from those to the packs that add
+// what they require, and so on, but not past a file that's in hand. Returns the packs' positions in
+// the order that it meets them.
+fn packs_behind(
+  wanted: Files,
+  catalog: Catalog,
+  is_in_hand: fn(Str, Content) -> Bool,
+) -> List<Int> {
+  var met = Set<Int>(), pending = Deque<read Files>()
+  pending.push_back(wanted)
   while pending.pop_front() is some(files) {
     for path, content in files {
       if is_in_hand(path, content) { continue }

@@ -3,7 +3,7 @@ import system { FsError }
 import ./catalog { Catalog }
 import ./label { Label, Standing }
 import ./landing { Landing, Tally }
-import ./layout { Row, indented, section }
+import ./layout { Table, section }
 import ./manifests { Content, Lineup, Pack }
 import ./obstacles { Lacking, Loss, Obstacle }
 import ./survey { Finding, Survey, Trouble }
@@ -26,7 +26,9 @@ pub fn label_section(
     :says(text) => "{text} ({label.remark(text, catalog, landings, standing)})"
   }
 
-  section("Version label", [[:words(line)]])
+  var rows = Table()
+  rows.add([:words(line)])
+  section("Version label", rows)
 }
 
 fn evidence(pack: Pack, tally: Tally) -> Text {
@@ -38,10 +40,10 @@ fn evidence(pack: Pack, tally: Tally) -> Text {
 }
 
 pub fn packs_section(packs: [Pack], landings: [Landing]) -> Text {
-  var rows = List<Row>()
+  var rows = Table()
   for at, pack in packs {
     Landing { verdict, tally } = landings[at]
-    rows.push([:words(pack.name), :words(verdict.text), :words(evidence(pack, tally))])
+    rows.add([:words(pack.name), :words(verdict.text), :words(evidence(pack, tally))])
   }
 
   section("Packs surveyed: {packs.size}", rows)
@@ -52,10 +54,10 @@ pub fn plan_section(steps: [Pack]) -> Text {
     return "Plan: nothing to load, since the drive has the whole lineup\n"
   }
 
-  var rows = List<Row>(), total: i128 = 0
+  var rows = Table(), total: i128 = 0
   for at, pack in steps {
     total += pack.bytes
-    rows.push([:words("{at + 1}."), :words(pack.name), :words(byte_count(pack.bytes))])
+    rows.add([:words("{at + 1}."), :words(pack.name), :words(byte_count(pack.bytes))])
   }
 
   section("Plan: {steps.size.with_noun("pack", "packs")}, {byte_count(total)}", rows)
@@ -68,14 +70,13 @@ pub table When | heading: Str {
 }
 
 pub fn deletions_section(when: When, paths: [Text], survey: Survey) -> Text {
-  var rows = List<Row>()
+  var rows = Table()
   for path in paths {
-    var row: Row = [:path_to_delete(path)]
-    if survey.trouble_at(path) is not none {
-      row.push(:words("(needs a look first: never delete through a link)"))
+    if survey.trouble_at(path) is none {
+      rows.add([:path_to_delete(path)])
+    } else {
+      rows.add([:path_to_delete(path), :words("(needs a look first: never delete through a link)")])
     }
-
-    rows.push(row)
   }
 
   section("{when.heading}: {paths.size.with_noun("path", "paths")}", rows)
@@ -92,32 +93,27 @@ pub fn no_plan_section(obstacle: Obstacle) -> Text {
 
     // These are two tables, so that the sentences don't widen the column of paths above them.
     :deadlock(lacking, losses) =>
-      section(heading, lacking_rows(lacking)) + indented(deadlock_rows(losses))
+      section(heading, lacking_rows(lacking)) + deadlock_rows(losses).indented()
   }
 }
 
-fn lacking_rows(lacking: [Lacking]) -> List<Row> {
-  var rows = List<Row>()
+fn lacking_rows(lacking: [Lacking]) -> Table {
+  var rows = Table()
   for file in lacking {
     user = file.required_by else "the lineup"
     reason = "{user} needs it, the drive has no good copy, and no pack adds one"
-    rows.push([:path(file.path), :words(reason)])
+    rows.add([:path(file.path), :words(reason)])
   }
 
   rows
 }
 
-fn deadlock_rows(losses: [Loss]) -> List<Row> {
-  var rows = List<Row>()
-  rows.push([:words("The packs that it takes wait for each other or undo each other.")])
+fn deadlock_rows(losses: [Loss]) -> Table {
+  var rows = Table()
+  rows.add([:words("The packs that it takes wait for each other or undo each other.")])
   for loss in losses {
-    rows.push([
-      :phrase([
-        :words("{loss.pack} removes or replaces "),
-        :path(loss.path),
-        :words(", which the lineup needs and no pack brings back."),
-      ]),
-    ])
+    harm = ", which the lineup needs and no pack brings back."
+    rows.add([:path_between("{loss.pack} removes or replaces ", loss.path, harm)])
   }
 
   rows
@@ -132,8 +128,9 @@ fn trouble_text(trouble: Trouble) -> Text {
 }
 
 pub fn trouble_section(troubles: [(Text, Trouble)]) -> Text {
-  rows: List<Row> = troubles.map(((path, trouble)) => [:path(path), :words(trouble_text(trouble))])
-  section("Needs a look: {rows.size.with_noun("path", "paths")}", rows)
+  var rows = Table()
+  for (path, trouble) in troubles { rows.add([:path(path), :words(trouble_text(trouble))]) }
+  section("Needs a look: {troubles.size.with_noun("path", "paths")}", rows)
 }
 
 fn mismatch(finding: Finding, wanted: Content) -> Text {
@@ -152,26 +149,24 @@ fn wrong_size(size: Int, wanted: Content) -> Text {
 }
 
 pub fn playable_section(in_lineup: Set<Text>, outside: Set<Text>, lineup: Lineup) -> Text {
-  var rows = List<Row>()
-  for name in in_lineup.keys().sorted() { rows.push([:words(name)]) }
+  var rows = Table()
+  for name in in_lineup.keys().sorted() { rows.add([:words(name)]) }
   for name in outside.keys().sorted() {
     is_withdrawn = lineup.withdrawn.has(name)
     remark = if is_withdrawn { "(WITHDRAWN)" } else { "(not in this month's lineup)" }
-    rows.push([:words(name), :words(remark)])
+    rows.add([:words(name), :words(remark)])
   }
 
-  section("Playable today: {rows.size.with_noun("title", "titles")}", rows)
+  count = in_lineup.size + outside.size
+  section("Playable today: {count.with_noun("title", "titles")}", rows)
 }
 
 pub fn unplayable_section(unplayable: [Unplayable]) -> Text {
-  var rows = List<Row>()
+  var rows = Table()
   for title in unplayable {
     for fault in title.faults {
-      rows.push([
-        :words(title.name),
-        :path(fault.path),
-        :words(mismatch(fault.found, fault.wanted)),
-      ])
+      reason = mismatch(fault.found, fault.wanted)
+      rows.add([:words(title.name), :path(fault.path), :words(reason)])
     }
   }
 
@@ -182,7 +177,8 @@ pub fn aboard_section(aboard: Set<Part>) -> Text {
   var places: List<(Text, Text)> = aboard.map(part => (part.title, part.path))
   places.sort()
   places.dedup()  // Editions may have different contents at one path.
-  rows: List<Row> = places.map(((title, path)) => [:words(title), :path(path)])
+  var rows = Table()
+  for (title, path) in places { rows.add([:words(title), :path(path)]) }
   count = Set.of(aboard.map(part => part.title)).size
   section("Withdrawn, still aboard: {count.with_noun("title", "titles")}", rows)
 }
