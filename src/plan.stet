@@ -1,5 +1,19 @@
-// The cheapest sequence of packs. The search finds it in a puzzle that models the manifests, and
-// it's then checked against the manifests themselves.
+// The cheapest sequence of packs. This is the way in to the planner, which works in four steps:
+//
+// 1. puzzle.stet boils the manifests and the survey down to a *puzzle*. That has numbered *facts*
+//    about the drive, a goal, and a *move* for each useful pack, which needs, gives and spoils
+//    facts. A *state* says which facts hold. The next two steps know nothing of files.
+// 2. aftermath.stet rewrites each move to spoil all that's sure to be false after it. The puzzle
+//    keeps its solutions, but its dead ends show sooner.
+// 3. search.stet finds the cheapest solution by A*, and puts it in order of release if it can. Two
+//    helpers keep it from trying every state, and the cost of its answer depends on neither:
+//    - estimate.stet gives a lower bound on the cost from a state to the goal, which decides the
+//      state to look at next. It asks usable.stet which moves a solution could still make.
+//    - pruning.stet picks the few moves that are worth trying from that state.
+// 4. `cheapest`, below, turns the moves back into packs, and checks those against the manifests.
+//
+// solutions.stet says what a solution and its cost are, which the claims of all these modules go
+// by. Each module's lemmas are in proofs/, under the same name.
 part proofs/plan
 
 import ./catalog { Catalog }

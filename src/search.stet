@@ -1,4 +1,5 @@
-// An A* search over the states that the drive could be brought to.
+// An A* search over the states that the drive could be brought to. The top of plan.stet says how it
+// fits together with the rest of the planner.
 part proofs/search
 
 import ./aftermath
