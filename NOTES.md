@@ -68,12 +68,3 @@
   the lineup's `version`, or name a pack that's reported as *landed* while every pack of a later
   date is reported as *not landed*. Any other label there is called WRONG. While a withdrawn part is
   aboard, a label that the survey would agree with gets "WRONG: withdrawn titles are still aboard".
-
-### The manifests
-- Manifests are refused for an unknown field, a path with an empty, `.` or `..` component, a path
-  that's used as both a file and a folder, or naming `VERSION` or a path below it, in upper or lower
-  case. So is a pack that adds and removes one path, a title with no parts, and a lineup with no
-  titles or with two contents for one path. Withdrawn titles and their editions may have different
-  contents for one path.
-- In packs/, names that are hidden or don't end in .json are skipped, so subfolders aren't read. A
-  link that leads out of packs/ is refused.
