@@ -7,9 +7,7 @@
 part proofs/aftermath
 
 import ./puzzle { Move, Puzzle, State }
-import ./solutions {
-  Attempt, bytes_of, holds, holds_all, is_within, move_bytes, solves, state_after,
-}
+import ./solutions { Attempt, bytes_of, holds_all, is_within, solves, state_after }
 
 // Returns a puzzle in which each move spoils every fact that can't hold after it.
 pub fn spell_out(puzzle: Puzzle) -> Puzzle {

@@ -4,10 +4,10 @@ part proofs/search
 
 import ./aftermath
 import ./estimate { Cut, are_cuts, is_lower_bound }
-import ./pruning { Pruner, can_lead, is_enough }
+import ./pruning { Pruner, can_lead }
 import ./puzzle { Puzzle, State }
 import ./solutions {
-  Attempt, Cost, bytes_of, cost_of, costs_no_more, free, holds_all, move_bytes, solves, state_after,
+  Attempt, Cost, bytes_of, cost_of, costs_no_more, free, holds_all, solves, state_after,
 }
 
 // The cheapest known way to a state. `last` has the state before it, and the move from there.

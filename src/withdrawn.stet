@@ -117,16 +117,7 @@ fn add_parts(edit found: Set<Part>, title: Str, its_editions: [read Files]) {
           and any parts in its_editions { parts.get(part.path) == part.content }))
   }
 
-  for done, parts in its_editions {
-    invariant every part: Part {
-      found.has(part)
-        == ((old found).has(part)
-          or (part.title == title
-            and any i in 0..done { its_editions[i].get(part.path) == part.content }))
-    }
-
-    add_edition(edit found, title, parts)
-  }
+  for parts in its_editions { add_edition(edit found, title, parts) }
 }
 
 fn add_edition(edit found: Set<Part>, title: Str, parts: Files) {
